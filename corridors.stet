@@ -1,0 +1,3 @@
+// Finds the corridors that many paths share.
+
+pub module
