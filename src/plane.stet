@@ -1,0 +1,14 @@
+// Points on a plane, and the little geometry that the other modules share.
+
+import vectors
+
+pub type Point = vectors.Vec2<F64>
+
+// A vector of length 1, or of length 0 for something that doesn't move.
+pub type Heading = vectors.Vec2<F64>
+
+pub fn point(x: F64, y: F64) -> Point { Point { x, y } }
+
+pub fn distance(a: Point, b: Point) -> F64 { (b - a).length() }
+
+pub fn heading(start: Point, end: Point) -> Heading { (end - start).normalize_or_zero() }
