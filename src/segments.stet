@@ -1,0 +1,57 @@
+// Compares pieces by sideways distance, lengthwise distance and angle.
+
+import ./plane { Heading, Point }
+
+// A piece in the form that suits comparing. It's piece number `index` of path number `path`.
+pub data Segment {
+  path: Size,
+  index: Size,
+  start: Point,
+  end: Point,
+  heading: Heading,
+  length: F64,
+}
+
+pub fn Segment.new(path: Size, index: Size, start: Point, end: Point) -> Segment {
+  Segment {
+    path,
+    index,
+    start,
+    end,
+    heading: plane.heading(start, end),
+    length: plane.distance(start, end),
+  }
+}
+
+pub fn Segment.middle(self) -> Point { (@start + @end) * 0.5 }
+
+// How far `spot` is to either side of the segment's line.
+fn Segment.sideways_to(self, spot: Point) -> F64 { @heading.cross(spot - @middle()).abs() }
+
+// How far `spot` is past the segment's nearer end. It's negative if `spot` is alongside.
+fn Segment.lengthwise_to(self, spot: Point) -> F64 {
+  @heading.dot(spot - @middle()).abs() - @length / 2.0
+}
+
+// How close two segments have to be to count as neighbors. `cosine` is that of the widest angle.
+pub data Closeness { sideways: F64, lengthwise: F64, cosine: F64, ignore_direction: Bool }
+
+// Each distance is measured from both segments, so the order of the two doesn't matter.
+pub fn Closeness.are_neighbors(self, a: Segment, b: Segment) -> Bool {
+  cosine = a.heading.dot(b.heading)
+  (if @ignore_direction { cosine.abs() } else { cosine }) >= @cosine
+    and @is_within_reach(a, b, cosine.abs())
+    and @is_within_reach(b, a, cosine.abs())
+}
+
+// The lengthwise distance is the gap between `a` and the shadow that `b` casts on its line.
+fn Closeness.is_within_reach(self, a: Segment, b: Segment, cosine: F64) -> Bool {
+  a.sideways_to(b.middle()) <= @sideways
+    and a.lengthwise_to(b.middle()) - cosine * b.length / 2.0 <= @lengthwise
+}
+
+// Whether `other` is a neighbor that runs beside the middle of `segment`. One that only meets it
+// end to end doesn't make the place any busier.
+pub fn Closeness.accompanies(self, other: Segment, segment: Segment) -> Bool {
+  @are_neighbors(other, segment) and other.lengthwise_to(segment.middle()) <= @lengthwise
+}
