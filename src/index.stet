@@ -1,0 +1,210 @@
+// Finds a segment's neighbors without comparing it with every other segment.
+//
+// This is a k-d tree over where segments are and which way they head. A busy corridor has thousands
+// of neighbors for each segment, so no search lists them all: one stops as soon as it has seen
+// enough paths, and the other skips what has already been taken.
+
+import ./plane { Heading, Point }
+import ./segments { Closeness, Segment }
+
+const leaf_size = 16
+
+// An upright rectangle.
+data Bounds { low: Point, high: Point }
+
+fn Bounds.including(self, spot: Point) -> Bounds {
+  Bounds { low: @low.min(spot), high: @high.max(spot) }
+}
+
+// The least and the greatest dot product of `direction` with a point in the rectangle.
+fn Bounds.span(self, direction: Heading) -> (F64, F64) {
+  (a, b) = (@low.times(direction), @high.times(direction))
+  (min(a.x, b.x) + min(a.y, b.y), max(a.x, b.x) + max(a.y, b.y))
+}
+
+// Whether any of the rectangle is within `reach` of the origin, measured along `direction`.
+fn Bounds.comes_within(self, reach: F64, direction: Heading) -> Bool {
+  (least, greatest) = @span(direction)
+  least <= reach and greatest >= -reach
+}
+
+// The segments that are named in `order[from..to]`.
+data Node {
+  from: Size,
+  to: Size,
+  parent: Size?,
+  children: (Size, Size)? = none,
+  middles: Bounds,
+  headings: Bounds,
+  // The different paths in this node, up to `min_paths` of them. These let a search skip the laps
+  // of a path that it has already counted.
+  paths: List<Size> = [],
+}
+
+pub type Index {
+  segments: [Segment],
+  closeness: Closeness,
+  min_paths: Size,
+  longest: F64,
+  order: List<Size>,
+  nodes: List<Node> = [],
+}
+
+pub fn Index.new(segments: [Segment], closeness: Closeness, min_paths: Size) -> Index {
+  longest = segments.map(segment => segment.length).max() else 0.0
+  order: List<Size> = List.filled_by(segments.size, id => id)
+  var index = Index { segments, closeness, min_paths, longest, order }
+  if segments.is_empty() { return index }
+
+  _ = index.add_node(0, segments.size, none)
+  var at = 0
+  while at < index.nodes.size {
+    index.split(at)
+    at += 1
+  }
+
+  for node in reverse 0..index.nodes.size { index.nodes[node].paths = index.paths_in(node) }
+  index
+}
+
+fn Index.add_node(edit self, from: Size, to: Size, parent: Size?) -> Size {
+  first = @segments[@order[from]]
+  var middles = Bounds { low: first.middle(), high: first.middle() }
+  var headings = Bounds { low: first.heading, high: first.heading }
+  for id in @order[from..to] {
+    middles = middles.including(@segments[id].middle())
+    headings = headings.including(@segments[id].heading)
+  }
+
+  @nodes.push(Node { from, to, parent, middles, headings })
+  @nodes.size - 1
+}
+
+// Gives a large node two children, by halving its widest side. That tends to fall in the gap
+// between two lanes, where a median would fall inside one.
+fn Index.split(edit self, at: Size) {
+  Node { from, to, middles, headings, .. } = @nodes[at]
+  if to - from <= leaf_size { return }
+
+  // A change of heading counts for as much as it would move the end of a segment.
+  is_by_heading = (headings.high - headings.low).max_abs_component() * @longest
+    > (middles.high - middles.low).max_abs_component()
+  bounds = if is_by_heading { headings } else { middles }
+  axis = (bounds.high - bounds.low).dominant_axis()
+  halfway = bounds.low.mix(bounds.high, 0.5).component(axis)
+
+  var cut = from
+  for i in from..to {
+    segment = @segments[@order[i]]
+    if (if is_by_heading { segment.heading } else { segment.middle() }).component(axis) < halfway {
+      @order.swap(i, cut)
+      cut += 1
+    }
+  }
+
+  // Segments that are all alike can be divided anywhere.
+  if cut == from or cut == to { cut = (from + to) / 2 }
+  children = (@add_node(from, cut, at), @add_node(cut, to, at))
+  @nodes[at].children = children
+}
+
+fn Index.paths_in(self, at: Size) -> List<Size> {
+  node = @nodes[at]
+  var paths = match node.children {
+    some((left, right)) => @nodes[left].paths + @nodes[right].paths
+    none => @order[node.from..node.to].map(id => @segments[id].path)
+  }
+
+  paths.sort()
+  paths.dedup()
+  paths.truncate(@min_paths)
+  paths
+}
+
+// Whether a neighbor of `segment` could be in the node.
+fn Index.may_hold_neighbor(self, node: Node, segment: Segment) -> Bool {
+  (least, greatest) = node.headings.span(segment.heading)
+  best_cosine = if @closeness.ignore_direction { max(greatest, -least) } else { greatest }
+  if best_cosine < @closeness.cosine { return false }
+
+  // The extra thousandth is for rounding, since Closeness adds these up in another order.
+  reach = ((segment.length + @longest) / 2.0 + @closeness.lengthwise) * 1.001
+  middle = segment.middle()
+  offsets = Bounds { low: node.middles.low - middle, high: node.middles.high - middle }
+  offsets.comes_within(@closeness.sideways, segment.heading.perpendicular())
+    and offsets.comes_within(reach, segment.heading)
+}
+
+// Whether at least `min_paths` different paths, counting its own, run beside the segment.
+pub fn Index.is_busy(self, id: Size) -> Bool {
+  segment = @segments[id]
+  var seen = Set.of([segment.path]), pending: List<Size> = [0]
+  while seen.size < @min_paths {
+    node = @nodes[pending.pop() else return false]
+    if not @may_hold_neighbor(node, segment) or node.paths.all(path => seen.has(path)) { continue }
+
+    if node.children is some((left, right)) {
+      pending.extend([right, left])
+      continue
+    }
+
+    for other in @order[node.from..node.to] {
+      if @closeness.accompanies(@segments[other], segment) { seen.add(@segments[other].path) }
+    }
+  }
+
+  true
+}
+
+// The segments of an index that haven't been taken yet, and how many of them each node has.
+pub type Pool { is_taken: List<Bool>, counts: List<Int> }
+
+pub fn Pool.new(index: Index) -> Pool {
+  Pool {
+    is_taken: List.filled(index.segments.size, false),
+    counts: index.nodes.map(node => node.to - node.from),
+  }
+}
+
+pub fn Pool.has(self, id: Size) -> Bool { not @is_taken[id] }
+
+// Removes and returns the neighbors of segment `id` that `is_wanted` accepts. A segment that has a
+// length is its own neighbor.
+pub fn Pool.take_neighbors(
+  edit self,
+  index: Index,
+  id: Size,
+  is_wanted: fn(Segment) -> Bool,
+) -> List<Size> {
+  segment = index.segments[id]
+  var taken = List<Size>(), pending: List<Size> = [0]
+  while pending.pop() is some(at) {
+    node = index.nodes[at]
+    if @counts[at] == 0 or not index.may_hold_neighbor(node, segment) { continue }
+
+    if node.children is some((left, right)) {
+      pending.extend([right, left])
+      continue
+    }
+
+    for other in index.order[node.from..node.to] {
+      if @has(other)
+          and index.closeness.are_neighbors(index.segments[other], segment)
+          and is_wanted(index.segments[other]) {
+        @remove(index, other, at)
+        taken.push(other)
+      }
+    }
+  }
+
+  taken
+}
+
+fn Pool.remove(edit self, index: Index, id: Size, leaf: Size) {
+  @is_taken[id] = true
+  var node: Size? = leaf
+  while node is some(at) {
+    @counts[at] -= 1
+    node = index.nodes[at].parent
+  }
+}

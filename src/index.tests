@@ -1,0 +1,48 @@
+import random
+import ./plane { point }
+
+// Whole coordinates in a small square make many ties, duplicates and segments of no length.
+fn scatter(seed: Int, path_count: Int) -> List<Segment> {
+  var rng = random.new(seed)
+  side = 1 + rng.below(30)
+  List.filled_by(rng.below(200), index => {
+    start = point(F64(rng.below(side)), F64(rng.below(side)))
+    step = point(F64(rng.below(7) - 3), F64(rng.below(7) - 3))
+    Segment(rng.below(path_count), index, start, start + step)
+  })
+}
+
+fn closeness_for(ignore_direction: Bool) -> Closeness {
+  Closeness { sideways: 2.0, lengthwise: 1.0, cosine: 0.8, ignore_direction }
+}
+
+test "is_busy agrees with comparing every pair" (seed: Int, ignore_direction: Bool, extra: u8) {
+  segments = scatter(seed, 6)
+  closeness = closeness_for(ignore_direction)
+  min_paths = 1 + Int(extra) % 6
+  index = Index(segments, closeness, min_paths)
+
+  for id, segment in segments {
+    company = segments.filter(other => closeness.accompanies(other, segment))
+    paths = Set.of(company.map(other => other.path) + [segment.path])
+    expect index.is_busy(id) == (paths.size >= min_paths)
+  }
+}
+
+test "take_neighbors agrees with comparing every pair" (seed: Int, ignore_direction: Bool) {
+  segments = scatter(seed, 4)
+  closeness = closeness_for(ignore_direction)
+  index = Index(segments, closeness, 3)
+
+  var pool = Pool(index), left = copy segments
+  for id, segment in segments {
+    expected =
+      left.filter(other => other.path != id % 4 and closeness.are_neighbors(other, segment))
+    left.retain(other => not expected.has(other))
+
+    taken = pool.take_neighbors(index, id, other => other.path != id % 4)
+    expect taken.sorted() == expected.map(other => other.index)
+  }
+
+  for id, segment in segments { expect pool.has(id) == left.has(segment) }
+}
