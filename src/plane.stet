@@ -12,3 +12,10 @@ pub fn point(x: F64, y: F64) -> Point { Point { x, y } }
 pub fn distance(a: Point, b: Point) -> F64 { (b - a).length() }
 
 pub fn heading(start: Point, end: Point) -> Heading { (end - start).normalize_or_zero() }
+
+// Whether a move from `start` to `end` heads within 60 degrees of `axis`. This is what it means for
+// a piece to run along a corridor.
+pub fn runs_along(start: Point, end: Point, axis: Heading) -> Bool {
+  progress = (end - start).dot(axis)
+  progress > 0.0 and 2.0 * progress >= distance(start, end)
+}

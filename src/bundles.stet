@@ -1,0 +1,66 @@
+// Groups segments into dense bundles, as DBSCAN does, with two differences. Density counts
+// different paths and not segments. And a bundle keeps to one general direction, or it could creep
+// around a U-turn from neighbor to neighbor, and hold both directions of a road.
+
+import ./index { Index, Pool }
+import ./plane { Heading }
+import ./segments { Closeness, Segment }
+
+// The cosine of 45 degrees. A bundle spreads only from segments that are this close to its axis,
+// but takes in any that run along it. With one limit for both, a flow that heads right at the limit
+// would be shared out at random between two bundles.
+const spreading_cosine = 0.7071
+
+// `members` are positions in the list of segments.
+pub data Bundle { axis: Heading, members: List<Size> }
+
+pub data Grouping { bundles: List<Bundle>, is_busy: List<Bool> }
+
+// The segments have to be listed path by path, and in order within each.
+pub fn group(segments: [Segment], closeness: Closeness, min_paths: Size) -> Grouping {
+  index = Index(segments, closeness, min_paths)
+  is_busy = List.filled_by(segments.size, id => index.is_busy(id))
+
+  var pool = Pool(index), bundles = List<Bundle>()
+  for seed in seeds(segments, is_busy) {
+    if not pool.has(seed) { continue }
+
+    axis = segments[seed].heading
+    var members = List<Size>(), pending: List<Size> = [seed]
+    while pending.pop() is some(id) {
+      for next in pool.take_neighbors(index, id, other => may_join(other, axis, closeness)) {
+        members.push(next)
+        if is_busy[next] and segments[next].heading.dot(axis).abs() >= spreading_cosine {
+          pending.push(next)
+        }
+      }
+    }
+
+    if not members.is_empty() { bundles.push(Bundle { axis, members }) }
+  }
+
+  Grouping { bundles, is_busy }
+}
+
+fn may_join(segment: Segment, axis: Heading, closeness: Closeness) -> Bool {
+  plane.runs_along(segment.start, segment.end, axis)
+    or (closeness.ignore_direction and plane.runs_along(segment.end, segment.start, axis))
+}
+
+// Lists the busy segments, starting with those that are deepest inside a busy stretch of their
+// path. A seed gives its bundle an axis, and one from the middle leaves room to bend at both ends.
+fn seeds(segments: [Segment], is_busy: [Bool]) -> List<Size> {
+  var depths = List<(Size, Int)>(), first = 0
+  while first < segments.size {
+    var end = first
+    while end < segments.size and is_busy[end] and segments[end].path == segments[first].path {
+      end += 1
+    }
+
+    for id in first..end { depths.push((id, min(id - first, end - 1 - id))) }
+    first = max(end, first + 1)
+  }
+
+  depths.sort_by_int(((_, depth)) => -depth)
+  depths.map(((id, _)) => id)
+}

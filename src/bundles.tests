@@ -1,0 +1,37 @@
+import ./plane { Point }
+import ./shapes { arc, segments_of, three_abreast, through }
+
+const close = Closeness { sideways: 10.0, lengthwise: 5.0, cosine: 0.866, ignore_direction: false }
+
+fn sizes(paths: [List<Point>], closeness: Closeness = close) -> List<Int> {
+  group(segments_of(paths), closeness, 3).bundles.map(bundle => bundle.members.size)
+}
+
+test "three paths side by side are one bundle, and a distant one is left out" {
+  expect sizes(three_abreast([(0, 0), (100, 0)]) + [through([(0, 50), (100, 50)])]) == [15]
+}
+
+test "many laps of two paths are no bundle" {
+  expect sizes([arc(100.0, 3600), arc(102.0, 3600)]).is_empty()
+}
+
+test "flows that cross are separate bundles" {
+  expect sizes(three_abreast([(0, 0), (100, 0)]) + three_abreast([(50, -40), (50, 40)])) == [15, 12]
+}
+
+test "the two directions of a road are one bundle only if direction is ignored" {
+  road = three_abreast([(0, 0), (100, 0)]) + three_abreast([(100, 1), (0, 1)])
+  expect sizes(road) == [15, 15]
+  expect sizes(road, Closeness { ..close, ignore_direction: true }) == [30]
+}
+
+test "a bundle doesn't creep around a U-turn" {
+  segments = segments_of([arc(200.0, 180), arc(202.0, 180), arc(204.0, 180)])
+  bundles = group(segments, close, 3).bundles
+  expect bundles.sum(bundle => bundle.members.size) == segments.size
+
+  for bundle in bundles {
+    headings = bundle.members.map(id => segments[id].heading)
+    expect headings.all(a => headings.all(b => a.dot(b) >= -0.5))
+  }
+}

@@ -1,0 +1,35 @@
+// Paths for the tests to share.
+
+import ./pieces
+import ./plane { Point, point }
+import ./segments { Segment }
+
+pub fn through(corners: [(Int, Int)]) -> List<Point> {
+  corners.map(((x, y)) => point(F64(x), F64(y)))
+}
+
+// Three copies of a path, each 2 higher than the last.
+pub fn three_abreast(corners: [(Int, Int)]) -> List<List<Point>> {
+  List.filled_by(3, i => through(corners).map(spot => spot + point(0.0, 2.0 * F64(i))))
+}
+
+// Goes counterclockwise around the origin, from the positive x axis.
+pub fn arc(radius: F64, degrees: Size) -> List<Point> {
+  List.filled_by(degrees + 1, i => {
+    angle = F64(i).to_radians()
+    point(angle.cos(), angle.sin()) * radius
+  })
+}
+
+// Cuts the paths into pieces that suit a radius of 10.
+pub fn segments_of(paths: [List<Point>]) -> List<Segment> {
+  var segments = List<Segment>()
+  for number, path in paths {
+    cut = pieces.cut(path, 2.5, 20.0, 100_000) else panic("there's room")
+    for index, piece in cut {
+      segments.push(Segment(number, index, piece.start, piece.end))
+    }
+  }
+
+  segments
+}
