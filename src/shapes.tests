@@ -33,3 +33,7 @@ pub fn segments_of(paths: [List<Point>]) -> List<Segment> {
 
   segments
 }
+
+pub fn rounded(line: [Point]) -> List<(F64, F64)> {
+  line.map(spot => (spot.x.round_to(6), spot.y.round_to(6)))
+}

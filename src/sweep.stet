@@ -1,0 +1,120 @@
+// Sweeps along a bundle, one thin slice at a time, to find where its paths really run together.
+//
+// In each slice, the segments fall into lanes, with gaps between them. A lane that has enough
+// different paths continues a strand from the slice before. A strand ends where it thins out, forks
+// or meets another, so that no center line averages two branches.
+
+import ./bundles { Bundle }
+import ./lanes { Lane, Section, Track }
+import ./plane { Heading, Point }
+import ./segments { Segment }
+import ./turns
+
+// A candidate for a corridor. `members` are the segments whose middles are in it.
+pub data Strand {
+  axis: Heading,
+  members: List<Size>,
+  center_line: List<Point>,
+  width: F64,
+  max_width: F64,
+}
+
+// A strand that the sweep is still adding to, with a section for each slice.
+data Draft { members: List<Size> = [], sections: List<Section> = [] }
+
+pub fn strands(segments: [Segment], bundle: Bundle, radius: F64, min_paths: Size) -> List<Strand> {
+  frame = Frame { origin: segments[bundle.members[0]].start, axis: bundle.axis }
+  thickness = radius / 2.0
+
+  var waiting = bundle.members.map(id => frame.track(id, segments[id]))
+  waiting.sort_by(track => -track.start.x)
+
+  var drafts = List<Draft>(), active = List<Track>(), slice = 0
+  while not (waiting.is_empty() and active.is_empty()) {
+    if active.is_empty() {
+      slice = slice_at(waiting[waiting.size - 1].start.x, thickness)
+    }
+
+    while waiting.last() is some(next) and slice_at(next.start.x, thickness) <= slice {
+      active.push(waiting.remove(waiting.size - 1))
+    }
+
+    var found = lanes.divide(active, F64(slice) * thickness, F64(slice + 1) * thickness, radius)
+    follow(edit found, edit drafts, min_paths)
+
+    // A track that ends where the next one starts shares a slice with it, so a path is never
+    // dropped from one slice to the next.
+    active = []
+    for lane in found {
+      for track in lane.tracks {
+        if track.strand is some(strand) and slice_at(track.middle_x(), thickness) == slice {
+          drafts[strand].members.push(track.id)
+        }
+
+        if slice_at(track.end.x, thickness) > slice { active.push(track) }
+      }
+    }
+
+    slice += 1
+  }
+
+  drafts.map(draft => draft.finish(frame, radius))
+}
+
+fn slice_at(x: F64, thickness: F64) -> Int {
+  (x / thickness).floor().to_int() else panic("a bundle is only as long as its segments")
+}
+
+// Adds each busy lane to a strand, and marks every track with the strand that it's now in, if any.
+fn follow(edit found: [Lane], edit drafts: List<Draft>, min_paths: Size) {
+  is_busy = found.map(lane => lane.path_count() >= min_paths)
+  sources = found.map(lane => Set.of(lane.tracks.filter_map(track => track.strand)).keys())
+
+  var branch_counts = Map<Size, Int>()
+  for i, strands in sources {
+    if is_busy[i] {
+      for strand in strands { branch_counts.increment(strand) }
+    }
+  }
+
+  for i, edit lane in found {
+    var strand: Size? = none
+    if is_busy[i] {
+      at = if sources[i] is [only] and branch_counts.get(only) == 1 { only } else { drafts.size }
+      if at == drafts.size { drafts.push(Draft {}) }
+      drafts[at].sections.push(lane.section())
+      strand = at
+    }
+
+    for edit track in lane.tracks { track.strand = strand }
+  }
+}
+
+fn Draft.finish(self, frame: Frame, radius: F64) -> Strand {
+  var line: List<Point> = [@sections[0].entry]
+  for section in @sections { line.push(section.center) }
+  line.push(@sections[@sections.size - 1].exit)
+
+  widths = @sections.map(section => section.width).sorted_by(width => width)
+  Strand {
+    axis: frame.axis,
+    members: @members,
+    center_line: turns.find(line, radius / 20.0).map(at => frame.to_plane(line[at])),
+    width: widths[widths.size / 2],
+    max_width: widths[widths.size - 1],
+  }
+}
+
+// A bundle's own coordinates, in which x runs along its axis.
+data Frame { origin: Point, axis: Heading }
+
+fn Frame.turn(self, step: Point) -> Point { plane.point(@axis.dot(step), @axis.cross(step)) }
+
+fn Frame.to_plane(self, spot: Point) -> Point { @origin + spot.rotate(@axis) }
+
+fn Frame.track(self, id: Size, segment: Segment) -> Track {
+  (start, end) = (@turn(segment.start - @origin), @turn(segment.end - @origin))
+  heading = @turn(segment.heading)
+  if heading.x > 0.0 { return Track { id, path: segment.path, start, end, heading } }
+  Track { id, path: segment.path, start: end, end: start, heading: -heading }
+}
