@@ -43,8 +43,7 @@ pub fn group(segments: [Segment], closeness: Closeness, min_paths: Size) -> Grou
 }
 
 fn may_join(segment: Segment, axis: Heading, closeness: Closeness) -> Bool {
-  plane.runs_along(segment.start, segment.end, axis)
-    or (closeness.ignore_direction and plane.runs_along(segment.end, segment.start, axis))
+  plane.may_join(segment.start, segment.end, axis, closeness.ignore_direction)
 }
 
 // Lists the busy segments, starting with those that are deepest inside a busy stretch of their

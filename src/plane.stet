@@ -19,3 +19,8 @@ pub fn runs_along(start: Point, end: Point, axis: Heading) -> Bool {
   progress = (end - start).dot(axis)
   progress > 0.0 and 2.0 * progress >= distance(start, end)
 }
+
+// Whether a move from `start` to `end` may be part of a corridor that runs along `axis`.
+pub fn may_join(start: Point, end: Point, axis: Heading, ignore_direction: Bool) -> Bool {
+  runs_along(start, end, axis) or (ignore_direction and runs_along(end, start, axis))
+}

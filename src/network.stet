@@ -1,0 +1,183 @@
+// Decides which strands become corridors. The searches that propose them are only tested, so the
+// rules about paths and directions are applied here, where they're proved.
+
+import ./pieces { Piece }
+import ./plane { Heading, Point }
+import ./sweep { Strand }
+
+pub data Corridor {
+  // Runs the way that the corridor's paths travel.
+  center_line: List<Point>,
+  // The median and the greatest distance across, between the outermost pieces.
+  width: F64,
+  max_width: F64,
+  // A vector of length 1. Each of the corridor's pieces heads within 60 degrees of it, or of its
+  // opposite if direction is ignored.
+  direction: Heading,
+  // The paths that use the corridor, by their positions in the input, in increasing order.
+  paths: List<Size>,
+}
+
+pub fn Corridor.length(self) -> F64 {
+  var total = 0.0
+  for i in 1..@center_line.size {
+    total += plane.distance(@center_line[i - 1], @center_line[i])
+  }
+
+  total
+}
+
+// The number of the corridor or strand that each piece of a path is in, if any.
+pub type Labels = List<Size?>
+
+// `labels` has a list for each path.
+pub data Network { corridors: List<Corridor>, labels: List<Labels> }
+
+// Whether `users` lists just the paths that have a piece with this label, and each of them once.
+pub spec fn are_users(users: [Size], labels: [Labels], label: Int) -> Bool {
+  (every i in 1..users.size { users[i - 1] < users[i] })
+    and (every path in users { path < labels.size and has_label(labels[path], label) })
+    and (every path, own in labels {
+      if has_label(own, label) { users.has(path) }
+    })
+}
+
+pub spec fn has_label(labels: [Size?], label: Int) -> Bool {
+  any own in labels { own is some(number) and number == label }
+}
+
+// Whether each piece that has a label runs along the corridor that it names.
+pub spec fn keep_direction(
+  pieces: [Piece],
+  labels: [Size?],
+  corridors: [Corridor],
+  ignore_direction: Bool,
+) -> Bool {
+  labels.size == pieces.size and every i, label in labels {
+    if label is some(number) {
+      number < corridors.size
+        and plane.may_join(
+          pieces[i].start,
+          pieces[i].end,
+          corridors[number].direction,
+          ignore_direction,
+        )
+    }
+  }
+}
+
+// `proposed` has a strand's number for each piece that's in one. The corridors keep the strands'
+// order.
+pub fn admit(
+  pieces: [List<Piece>],
+  proposed: [Labels],
+  strands: [Strand],
+  min_paths: Size,
+  ignore_direction: Bool,
+) -> Network {
+  claim result.labels.size == pieces.size
+  claim every number, corridor in result.corridors {
+    corridor.paths.size >= min_paths and are_users(corridor.paths, result.labels, number)
+  }
+
+  claim every path, own in pieces {
+    keep_direction(own, result.labels[path], result.corridors, ignore_direction)
+  }
+
+  aligned = List.filled_by(
+    pieces.size,
+    path => without_strays(pieces[path], proposed[path], strands, ignore_direction),
+  )
+  users = users_of(aligned, strands.size)
+
+  var corridors = List<Corridor>(), numbers = List<Size?>()
+  spec var origins = List<Int>()
+  for at, strand in strands {
+    invariant numbers.size == at and origins.size == corridors.size
+    invariant every i, number in numbers {
+      if number is some(n) { n < origins.size and origins[n] == i }
+    }
+
+    invariant every n, origin in origins {
+      0 <= origin < at
+        and (numbers[origin] is some(number) and number == n)
+        and corridors[n].paths == users[origin]
+        and users[origin].size >= min_paths
+        and identical(corridors[n].direction, strands[origin].axis)
+    }
+
+    if users[at].size < min_paths {
+      numbers.push(none)
+      continue
+    }
+
+    Strand { center_line, width, max_width, axis, .. } = strand
+    numbers.push(corridors.size)
+    corridors.push(Corridor { center_line, width, max_width, direction: axis, paths: users[at] })
+    spec origins = origins + [at]
+  }
+
+  Network { corridors, labels: aligned.map(own => renumbered(own, numbers)) }
+}
+
+// Drops the label of any piece that doesn't run along its strand.
+fn without_strays(
+  pieces: [Piece],
+  labels: [Size?],
+  strands: [Strand],
+  ignore_direction: Bool,
+) -> Labels {
+  claim result.size == pieces.size
+  claim every i, label in result {
+    if label is some(at) {
+      at < strands.size
+        and plane.may_join(pieces[i].start, pieces[i].end, strands[at].axis, ignore_direction)
+    }
+  }
+
+  List.filled_by(pieces.size, i => {
+    at = try labels[i]
+    if plane.may_join(pieces[i].start, pieces[i].end, strands[at].axis, ignore_direction) {
+      at
+    } else {
+      none
+    }
+  })
+}
+
+fn users_of(labels: [Labels], count: Size) -> List<List<Size>> {
+  claim result.size == count
+  claim every label, users in result { are_users(users, labels, label) }
+
+  var users = List.filled(count, List<Size>())
+  for path, own in labels {
+    invariant users.size == count
+    invariant every label, so_far in users { are_users(so_far, labels[..path], label) }
+
+    add_user(edit users, path, own)
+  }
+
+  users
+}
+
+fn add_user(edit users: [List<Size>], path: Size, labels: [Size?]) {
+  proved require every own in users {
+    every user in own { user < path }
+  }
+
+  claim every label, own in users {
+    own == if has_label(labels, label) { (old users)[label] + [path] } else { (old users)[label] }
+  }
+
+  for i, label in labels {
+    invariant every n, own in users {
+      own == if has_label(labels[..i], n) { (old users)[n] + [path] } else { (old users)[n] }
+    }
+
+    if label is some(at) and users[at].last() != path { users[at].push(path) }
+  }
+}
+
+fn renumbered(labels: [Size?], numbers: [Size?]) -> Labels {
+  labels.map(label => numbers[try label])
+}
