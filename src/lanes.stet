@@ -1,5 +1,6 @@
 // Divides one slice of a bundle into lanes, and measures them. Here x runs along the bundle's axis.
 
+import math
 import ./plane { Heading, Point, point }
 
 // Segment number `id`, turned if need be so that it heads toward greater x.
@@ -17,11 +18,6 @@ pub fn Track.middle_x(self) -> F64 { (@start.x + @end.x) / 2.0 }
 
 // The y of the track's line at `x`, which may be past its ends.
 fn Track.offset_at(self, x: F64) -> F64 { @start.y + (x - @start.x) * @heading.y / @heading.x }
-
-// The point of the track that's nearest to `x`.
-fn Track.point_near(self, x: F64) -> Point {
-  if x <= @start.x { @start } else if x >= @end.x { @end } else { point(x, @offset_at(x)) }
-}
 
 // Tracks that run together between x = `from` and x = `to`, in order of their offsets.
 pub data Lane { from: F64, to: F64, tracks: List<Track> }
@@ -47,37 +43,38 @@ fn gap(a: Track, b: Track, x: F64) -> F64 {
 
 pub fn Lane.path_count(self) -> Int { Set.of(@tracks.map(track => track.path)).size }
 
-// Where a lane's paths enter its slice, pass through it and leave it, on average.
-pub data Section { entry: Point, center: Point, exit: Point, width: F64 }
+// The part of a center line that's in one slice.
+pub data Section { entry: Point, exit: Point, width: F64 }
 
-// One path's part of a lane.
-data Passage { entry: Point, exit: Point, total: Point = Point.zero(), count: Int = 0 }
+// One path's part of a lane: the range of x that it covers, and its tracks' offsets.
+data Passage { from: F64, to: F64, total_offset: F64 = 0.0, count: Int = 0 }
 
-// Each path counts once, so that one with many laps can't drag the center toward itself.
-pub fn Lane.section(self) -> Section {
-  var passages = Map<Size, Passage>(), flow = Point.zero()
+// The lane has to have at least `min_paths` paths. Each of them counts once, so that one with many
+// laps can't drag the center toward itself.
+pub fn Lane.section(self, min_paths: Size) -> Section {
+  x = (@from + @to) / 2.0
+  var by_path = Map<Size, Passage>(), flow = Point.zero()
   for track in @tracks {
-    (entry, exit) = (track.point_near(@from), track.point_near(@to))
-    edit passage = passages.get_or_insert(track.path, Passage { entry, exit })
-    if entry.x < passage.entry.x { passage.entry = entry }
-    if exit.x > passage.exit.x { passage.exit = exit }
-    passage.total += entry.mix(exit, 0.5)
+    edit passage = by_path.get_or_insert(track.path, Passage { from: @to, to: @from })
+    passage.from = min(passage.from, max(track.start.x, @from))
+    passage.to = max(passage.to, min(track.end.x, @to))
+    passage.total_offset += track.offset_at(x)
     passage.count += 1
     flow += track.heading
   }
 
-  x = (@from + @to) / 2.0
+  // The section starts once enough paths have arrived, and stops when too few are left.
+  passages = by_path.values()
+  from = passages.map(passage => passage.from).sorted_by(start => start)[min_paths - 1]
+  to = max(from, passages.map(passage => passage.to).sorted_by(end => -end)[min_paths - 1])
+
+  y = math.sum_of(passages, passage => passage.total_offset / F64(passage.count))
+    / F64(passages.size)
+  slope = flow.y / flow.x
   spread = @tracks[@tracks.size - 1].offset_at(x) - @tracks[0].offset_at(x)
   Section {
-    entry: mean(passages, passage => passage.entry),
-    center: mean(passages, passage => passage.total / F64(passage.count)),
-    exit: mean(passages, passage => passage.exit),
+    entry: point(from, y + (from - x) * slope),
+    exit: point(to, y + (to - x) * slope),
     width: spread * flow.x / flow.length(),
   }
-}
-
-fn mean(passages: Map<Size, Passage>, spot_of: fn(Passage) -> Point) -> Point {
-  var total = Point.zero()
-  for _, passage in passages { total += spot_of(passage) }
-  total / F64(passages.size)
 }

@@ -82,7 +82,7 @@ fn follow(edit found: [Lane], edit drafts: List<Draft>, min_paths: Size) {
     if is_busy[i] {
       at = if sources[i] is [only] and branch_counts.get(only) == 1 { only } else { drafts.size }
       if at == drafts.size { drafts.push(Draft {}) }
-      drafts[at].sections.push(lane.section())
+      drafts[at].sections.push(lane.section(min_paths))
       strand = at
     }
 
@@ -92,7 +92,7 @@ fn follow(edit found: [Lane], edit drafts: List<Draft>, min_paths: Size) {
 
 fn Draft.finish(self, frame: Frame, radius: F64) -> Strand {
   var line: List<Point> = [@sections[0].entry]
-  for section in @sections { line.push(section.center) }
+  for section in @sections { line.push(section.entry.mix(section.exit, 0.5)) }
   line.push(@sections[@sections.size - 1].exit)
 
   widths = @sections.map(section => section.width).sorted_by(width => width)

@@ -28,7 +28,7 @@ test "the center line follows a bend" {
 test "a strand stops where too few paths are left" {
   paths = [[(0, 0), (300, 0)], [(0, 2), (300, 2)], [(101, 4), (199, 4)]].map(pair => through(pair))
   [strand] = sweep_east(paths) else panic("expected one strand")
-  expect strand.center_line.all(spot => 100.0 <= spot.x <= 200.0)
+  expect rounded(strand.center_line) == [(101.0, 2.0), (199.0, 2.0)]
 }
 
 test "a fork ends the trunk and starts two branches" {
