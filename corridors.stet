@@ -1,3 +1,120 @@
-// Finds the corridors that many paths share.
+// Finds the corridors that many paths share, and retells each path in terms of them.
+//
+//     found = corridors.find(paths, Options { radius: 10.0, min_paths: 3 })
+//     for journey in found.journeys { Console.print("{journey}") }  // solo, corridor 0, solo
 
 pub module
+
+import ./src/journeys
+import ./src/network
+import ./src/options as choices
+import ./src/pieces as cutting
+import ./src/plane
+import ./src/search
+
+// A point on a plane, with fields `x` and `y`. It's a `vectors.Vec2<F64>`.
+pub type Point = plane.Point
+pub type Options = choices.Options
+pub type Problem = choices.Problem
+pub type Location = choices.Location
+pub type Corridor = network.Corridor
+pub type Journey = journeys.Journey
+pub type Leg = journeys.Leg
+pub type Piece = cutting.Piece
+
+// The corridors that have the most paths come first. There's a journey for each path, in their
+// order.
+pub data Findings { corridors: List<Corridor>, journeys: List<Journey> }
+
+// Each path lists its points in the order that they were visited.
+pub fn find(paths: [List<Point>], options: Options) -> Findings fails Problem {
+  claim if succeeds { result.journeys.size == paths.size }
+  claim if succeeds {
+    every i, path in paths { covers(result.journeys[i], path) }
+  }
+
+  claim if succeeds {
+    every number, corridor in result.corridors {
+      corridor.paths.size >= options.min_paths
+        and lists_its_users(corridor, number, result.journeys)
+    }
+  }
+
+  claim if succeeds {
+    every journey in result.journeys {
+      every leg in journey.legs {
+        keeps_direction(leg, journey.pieces, result.corridors, options)
+      }
+    }
+  }
+
+  choices.check(options, paths)
+  pieces = cut_all(paths, options)
+  proposal = search.propose(pieces, choices.closeness(options), options.min_paths)
+  found = network.admit(
+    pieces, proposal.labels, proposal.strands, options.min_paths, options.ignore_direction,
+  )
+
+  retold = List.filled_by(paths.size, path => {
+    Journey {
+      pieces: pieces[path],
+      legs: journeys.legs_of(pieces[path], found.labels[path], found.corridors),
+    }
+  })
+
+  Findings { corridors: found.corridors, journeys: retold }
+}
+
+fn cut_all(paths: [List<Point>], options: Options) -> List<List<Piece>> fails Problem {
+  claim if succeeds {
+    result.size == paths.size
+      and every i, path in paths { cutting.lead_to(result[i], path, path.size - 1) }
+  }
+
+  var pieces = List<List<Piece>>(), room = options.max_pieces
+  for number, path in paths {
+    own = cutting.cut(path, choices.turn_tolerance(options), choices.longest_piece(options), room)
+      else fail :too_many_pieces(number)
+    room -= own.size
+    pieces.push(own)
+  }
+
+  pieces
+}
+
+// The pieces lead from the path's first point to its last, and the legs share them out.
+spec fn covers(journey: Journey, path: [Point]) -> Bool {
+  cutting.lead_to(journey.pieces, path, path.size - 1)
+    and journeys.share_out(journey.legs, journey.pieces, journey.pieces.size)
+    and journeys.are_distinct(journey.legs)
+}
+
+// The corridor lists each path whose journey goes through it once, and lists no other.
+spec fn lists_its_users(corridor: Corridor, number: Int, retold: [Journey]) -> Bool {
+  (every i in 1..corridor.paths.size { corridor.paths[i - 1] < corridor.paths[i] })
+    and (every path in corridor.paths { path < retold.size })
+    and every path, journey in retold {
+      corridor.paths.has(path) == journeys.visits(journey.legs, number)
+    }
+}
+
+// Each piece of a leg in a corridor runs along it. It may run backward only if direction is
+// ignored, and then the leg says so.
+spec fn keeps_direction(
+  leg: Leg,
+  pieces: [Piece],
+  corridors: [Corridor],
+  options: Options,
+) -> Bool {
+  number = leg.corridor else return not leg.is_reversed
+  number < corridors.size
+    and leg.end_piece <= pieces.size
+    and (options.ignore_direction or not leg.is_reversed)
+    and every i in leg.first_piece..leg.end_piece {
+      if leg.is_reversed {
+        plane.runs_along(pieces[i].end, pieces[i].start, corridors[number].direction)
+      } else {
+        plane.runs_along(pieces[i].start, pieces[i].end, corridors[number].direction)
+      }
+    }
+}

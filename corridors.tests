@@ -1,0 +1,91 @@
+import ./src/plane { point }
+import ./src/shapes { arc, rounded, three_abreast, through }
+
+const usual = Options { radius: 10.0 }
+
+fn stories(found: Findings) -> List<Text> { found.journeys.map(journey => "{journey}") }
+
+test "paths that differ overall share a corridor in the middle" {
+  found = find(
+    [
+      through([(0, 90), (100, 0), (300, 0), (400, 90)]),
+      through([(100, -200), (100, 3), (300, 3), (300, 200)]),
+      through([(-300, 6), (700, 6)]),
+      through([(0, 500), (400, 500)]),
+    ],
+    usual,
+  )
+
+  expect stories(found) == List<Text>.filled(3, "solo, corridor 0, solo") + ["solo"]
+  expect found.corridors.size == 1 and found.corridors[0].paths == [0, 1, 2]
+  expect rounded(found.corridors[0].center_line) == [(100.0, 3.0), (300.0, 3.0)]
+  expect found.corridors[0].width == 6.0
+  expect found.journeys[2].legs.map(leg => leg.to.round_to(6)) == [0.4, 0.6, 1.0]
+}
+
+test "one path looping around can't make a corridor, or make up the numbers" {
+  expect find([arc(100.0, 3600)], Options { ..usual, min_paths: 2 }).corridors.is_empty()
+  expect find([arc(100.0, 3600), arc(102.0, 360)], usual).corridors.is_empty()
+  expect not find([arc(100.0, 3600), arc(102.0, 360), arc(104.0, 360)], usual).corridors.is_empty()
+}
+
+test "opposite directions are kept apart unless direction is ignored" {
+  road = three_abreast([(0, 0), (100, 0)]) + three_abreast([(100, 1), (0, 1)])
+  apart = find(road, usual)
+  expect apart.corridors.map(corridor => rounded(corridor.center_line))
+    == [[(0.0, 2.0), (100.0, 2.0)], [(100.0, 3.0), (0.0, 3.0)]]
+
+  together = find(road, Options { ..usual, ignore_direction: true })
+  expect stories(together)
+    == List<Text>.filled(3, "corridor 0") + List<Text>.filled(3, "corridor 0 reversed")
+  expect together.corridors[0].width == 5.0
+}
+
+test "opposite directions don't add up to a corridor" {
+  expect find(
+    three_abreast([(0, 0), (100, 0)])[..2] + [through([(100, 1), (0, 1)])],
+    usual,
+  ).corridors.is_empty()
+}
+
+test "going out and back uses two corridors, or one twice" {
+  paths = three_abreast([(0, 0), (100, 0), (0, 0)])
+  expect stories(find(paths, usual))[0] == "corridor 0, corridor 1"
+  expect stories(find(paths, Options {
+    ..usual,
+    ignore_direction: true,
+  }))[0] is "corridor 0, corridor 0 reversed" | "corridor 0 reversed, corridor 0"
+}
+
+test "the corridor with the most paths comes first" {
+  paths = three_abreast([(0, 0), (900, 0)])
+    + three_abreast([(0, 90), (50, 90)])
+    + [through([(0, 96), (50, 96)])]
+  expect find(paths, usual).corridors.map(corridor => corridor.paths) == [[3, 4, 5, 6], [0, 1, 2]]
+}
+
+test "paths that go nowhere have journeys too" {
+  expect find([], usual).journeys.is_empty()
+  still = through([(1, 1), (1, 1)])
+  expect stories(find([[], through([(1, 1)]), still, still, still], usual))
+    == ["", "", "solo", "solo", "solo"]
+}
+
+test "options that make no sense are refused" {
+  expect find([], Options { radius: each(0.0, -1.0, 1e-101, 1e101, F64.nan()) }) fails :bad_radius
+  expect find([], Options { ..usual, min_paths: each(1, -1) }) fails :bad_min_paths
+  expect find([], Options { ..usual, max_angle: each(0.0, 90.0, F64.nan()) }) fails :bad_max_angle
+  expect find([], Options { ..usual, tolerance: each(-1.0, F64.nan()) }) fails :bad_tolerance
+}
+
+test "a point that can't be measured is refused by its place" {
+  bad = each(F64.nan(), F64.infinity(), -1e101)
+  path = [point(0.0, 0.0), point(1.0, 1.0), each(point(bad, 0.0), point(0.0, bad))]
+  expect find([[], copy path[..]], usual) fails :bad_point(Location { path: 1, index: 2 })
+}
+
+test "max_pieces counts the pieces of all paths" {
+  paths = three_abreast([(0, 0), (100, 0)])
+  expect find(paths, Options { ..usual, max_pieces: 15 }).corridors.size == 1
+  expect find(paths, Options { ..usual, max_pieces: 14 }) fails :too_many_pieces(2)
+}

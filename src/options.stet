@@ -1,0 +1,79 @@
+// The user's choices, and the checks on them and on the paths.
+
+import ./plane { Point }
+import ./segments { Closeness }
+
+// Distances are squared along the way, and these keep the squares inside an F64's range.
+const largest_distance = 1e100
+const smallest_radius = 1e-100
+
+// Distances are in the same units as the points.
+pub data Options {
+  // How far apart two paths may be sideways, and still be traveling together.
+  radius: F64,
+  // How many different paths a corridor needs.
+  min_paths: Int = 3,
+  // How far apart two pieces' headings may be, in degrees.
+  max_angle: F64 = 30.0,
+  // How far simplifying may move a path. If it's none, that's a quarter of the radius.
+  tolerance: F64? = none,
+  // Whether paths that go opposite ways can share a corridor.
+  ignore_direction: Bool = false,
+  // Keeps a stray point, or a radius in the wrong units, from filling the memory.
+  max_pieces: Size = 10_000_000,
+}
+
+pub type Problem =
+  | bad_radius
+  | bad_min_paths
+  | bad_max_angle
+  | bad_tolerance
+  | bad_point(Location)
+  | too_many_pieces(Size)
+
+pub data Location { path: Size, index: Size }
+
+pub Problem is Shown {
+  fn text(self) -> Text {
+    match self {
+      :bad_radius => "radius has to be from 1e-100 to 1e100"
+      :bad_min_paths => "min_paths has to be at least 2"
+      :bad_max_angle => "max_angle has to be over 0 and under 90 degrees"
+      :bad_tolerance => "tolerance has to be from 0 to 1e100"
+      :bad_point(at) => "point {at.index} of path {at.path} needs coordinates from -1e100 to 1e100"
+      :too_many_pieces(path) => "path {path} takes the number of pieces over max_pieces: look for a stray point, or raise radius or max_pieces"
+    }
+  }
+}
+
+// Each test is written so that a NaN fails it.
+pub fn check(options: Options, paths: [List<Point>]) fails Problem {
+  if not (smallest_radius <= options.radius <= largest_distance) { fail :bad_radius }
+  if options.min_paths < 2 { fail :bad_min_paths }
+  if not (0.0 < options.max_angle < 90.0) { fail :bad_max_angle }
+  if not (0.0 <= turn_tolerance(options) <= largest_distance) { fail :bad_tolerance }
+
+  for path, points in paths {
+    if points.find_where(spot => not is_measurable(spot)) is some(index) {
+      fail :bad_point(Location { path, index })
+    }
+  }
+}
+
+fn is_measurable(spot: Point) -> Bool {
+  spot.x.abs() <= largest_distance and spot.y.abs() <= largest_distance
+}
+
+pub fn turn_tolerance(options: Options) -> F64 { options.tolerance else (options.radius / 4.0) }
+
+// This is also how finely a journey is told, since a piece is never partly in a corridor.
+pub fn longest_piece(options: Options) -> F64 { 2.0 * options.radius }
+
+pub fn closeness(options: Options) -> Closeness {
+  Closeness {
+    sideways: options.radius,
+    lengthwise: options.radius / 2.0,
+    cosine: options.max_angle.to_radians().cos(),
+    ignore_direction: options.ignore_direction,
+  }
+}
