@@ -1,3 +1,4 @@
+import random
 import ./src/plane { point }
 import ./src/shapes { arc, rounded, three_abreast, through }
 
@@ -88,4 +89,21 @@ test "max_pieces counts the pieces of all paths" {
   paths = three_abreast([(0, 0), (100, 0)])
   expect find(paths, Options { ..usual, max_pieces: 15 }).corridors.size == 1
   expect find(paths, Options { ..usual, max_pieces: 14 }) fails :too_many_pieces(2)
+}
+
+test "a shared ring is several corridors in a row, with nothing solo between them" {
+  found = find([arc(100.0, 360), arc(104.0, 360), arc(108.0, 360)], usual)
+  expect 3 <= found.corridors.size <= 6
+  expect found.journeys.all(journey => journey.legs.all(leg => leg.corridor is not none))
+}
+
+test "noisy fixes don't break up a shared road" {
+  var rng = random.new(each(0..10))
+  paths = List.filled_by(6, lane => {
+    List.filled_by(200, i => point(3.0 * F64(i) + rng.normal(), F64(lane) + rng.normal()))
+  })
+
+  found = find(paths, usual)
+  expect stories(found) == List<Text>.filled(6, "corridor 0")
+  expect found.corridors[0].center_line.all(spot => spot.y.is_near(2.5, 2.5))
 }

@@ -4,7 +4,7 @@
 
 import ./index { Index, Pool }
 import ./plane { Heading }
-import ./segments { Closeness, Segment }
+import ./segments { Closeness, Segment, is_joined }
 
 // The cosine of 45 degrees. A bundle spreads only from segments that are this close to its axis,
 // but takes in any that run along it. With one limit for both, a flow that heads right at the limit
@@ -22,17 +22,25 @@ pub fn group(segments: [Segment], closeness: Closeness, min_paths: Size) -> Grou
   is_busy = List.filled_by(segments.size, id => index.is_busy(id))
 
   var pool = Pool(index), bundles = List<Bundle>()
+  var has_spread = List.filled(segments.size, false)
   for seed in seeds(segments, is_busy) {
     if not pool.has(seed) { continue }
 
     axis = segments[seed].heading
     var members = List<Size>(), pending: List<Size> = [seed]
     while pending.pop() is some(id) {
-      for next in pool.take_neighbors(index, id, other => may_join(other, axis, closeness)) {
-        members.push(next)
-        if is_busy[next] and segments[next].heading.dot(axis).abs() >= spreading_cosine {
-          pending.push(next)
-        }
+      if replace(edit has_spread[id], true) { continue }
+      var reached = pool.take_neighbors(index, id, other => may_join(other, axis, closeness))
+      members.extend(reached)
+
+      // A bundle also follows its own paths. Simplifying turns a smooth bend into corners, which
+      // can be too sharp for the pieces on either side to be neighbors.
+      if is_joined(segments, id) and pool.has(id - 1) { reached.push(id - 1) }
+      if is_joined(segments, id + 1) and pool.has(id + 1) { reached.push(id + 1) }
+
+      for next in reached {
+        cosine = closeness.alignment(segments[next].heading, axis)
+        if is_busy[next] and cosine >= spreading_cosine { pending.push(next) }
       }
     }
 

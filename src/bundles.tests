@@ -35,3 +35,8 @@ test "a bundle doesn't creep around a U-turn" {
     expect headings.all(a => headings.all(b => a.dot(b) >= -0.5))
   }
 }
+
+test "the search ends even if no segment is its own neighbor" {
+  impossible = Closeness { ..close, cosine: 1.1 }
+  expect group(segments_of(three_abreast([(0, 0), (100, 0)])), impossible, 1).bundles.is_empty()
+}

@@ -44,7 +44,9 @@ fn gap(a: Track, b: Track, x: F64) -> F64 {
 pub fn Lane.path_count(self) -> Int { Set.of(@tracks.map(track => track.path)).size }
 
 // The part of a center line that's in one slice.
-pub data Section { entry: Point, exit: Point, width: F64 }
+pub data Section { entry: Point, exit: Point, width: F64, path_count: Size }
+
+pub fn Section.middle(self) -> Point { @entry.mix(@exit, 0.5) }
 
 // One path's part of a lane: the range of x that it covers, and its tracks' offsets.
 data Passage { from: F64, to: F64, total_offset: F64 = 0.0, count: Int = 0 }
@@ -76,5 +78,6 @@ pub fn Lane.section(self, min_paths: Size) -> Section {
     entry: point(from, y + (from - x) * slope),
     exit: point(to, y + (to - x) * slope),
     width: spread * flow.x / flow.length(),
+    path_count: passages.size,
   }
 }

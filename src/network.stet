@@ -18,14 +18,7 @@ pub data Corridor {
   paths: List<Size>,
 }
 
-pub fn Corridor.length(self) -> F64 {
-  var total = 0.0
-  for i in 1..@center_line.size {
-    total += plane.distance(@center_line[i - 1], @center_line[i])
-  }
-
-  total
-}
+pub fn Corridor.length(self) -> F64 { plane.line_length(@center_line) }
 
 // The number of the corridor or strand that each piece of a path is in, if any.
 pub type Labels = List<Size?>

@@ -15,7 +15,7 @@ pub data Options {
   min_paths: Int = 3,
   // How far apart two pieces' headings may be, in degrees.
   max_angle: F64 = 30.0,
-  // How far simplifying may move a path. If it's none, that's a quarter of the radius.
+  // How far simplifying may move a path. If it's none, that's half the radius.
   tolerance: F64? = none,
   // Whether paths that go opposite ways can share a corridor.
   ignore_direction: Bool = false,
@@ -64,7 +64,7 @@ fn is_measurable(spot: Point) -> Bool {
   spot.x.abs() <= largest_distance and spot.y.abs() <= largest_distance
 }
 
-pub fn turn_tolerance(options: Options) -> F64 { options.tolerance else (options.radius / 4.0) }
+pub fn turn_tolerance(options: Options) -> F64 { options.tolerance else (options.radius / 2.0) }
 
 // This is also how finely a journey is told, since a piece is never partly in a corridor.
 pub fn longest_piece(options: Options) -> F64 { 2.0 * options.radius }

@@ -11,6 +11,12 @@ pub fn point(x: F64, y: F64) -> Point { Point { x, y } }
 
 pub fn distance(a: Point, b: Point) -> F64 { (b - a).length() }
 
+pub fn line_length(line: [Point]) -> F64 {
+  var total = 0.0
+  for i in 1..line.size { total += distance(line[i - 1], line[i]) }
+  total
+}
+
 pub fn heading(start: Point, end: Point) -> Heading { (end - start).normalize_or_zero() }
 
 // Whether a move from `start` to `end` heads within 60 degrees of `axis`. This is what it means for

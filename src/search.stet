@@ -5,6 +5,7 @@ import ./network { Labels }
 import ./pieces { Piece }
 import ./segments { Closeness, Segment }
 import ./sweep { Strand }
+import ./tidy
 
 // The strands that have the most paths come first. `labels` has a list for each path.
 pub data Proposal { strands: List<Strand>, labels: List<Labels> }
@@ -19,12 +20,18 @@ pub fn propose(pieces: [List<Piece>], closeness: Closeness, min_paths: Size) -> 
   var strands = grouping.bundles.flat_map(
     bundle => sweep.strands(segments, bundle, closeness.sideways, min_paths)
   )
-  strands.sort_by_int(strand => -Set.of(strand.members.map(id => segments[id].path)).size)
+  strands.retain(strand => path_count(strand, segments) >= min_paths)
+  tidy.drop_scraps(edit strands, segments, closeness.sideways)
+  strands.sort_by_int(strand => -path_count(strand, segments))
 
-  var labels: List<Labels> = pieces.map(own => List<Size?>.filled(own.size, none))
-  for number, strand in strands {
-    for id in strand.members { labels[segments[id].path][segments[id].index] = number }
-  }
+  var in_order = tidy.labels_of(segments, strands)
+  tidy.close_gaps(edit in_order, segments, grouping.is_busy, strands, closeness)
 
+  var labels = List.filled(pieces.size, List<Size?>())
+  for id, label in in_order { labels[segments[id].path].push(label) }
   Proposal { strands, labels }
+}
+
+fn path_count(strand: Strand, segments: [Segment]) -> Int {
+  Set.of(strand.members.map(id => segments[id].path)).size
 }

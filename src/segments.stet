@@ -23,6 +23,11 @@ pub fn Segment.new(path: Size, index: Size, start: Point, end: Point) -> Segment
   }
 }
 
+// Whether there's a segment `id` that carries on along the same path as the one before it.
+pub fn is_joined(segments: [Segment], id: Size) -> Bool {
+  0 < id < segments.size and segments[id].path == segments[id - 1].path
+}
+
 pub fn Segment.middle(self) -> Point { (@start + @end) * 0.5 }
 
 // How far `spot` is to either side of the segment's line.
@@ -36,12 +41,15 @@ fn Segment.lengthwise_to(self, spot: Point) -> F64 {
 // How close two segments have to be to count as neighbors. `cosine` is that of the widest angle.
 pub data Closeness { sideways: F64, lengthwise: F64, cosine: F64, ignore_direction: Bool }
 
+// The cosine of the angle between two headings.
+pub fn Closeness.alignment(self, a: Heading, b: Heading) -> F64 {
+  if @ignore_direction { a.dot(b).abs() } else { a.dot(b) }
+}
+
 // Each distance is measured from both segments, so the order of the two doesn't matter.
 pub fn Closeness.are_neighbors(self, a: Segment, b: Segment) -> Bool {
-  cosine = a.heading.dot(b.heading)
-  (if @ignore_direction { cosine.abs() } else { cosine }) >= @cosine
-    and @is_within_reach(a, b, cosine.abs())
-    and @is_within_reach(b, a, cosine.abs())
+  cosine = @alignment(a.heading, b.heading)
+  cosine >= @cosine and @is_within_reach(a, b, cosine) and @is_within_reach(b, a, cosine)
 }
 
 // The lengthwise distance is the gap between `a` and the shadow that `b` casts on its line.

@@ -37,3 +37,14 @@ pub fn segments_of(paths: [List<Point>]) -> List<Segment> {
 pub fn rounded(line: [Point]) -> List<(F64, F64)> {
   line.map(spot => (spot.x.round_to(6), spot.y.round_to(6)))
 }
+
+pub fn distance_to_line(spot: Point, line: [Point]) -> F64 {
+  var least = F64.infinity()
+  for i in 1..line.size {
+    step = line[i] - line[i - 1]
+    share = if step.length() == 0.0 { 0.0 } else { (spot - line[i - 1]).dot(step) / step.dot(step) }
+    least = min(least, (line[i - 1].mix(line[i], share.clamp(0.0, 1.0)) - spot).length())
+  }
+
+  least
+}

@@ -5,6 +5,7 @@
 // or meets another, so that no center line averages two branches.
 
 import ./bundles { Bundle }
+import ./center
 import ./lanes { Lane, Section, Track }
 import ./plane { Heading, Point }
 import ./segments { Segment }
@@ -91,10 +92,7 @@ fn follow(edit found: [Lane], edit drafts: List<Draft>, min_paths: Size) {
 }
 
 fn Draft.finish(self, frame: Frame, radius: F64) -> Strand {
-  var line: List<Point> = [@sections[0].entry]
-  for section in @sections { line.push(section.entry.mix(section.exit, 0.5)) }
-  line.push(@sections[@sections.size - 1].exit)
-
+  line = center.line_through(@sections)
   widths = @sections.map(section => section.width).sorted_by(width => width)
   Strand {
     axis: frame.axis,

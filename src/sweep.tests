@@ -1,5 +1,5 @@
 import ./plane { point }
-import ./shapes { rounded, segments_of, three_abreast, through }
+import ./shapes { distance_to_line, rounded, segments_of, three_abreast, through }
 
 // Sweeps all the paths' pieces eastward, as one bundle.
 fn sweep_east(paths: [List<Point>]) -> List<Strand> {
@@ -22,7 +22,7 @@ test "width is measured across the flow, and not across the axis" {
 
 test "the center line follows a bend" {
   [strand] = sweep_east(three_abreast([(0, 0), (100, 30), (200, 0)])) else panic("expected one")
-  expect strand.center_line.any(spot => plane.distance(spot, point(100.0, 32.0)) < 3.0)
+  expect distance_to_line(point(100.0, 32.0), strand.center_line) < 3.0
 }
 
 test "a strand stops where too few paths are left" {

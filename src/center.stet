@@ -1,0 +1,39 @@
+// Draws a smooth center line through a strand's sections. Their own centers jump sideways whenever
+// a path joins or leaves, and most of all at the ends, where few paths are left.
+
+import math
+import ./lanes { Section }
+import ./plane { Point, point }
+
+// How many sections on either side have a say in a point. Two make one radius.
+const reach = 2
+
+pub fn line_through(sections: [Section]) -> List<Point> {
+  require not sections.is_empty()
+
+  var line: List<Point> = [fitted(sections, 0, sections[0].entry.x)]
+  for at, section in sections { line.push(fitted(sections, at, section.middle().x)) }
+  line.push(fitted(sections, sections.size - 1, sections[sections.size - 1].exit.x))
+  line
+}
+
+// The point at `x` on the straight line that best fits the sections around number `at`. A plain
+// average would pull the ends of a slanted corridor off their course.
+fn fitted(sections: [Section], at: Size, x: F64) -> Point {
+  nearby = sections[max(at - reach, 0)..min(at + reach + 1, sections.size)]
+  mean = point(weighted_mean(nearby, spot => spot.x), weighted_mean(nearby, spot => spot.y))
+  spread = weighted_mean(nearby, spot => (spot.x - mean.x) * (spot.x - mean.x))
+  if spread == 0.0 { return point(x, mean.y) }
+
+  slope = weighted_mean(nearby, spot => (spot.x - mean.x) * (spot.y - mean.y)) / spread
+  point(x, mean.y + (x - mean.x) * slope)
+}
+
+// Averages over both ends of each section, which count for more the more paths it has.
+fn weighted_mean(sections: [Section], value_of: fn(Point) -> F64) -> F64 {
+  total = math.sum_of(
+    sections,
+    section => F64(section.path_count) * (value_of(section.entry) + value_of(section.exit)),
+  )
+  total / F64(2 * sections.sum(section => section.path_count))
+}

@@ -1,0 +1,92 @@
+// Tidies the places where corridors meet. Paths don't all turn or part at the same spot, so a bend
+// or a fork leaves scraps of corridor, and short gaps in journeys that never left the crowd.
+
+import ./plane
+import ./segments { Closeness, Segment, is_joined }
+import ./sweep { Strand }
+
+// Returns the number of the strand that each segment is in. Here and below, the segments are listed
+// path by path, and in order within each.
+pub fn labels_of(segments: [Segment], strands: [Strand]) -> List<Size?> {
+  var labels = List<Size?>.filled(segments.size, none)
+  for number, strand in strands {
+    for id in strand.members { labels[id] = number }
+  }
+
+  labels
+}
+
+// Removes each strand that's shorter than a full piece, if a path goes straight between it and one
+// that isn't. A short strand that stands alone is a real finding, and stays.
+pub fn drop_scraps(edit strands: List<Strand>, segments: [Segment], radius: F64) {
+  labels = labels_of(segments, strands)
+  is_short = strands.map(strand => plane.line_length(strand.center_line) < 2.0 * radius)
+
+  var is_scrap = List.filled(strands.size, false)
+  for id in 1..segments.size {
+    if is_joined(segments, id)
+        and labels[id - 1] is some(a)
+        and labels[id] is some(b)
+        and is_short[a] != is_short[b] {
+      is_scrap[if is_short[a] { a } else { b }] = true
+    }
+  }
+
+  var kept = List<Strand>()
+  for number, strand in replace(edit strands, []) {
+    if not is_scrap[number] { kept.push(strand) }
+  }
+
+  strands = kept
+}
+
+// Gives the segments of each short gap to the strands that its path is in just before and after.
+pub fn close_gaps(
+  edit labels: [Size?],
+  segments: [Segment],
+  is_busy: [Bool],
+  strands: [Strand],
+  closeness: Closeness,
+) {
+  for (first, end) in gaps(labels, segments) {
+    before = if is_joined(segments, first) { labels[first - 1] } else { none }
+    after = if is_joined(segments, end) { labels[end] } else { none }
+
+    var length = 0.0, lonely_length = 0.0
+    for id in first..end {
+      length += segments[id].length
+      if not is_busy[id] { lonely_length += segments[id].length }
+    }
+
+    // A longer gap would put pieces too far from any center line, and a path that's really alone
+    // for a while should be told that way.
+    if length > 6.0 * closeness.sideways or lonely_length > closeness.sideways { continue }
+
+    for id in first..end {
+      Segment { start, end: stop, .. } = segments[id]
+      nearer_first = if id - first < end - id { [before, after] } else { [after, before] }
+      for choice in nearer_first {
+        if choice is some(number)
+            and plane.may_join(start, stop, strands[number].axis, closeness.ignore_direction) {
+          labels[id] = number
+          break
+        }
+      }
+    }
+  }
+}
+
+// The range of each run of one path's segments that have no label.
+fn gaps(labels: [Size?], segments: [Segment]) -> List<(Size, Size)> {
+  var found = List<(Size, Size)>()
+  for id, label in labels {
+    if label is not none { continue }
+    if is_joined(segments, id) and labels[id - 1] is none {
+      found[found.size - 1].1 = id + 1
+    } else {
+      found.push((id, id + 1))
+    }
+  }
+
+  found
+}

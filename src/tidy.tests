@@ -1,0 +1,58 @@
+import ./plane { point }
+
+const close = Closeness { sideways: 10.0, lengthwise: 5.0, cosine: 0.866, ignore_direction: false }
+
+// One path along the x axis.
+fn walk(stops: [F64], path: Size = 0) -> List<Segment> {
+  List.filled_by(
+    stops.size - 1,
+    i => Segment(path, i, point(stops[i], 0.0), point(stops[i + 1], 0.0)),
+  )
+}
+
+fn strand(length: F64, take members: List<Size> = []) -> Strand {
+  Strand {
+    axis: point(1.0, 0.0),
+    members,
+    center_line: [point(0.0, 0.0), point(length, 0.0)],
+    width: 1.0,
+    max_width: 1.0,
+  }
+}
+
+fn closed(segments: [Segment], take labels: List<Size?>, is_busy: Bool) -> List<Size?> {
+  close_gaps(
+    edit labels,
+    segments,
+    List.filled(segments.size, is_busy),
+    [strand(50.0), strand(50.0)],
+    close,
+  )
+  labels
+}
+
+test "a short strand is dropped only if it adjoins a long one" {
+  segments = walk([0.0, 20.0, 30.0]) + walk([0.0, 10.0], 1)
+  var strands: List<Strand> = [strand(20.0, [0]), strand(10.0, [1]), strand(10.0, [2])]
+  drop_scraps(edit strands, segments, 10.0)
+  expect strands.map(kept => kept.members) == [[0], [2]]
+}
+
+test "a busy gap is shared between its two sides, unless it's long" {
+  expect closed(walk([0.0, 20.0, 40.0, 60.0, 80.0]), [0, none, none, 1], true) == [0, 0, 1, 1]
+  expect closed(walk([0.0, 20.0, 51.0, 81.0, 99.0]), [0, none, none, 1], true) == [0, none, none, 1]
+}
+
+test "a path that's alone for more than the radius stays solo" {
+  expect closed(walk([0.0, 20.0, 30.0, 50.0]), [0, none, 0], false) == [0, 0, 0]
+  expect closed(walk([0.0, 20.0, 31.0, 50.0]), [0, none, 0], false) == [0, none, 0]
+}
+
+test "a step backward stays solo" {
+  expect closed(walk([0.0, 20.0, 15.0, 30.0]), [0, none, 0], true) == [0, none, 0]
+}
+
+test "a gap never takes a label from another path" {
+  segments = walk([0.0, 5.0]) + walk([5.0, 10.0], 1) + walk([10.0, 15.0], 2)
+  expect closed(segments, [0, none, 1], true) == [0, none, 1]
+}
