@@ -21,6 +21,8 @@ pub fn line_through(sections: [Section]) -> List<Point> {
 // average would pull the ends of a slanted corridor off their course.
 fn fitted(sections: [Section], at: Size, x: F64) -> Point {
   nearby = sections[max(at - reach, 0)..min(at + reach + 1, sections.size)]
+  if nearby.all(section => weight(section) == 0.0) { return point(x, sections[at].middle().y) }
+
   mean = point(weighted_mean(nearby, spot => spot.x), weighted_mean(nearby, spot => spot.y))
   spread = weighted_mean(nearby, spot => (spot.x - mean.x) * (spot.x - mean.x))
   if spread == 0.0 { return point(x, mean.y) }
@@ -29,11 +31,14 @@ fn fitted(sections: [Section], at: Size, x: F64) -> Point {
   point(x, mean.y + (x - mean.x) * slope)
 }
 
-// Averages over both ends of each section, which count for more the more paths it has.
+// Averages over both ends of each section.
 fn weighted_mean(sections: [Section], value_of: fn(Point) -> F64) -> F64 {
-  total = math.sum_of(
+  total = math.sum_of(sections, section => 2.0 * weight(section))
+  math.sum_of(
     sections,
-    section => F64(section.path_count) * (value_of(section.entry) + value_of(section.exit)),
+    section => weight(section) / total * (value_of(section.entry) + value_of(section.exit)),
   )
-  total / F64(2 * sections.sum(section => section.path_count))
 }
+
+// How much travel there is in a section.
+fn weight(section: Section) -> F64 { F64(section.path_count) * (section.exit.x - section.entry.x) }

@@ -21,3 +21,8 @@ test "a few stragglers don't hook the end" {
   line = line_through([level(0, 0.0, 100), level(1, 0.0, 100), level(2, 0.0, 100), level(3, 10.0)])
   expect line.all(spot => spot.y.abs() < 2.0)
 }
+
+test "a sliver that rounding put in a slice of its own doesn't bend the line" {
+  sliver = Section { ..level(0, 8.0), entry: point(1.0 - 1e-12, 8.0) }
+  expect line_through([sliver, level(1, 0.0), level(2, 0.0)]).all(spot => spot.y.abs() < 1e-9)
+}

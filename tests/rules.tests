@@ -1,0 +1,123 @@
+// Tries the rules on random traffic, seeing only what a user sees.
+
+import corridors { Findings, Options, Point }
+import random
+import /src/plane { point }
+import /src/shapes { distance_to_line }
+
+const radius = 10.0
+
+// Paths that go back and forth among a few shared places, each with its own drift and noise.
+fn traffic(seed: Int) -> List<List<Point>> {
+  var rng = random.new(seed)
+  places = List.filled_by(2 + rng.below(4), _ => point(rng.float(), rng.float()) * 200.0)
+  noise = 4.0 * rng.float()
+
+  List.filled_by(rng.below(14), _ => {
+    drift = point(rng.normal(), rng.normal()) * 4.0
+    stops = List.filled_by(2 + rng.below(4), _ => places[rng.below(places.size)] + drift)
+    List.filled_by(5 * (stops.size - 1), i => {
+      stops[i / 5].mix(stops[i / 5 + 1], F64(i % 5) / 5.0)
+        + point(rng.normal(), rng.normal()) * noise
+    })
+  })
+}
+
+// The moves that are made in a corridor, each pointing the way that its center line should.
+fn moves_in(found: Findings, number: Int) -> List<Point> {
+  var moves = List<Point>()
+  for journey in found.journeys {
+    for leg in journey.legs.filter(leg => leg.corridor == number) {
+      for piece in journey.pieces[leg.first_piece..leg.end_piece] {
+        moves.push(if leg.is_reversed { piece.start - piece.end } else { piece.end - piece.start })
+      }
+    }
+  }
+
+  moves
+}
+
+test "no two moves in a corridor are over 120 degrees apart" (seed: Int, ignore_direction: Bool) {
+  found = corridors.find(traffic(seed), Options { radius, ignore_direction })
+  for number, corridor in found.corridors {
+    headings = moves_in(found, number).map(move => move / move.length())
+    expect headings.all(a => headings.all(b => a.dot(b) >= -0.5 - 1e-9))
+    expect corridor.direction.length().is_near(1.0, 1e-9)
+
+    line = corridor.center_line
+    expect (line[line.size - 1] - line[0]).dot(corridor.direction) >= -1e-9
+  }
+}
+
+test "a center line stays among its own paths" (seed: Int, ignore_direction: Bool) {
+  paths = traffic(seed)
+  for corridor in corridors.find(paths, Options { radius, ignore_direction }).corridors {
+    expect 0.0 <= corridor.width <= corridor.max_width
+    for i in 1..corridor.center_line.size {
+      for share in [0.0, 0.5, 1.0] {
+        spot = corridor.center_line[i - 1].mix(corridor.center_line[i], share)
+        expect corridor.paths.any(path => distance_to_line(spot, paths[path]) <= 1.5 * radius)
+      }
+    }
+  }
+}
+
+test "no point is farther than the tolerance from its simplified path" (seed: Int) {
+  paths = traffic(seed)
+  for i, journey in corridors.find(paths, Options { radius, tolerance: 3.0 }).journeys {
+    simplified = [journey.pieces[0].start] + journey.pieces.map(piece => piece.end)
+    expect paths[i].all(spot => distance_to_line(spot, simplified) <= 3.0 + 1e-9)
+  }
+}
+
+test "the units don't matter" (seed: Int, is_larger: Bool) {
+  scale = F64(2).powi(if is_larger { 300 } else { -300 })
+  paths = traffic(seed)
+  plain = corridors.find(paths, Options { radius })
+  scaled = corridors.find(paths.map(path => path.map(spot => spot * scale)), Options {
+    radius: radius * scale,
+  })
+
+  expect scaled.journeys.map(journey => "{journey}") == plain.journeys.map(journey => "{journey}")
+  expect scaled.corridors.map(found => found.width / scale)
+    == plain.corridors.map(found => found.width)
+}
+
+test "a straight shared road is found whole, wherever it is and whichever way it runs" (seed: Int) {
+  var rng = random.new(seed)
+  origin = point(rng.normal(), rng.normal()) * 5e6
+  angle = 7.0 * rng.float()
+  ahead = point(angle.cos(), angle.sin())
+  length = 1.0 + 500.0 * rng.float()
+  paths = List.filled_by(3 + rng.below(5), lane => {
+    start = origin + ahead.perpendicular() * (4.0 * F64(lane))
+    [start, start + ahead * length].map(spot => spot)
+  })
+
+  found = corridors.find(paths, Options { radius })
+  expect found.journeys.all(journey => "{journey}" == "corridor 0")
+  expect found.corridors[0].length().is_near(length, 1e-3)
+  expect found.corridors[0].width.is_near(4.0 * F64(paths.size - 1), 1e-3)
+}
+
+const awkward = [
+  0.0, 5e-324, 1e-160, 1e-100, 3e-100, 1.0, 1.5, -7.0, 1e16, 1.0000000000000064e16, 1e100, -1e100,
+]
+
+test "numbers at the limits of a float give a finite answer or a refusal" (seed: Int) {
+  var rng = random.new(seed)
+  values = rng.sample(awkward, 3)
+  route = List.filled_by(rng.below(8), _ => point(values[rng.below(3)], values[rng.below(3)]))
+  options = Options {
+    radius: [1e-100, 0.3, 1.0, 1e15, 1e99, 1e100][rng.below(6)],
+    max_angle: [1e-300, 30.0, 89.99999999999999][rng.below(3)],
+    tolerance: [0.0, 1.0, 1e100][rng.below(3)],
+    ignore_direction: rng.chance(0.5),
+    max_pieces: 2000,
+  }
+
+  found = corridors.find(List.filled(3, route), options) catch :too_many_pieces(_) { return }
+  for corridor in found.corridors {
+    expect corridor.max_width.is_finite() and corridor.center_line.all(spot => spot.is_finite())
+  }
+}
