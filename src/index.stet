@@ -16,6 +16,8 @@ fn Bounds.including(self, spot: Point) -> Bounds {
   Bounds { low: @low.min(spot), high: @high.max(spot) }
 }
 
+fn Bounds.distance_to(self, spot: Point) -> F64 { plane.distance(spot, spot.max(@low).min(@high)) }
+
 // The least and the greatest dot product of `direction` with a point in the rectangle.
 fn Bounds.span(self, direction: Heading) -> (F64, F64) {
   (a, b) = (@low.times(direction), @high.times(direction))
@@ -138,13 +140,17 @@ fn Index.may_hold_neighbor(self, node: Node, segment: Segment) -> Bool {
 // Whether at least `min_paths` different paths, counting its own, run beside the segment.
 pub fn Index.is_busy(self, id: Size) -> Bool {
   segment = @segments[id]
+  middle = segment.middle()
   var seen = Set.of([segment.path]), pending: List<Size> = [0]
   while seen.size < @min_paths {
     node = @nodes[pending.pop() else return false]
     if not @may_hold_neighbor(node, segment) or node.paths.all(path => seen.has(path)) { continue }
 
     if node.children is some((left, right)) {
-      pending.extend([right, left])
+      // The nearer child goes on top, since the company is likeliest to be there.
+      is_left_nearer =
+        @nodes[left].middles.distance_to(middle) <= @nodes[right].middles.distance_to(middle)
+      pending.extend(if is_left_nearer { [right, left] } else { [left, right] })
       continue
     }
 

@@ -1,0 +1,59 @@
+// Times large inputs of the shapes that are likeliest to be slow. The argument scales their sizes.
+
+import corridors { Options, Point }
+import random
+
+fn main() {
+  scale = if Env.args() is [word] { word.to_int() else panic("expected a number") } else { 1 }
+  var rng = random.new(1)
+
+  time("one crowded two-way road", List.filled_by(10_000 * scale, i => {
+    List.filled_by(100, k => Point {
+      x: 10.0 * F64(if i % 2 == 0 { k } else { 99 - k }) + rng.normal(),
+      y: F64(i % 7) + rng.normal(),
+    })
+  }))
+
+  time("two crowded lanes", List.filled_by(10_000 * scale, i => {
+    List.filled_by(100, k => Point {
+      x: 7.0 * F64(k) + rng.float(),
+      y: 7.0 * F64(k) + 18.0 * F64(i % 2) + rng.float(),
+    })
+  }))
+
+  time("a street grid", List.filled_by(10_000 * scale, _ => {
+    var spot = Point { x: 200.0 * F64(rng.below(30)), y: 200.0 * F64(rng.below(30)) }
+    var step = Point { x: 20.0, y: 0.0 }
+    List.filled_by(100, k => {
+      if k % 10 == 0 and rng.chance(0.5) { step = step.perpendicular() * F64(2 * rng.below(2) - 1) }
+      spot += step
+      spot + Point { x: rng.normal(), y: rng.normal() }
+    })
+  }))
+
+  time("random walks", List.filled_by(10_000 * scale, _ => {
+    var spot = Point { x: rng.float(), y: rng.float() } * 3000.0
+    List.filled_by(100, _ => {
+      spot += Point { x: rng.normal(), y: rng.normal() } * 8.0
+      spot
+    })
+  }))
+
+  time("two paths with many laps", List.filled_by(2, _ => {
+    List.filled_by(
+      500_000 * scale,
+      k => Point { x: (0.1 * F64(k)).cos(), y: (0.1 * F64(k)).sin() } * 100.0,
+    )
+  }))
+
+  time("one long, noisy line", [
+    List.filled_by(1_000_000 * scale, k => Point { x: F64(k), y: 9.0 * rng.float() }),
+  ])
+}
+
+fn time(name: Str, paths: [List<Point>]) {
+  start = Clock.monotonic()
+  found = corridors.find(paths, Options { radius: 10.0 })
+  pieces = found.journeys.sum(journey => journey.pieces.size)
+  Log.line("{name}: {pieces} pieces, {found.corridors.size} corridors, {Clock.monotonic() - start}")
+}
