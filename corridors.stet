@@ -48,6 +48,16 @@ pub fn find(paths: [List<Point>], options: Options) -> Findings fails Problem {
     }
   }
 
+  claim if succeeds {
+    every path in paths {
+      every spot in path { spot.is_finite() }
+    }
+  }
+
+  claim if succeeds {
+    every corridor in result.corridors { corridor.paths.size >= 2 }
+  }
+
   choices.check(options, paths)
   pieces = cut_all(paths, options)
   proposal = search.propose(pieces, choices.closeness(options), options.min_paths)
@@ -109,12 +119,14 @@ spec fn keeps_direction(
   number = leg.corridor else return not leg.is_reversed
   number < corridors.size
     and leg.end_piece <= pieces.size
-    and (options.ignore_direction or not leg.is_reversed)
     and every i in leg.first_piece..leg.end_piece {
-      if leg.is_reversed {
-        plane.runs_along(pieces[i].end, pieces[i].start, corridors[number].direction)
-      } else {
-        plane.runs_along(pieces[i].start, pieces[i].end, corridors[number].direction)
-      }
+      plane.may_join(
+        pieces[i].start,
+        pieces[i].end,
+        corridors[number].direction,
+        options.ignore_direction,
+      )
+        and leg.is_reversed
+          != plane.runs_along(pieces[i].start, pieces[i].end, corridors[number].direction)
     }
 }

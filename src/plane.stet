@@ -22,11 +22,15 @@ pub fn heading(start: Point, end: Point) -> Heading { (end - start).normalize_or
 // Whether a move from `start` to `end` heads within 60 degrees of `axis`. This is what it means for
 // a piece to run along a corridor.
 pub fn runs_along(start: Point, end: Point, axis: Heading) -> Bool {
-  progress = (end - start).dot(axis)
-  progress > 0.0 and 2.0 * progress >= distance(start, end)
+  end.dot(axis) > start.dot(axis) and 2.0 * (end - start).dot(axis) >= distance(start, end)
 }
 
 // Whether a move from `start` to `end` may be part of a corridor that runs along `axis`.
 pub fn may_join(start: Point, end: Point, axis: Heading, ignore_direction: Bool) -> Bool {
   runs_along(start, end, axis) or (ignore_direction and runs_along(end, start, axis))
+}
+
+// A move and its exact reverse never both run along a corridor, whichever way that points.
+pub proof fn opposites_stay_apart(start: Point, end: Point, axis: Heading) {
+  claim not (may_join(start, end, axis, false) and may_join(end, start, axis, false))
 }
