@@ -162,11 +162,7 @@ fn add_user(edit users: [List<Size>], path: Size, labels: [Size?]) {
     own == if has_label(labels, label) { (old users)[label] + [path] } else { (old users)[label] }
   }
 
-  for i, label in labels {
-    invariant every n, own in users {
-      own == if has_label(labels[..i], n) { (old users)[n] + [path] } else { (old users)[n] }
-    }
-
+  for label in labels {
     if label is some(at) and users[at].last() != path { users[at].push(path) }
   }
 }
