@@ -3,7 +3,7 @@
 ## Open questions about the spec
 - **What makes a turn "worth describing"?** Here it's a distance that the user can set: a turn is kept if leaving it out would misplace the path by more than `tolerance`. Counting bits, as the TRACLUS paper does, would make the answer depend on the units and on how often a path was sampled.
 - **Is a U-shaped route one corridor?** Here it isn't, since its two arms run in opposite directions. A route that bends far becomes several corridors in a row.
-- **Is a route that forks one corridor?** Here the trunk and each busy branch are separate corridors, since one center line would run through the empty ground between the branches.
+- **Is a route that forks one corridor?** Here two busy branches are never one corridor, since its center line would run through the empty ground between them. At a shallow fork the trunk ends and both branches are new. If one branch turns off sharply, the trunk may carry on into the other.
 - **Are points on a plane or on the globe?** Here they're on a plane, so longitudes and latitudes have to be projected first.
 
 ## Rules that must always hold
@@ -14,3 +14,14 @@
 5. Simplifying never moves my path by more than the tolerance.
 6. A center line runs where the paths do, and not through the empty ground between them.
 7. Input that can't be measured is refused with a reason, and never gives a wrong answer or a crash.
+
+## Other rules that a user would notice
+- A path of fewer than two points has no pieces and no legs. One that stands still has one piece of no length, which is solo.
+- Doubling back along the same line is a turn if it goes back by more than twice the tolerance.
+- A piece is wholly in one corridor or solo, so a leg's ends can be off by up to a piece.
+- Each path counts once toward a center line, however many laps it makes. Two identical paths count as two.
+- Paths that are each within the radius of the next form one corridor, which can be much wider than the radius.
+- A corridor under two radii long is dropped if a path goes straight between it and a longer one. One that stands alone is kept.
+- A solo stretch beside a corridor joins it if it's at most six radii long, and lacks company for at most one radius. A piece that heads the wrong way still stays solo. This doesn't lengthen the center line, so there can be a gap between the lines of two corridors in a row.
+- If direction is ignored, a center line may run either way.
+- The same input always gives the same answer. Reordering the paths can change the corridors' numbers, and where a bend is split.
