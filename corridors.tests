@@ -79,6 +79,11 @@ test "options that make no sense are refused" {
   expect find([], Options { ..usual, tolerance: each(-1.0, F64.nan()) }) fails :bad_tolerance
 }
 
+test "a min_paths that no input could meet leaves every path solo" {
+  options = Options { ..usual, min_paths: each(4, (1 << 56) + 1, Int.max_value()) }
+  expect stories(find(three_abreast([(0, 0), (400, 0)]), options)) == ["solo", "solo", "solo"]
+}
+
 test "a point that can't be measured is refused by its place" {
   bad = each(F64.nan(), F64.infinity(), -1e101)
   path = [point(0.0, 0.0), point(1.0, 1.0), each(point(bad, 0.0), point(0.0, bad))]

@@ -17,7 +17,7 @@ pub data Bundle { axis: Heading, members: List<Size> }
 pub data Grouping { bundles: List<Bundle>, is_busy: List<Bool> }
 
 // The segments have to be listed path by path, and in order within each.
-pub fn group(segments: [Segment], closeness: Closeness, min_paths: Size) -> Grouping {
+pub fn group(segments: [Segment], closeness: Closeness, min_paths: Int) -> Grouping {
   index = Index(segments, closeness, min_paths)
   is_busy = List.filled_by(segments.size, id => index.is_busy(id))
 

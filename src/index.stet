@@ -46,13 +46,13 @@ data Node {
 pub type Index {
   segments: [Segment],
   closeness: Closeness,
-  min_paths: Size,
+  min_paths: Int,
   longest: F64,
   order: List<Size>,
   nodes: List<Node> = [],
 }
 
-pub fn Index.new(segments: [Segment], closeness: Closeness, min_paths: Size) -> Index {
+pub fn Index.new(segments: [Segment], closeness: Closeness, min_paths: Int) -> Index {
   longest = segments.map(segment => segment.length).max() else 0.0
   order: List<Size> = List.filled_by(segments.size, id => id)
   var index = Index { segments, closeness, min_paths, longest, order }

@@ -53,7 +53,7 @@ data Passage { from: F64, to: F64, total_offset: F64 = 0.0, count: Int = 0 }
 
 // The lane has to have at least `min_paths` paths. Each of them counts once, so that one with many
 // laps can't drag the center toward itself.
-pub fn Lane.section(self, min_paths: Size) -> Section {
+pub fn Lane.section(self, min_paths: Int) -> Section {
   x = (@from + @to) / 2.0
   var by_path = Map<Size, Passage>(), flow = Point.zero()
   for track in @tracks {

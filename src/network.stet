@@ -65,7 +65,7 @@ pub fn admit(
   pieces: [List<Piece>],
   proposed: [Labels],
   strands: [Strand],
-  min_paths: Size,
+  min_paths: Int,
   ignore_direction: Bool,
 ) -> Network {
   claim result.labels.size == pieces.size

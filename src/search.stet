@@ -10,7 +10,7 @@ import ./tidy
 // The strands that have the most paths come first. `labels` has a list for each path.
 pub data Proposal { strands: List<Strand>, labels: List<Labels> }
 
-pub fn propose(pieces: [List<Piece>], closeness: Closeness, min_paths: Size) -> Proposal {
+pub fn propose(pieces: [List<Piece>], closeness: Closeness, min_paths: Int) -> Proposal {
   var segments = List<Segment>()
   for path, own in pieces {
     for index, piece in own { segments.push(Segment(path, index, piece.start, piece.end)) }

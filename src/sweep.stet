@@ -23,7 +23,7 @@ pub data Strand {
 // A strand that the sweep is still adding to, with a section for each slice.
 data Draft { members: List<Size> = [], sections: List<Section> = [] }
 
-pub fn strands(segments: [Segment], bundle: Bundle, radius: F64, min_paths: Size) -> List<Strand> {
+pub fn strands(segments: [Segment], bundle: Bundle, radius: F64, min_paths: Int) -> List<Strand> {
   frame = Frame { origin: segments[bundle.members[0]].start, axis: bundle.axis }
   thickness = radius / 2.0
 
@@ -67,7 +67,7 @@ fn slice_at(x: F64, thickness: F64) -> Int {
 }
 
 // Adds each busy lane to a strand, and marks every track with the strand that it's now in, if any.
-fn follow(edit found: [Lane], edit drafts: List<Draft>, min_paths: Size) {
+fn follow(edit found: [Lane], edit drafts: List<Draft>, min_paths: Int) {
   is_busy = found.map(lane => lane.path_count() >= min_paths)
   sources = found.map(lane => Set.of(lane.tracks.filter_map(track => track.strand)).keys())
 
