@@ -16,7 +16,7 @@
 7. Input that can't be measured is refused with a reason, and never gives a wrong answer or a crash.
 
 ## Other rules that a user would notice
-- A path of fewer than two points has no pieces and no legs. One that stands still has one piece of no length, which is solo.
+- A path of fewer than two points has no pieces and no legs. One that stands still has one piece of no length, which is solo. A move under 1e-150 long counts as standing still.
 - Doubling back along the same line is a turn if it goes back by more than twice the tolerance.
 - A piece is wholly in one corridor or solo, so a leg's ends can be off by up to a piece.
 - Each path counts once toward a center line, however many laps it makes. Two identical paths count as two.

@@ -7,6 +7,9 @@ pub type Point = vectors.Vec2<F64>
 // A vector of length 1, or of length 0 for something that doesn't move.
 pub type Heading = vectors.Vec2<F64>
 
+// A shorter move counts as standing still. Its square would lose its digits, and its heading too.
+const shortest_move = 1e-150
+
 pub fn point(x: F64, y: F64) -> Point { Point { x, y } }
 
 pub fn distance(a: Point, b: Point) -> F64 { (b - a).length() }
@@ -17,12 +20,16 @@ pub fn line_length(line: [Point]) -> F64 {
   total
 }
 
-pub fn heading(start: Point, end: Point) -> Heading { (end - start).normalize_or_zero() }
+pub fn heading(start: Point, end: Point) -> Heading {
+  if distance(start, end) < shortest_move { return Heading.zero() }
+  (end - start).normalize_or_zero()
+}
 
 // Whether a move from `start` to `end` heads within 60 degrees of `axis`. This is what it means for
 // a piece to run along a corridor.
 pub fn runs_along(start: Point, end: Point, axis: Heading) -> Bool {
-  end.dot(axis) > start.dot(axis) and 2.0 * (end - start).dot(axis) >= distance(start, end)
+  end.dot(axis) > start.dot(axis)
+    and 2.0 * (end - start).dot(axis) >= distance(start, end) >= shortest_move
 }
 
 // Whether a move from `start` to `end` may be part of a corridor that runs along `axis`.
