@@ -84,6 +84,12 @@ test "a min_paths that no input could meet leaves every path solo" {
   expect stories(find(three_abreast([(0, 0), (400, 0)]), options)) == ["solo", "solo", "solo"]
 }
 
+test "parallel paths share a corridor however small max_angle is" {
+  paths = three_abreast([(0, 0), (each(100..110), 77)])
+  options = Options { ..usual, max_angle: each(1e-7, 1e-300) }
+  expect stories(find(paths, options)) == List<Text>.filled(3, "corridor 0")
+}
+
 test "a point that can't be measured is refused by its place" {
   bad = each(F64.nan(), F64.infinity(), -1e101)
   path = [point(0.0, 0.0), point(1.0, 1.0), each(point(bad, 0.0), point(0.0, bad))]

@@ -7,6 +7,9 @@ import ./segments { Closeness }
 const largest_distance = 1e100
 const smallest_radius = 1e-100
 
+// Rounding can leave the cosine between a heading and itself this far under 1.
+const greatest_cosine = 1.0 - 1e-15
+
 // Distances are in the same units as the points.
 pub data Options {
   // How far apart two paths may be sideways, and still be traveling together.
@@ -73,7 +76,7 @@ pub fn closeness(options: Options) -> Closeness {
   Closeness {
     sideways: options.radius,
     lengthwise: options.radius / 2.0,
-    cosine: options.max_angle.to_radians().cos(),
+    cosine: min(options.max_angle.to_radians().cos(), greatest_cosine),
     ignore_direction: options.ignore_direction,
   }
 }
