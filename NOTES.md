@@ -5,6 +5,7 @@
 - **Is a U-shaped route one corridor?** Here it isn't, since its two arms run in opposite directions. A route that bends far becomes several corridors in a row.
 - **Is a route that forks one corridor?** Here two busy branches are never one corridor, since its center line would run through the empty ground between them. At a shallow fork the trunk ends and both branches are new. If one branch turns off sharply, the trunk may carry on into the other.
 - **Are points on a plane or on the globe?** Here they're on a plane, so longitudes and latitudes have to be projected first.
+- **Should a radius that's too fine for the coordinates be refused?** Here it is, by rule 7, once a coordinate is over 1e14 radii. Near 1e16 radii, rounding turns one straight road into dozens of corridors.
 
 ## Rules that must always hold
 1. A path's pieces cover it in order, without gaps.

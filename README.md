@@ -45,7 +45,7 @@ demo/ is a larger example, which also draws its corridors: `stet build demo/main
 | `ignore_direction` | false | Whether opposite directions can share a corridor |
 | `max_pieces` | 10,000,000 | Keeps a stray point, or a radius in the wrong units, from filling the memory |
 
-`find` fails with a `Problem` for a bad option, a coordinate that's NaN or beyond ±1e100, or too many pieces.
+`find` fails with a `Problem` for a bad option, a coordinate that's NaN or beyond ±1e100, one that's over 1e14 times the radius, or too many pieces.
 
 ## What you get
 - **`corridors`**, those with the most paths first. Each has a `center_line`, a `length()`, a median `width` and a `max_width` between its outermost pieces, a general `direction`, and the `paths` that use it.

@@ -96,6 +96,19 @@ test "a point that can't be measured is refused by its place" {
   expect find([[], copy path[..]], usual) fails :bad_point(Location { path: 1, index: 2 })
 }
 
+fn slanted_road_at(corner: F64) -> List<List<Point>> {
+  List.filled_by(3, _ => through([(0, 0), (64, 30)]).map(spot => spot + point(corner, corner)))
+}
+
+test "a road is found far from the origin, and refused where floats are too coarse" {
+  fine = Options { radius: 0.3 }
+  expect stories(find(slanted_road_at(2.9e13), fine)) == List<Text>.filled(3, "corridor 0")
+  expect find(slanted_road_at(each(3.1e13, -1e16)), fine) fails :too_far_out(Location {
+    path: 0,
+    index: 0,
+  })
+}
+
 test "max_pieces counts the pieces of all paths" {
   paths = three_abreast([(0, 0), (100, 0)])
   expect find(paths, Options { ..usual, max_pieces: 15 }).corridors.size == 1

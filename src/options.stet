@@ -7,6 +7,10 @@ import ./segments { Closeness }
 const largest_distance = 1e100
 const smallest_radius = 1e-100
 
+// This far from the origin, floats are a fiftieth of a radius apart. Much farther, and cutting a
+// straight run gives a staircase, whose steps head every which way.
+const most_radii = 1e14
+
 // Rounding can leave the cosine between a heading and itself this far under 1.
 const greatest_cosine = 1.0 - 1e-15
 
@@ -33,6 +37,7 @@ pub type Problem =
   | bad_tolerance
   | bad_point(Location)
   | too_many_pieces(Size)
+  | too_far_out(Location)
 
 pub data Location { path: Size, index: Size }
 
@@ -45,6 +50,7 @@ pub Problem is Shown {
       :bad_tolerance => "tolerance has to be from 0 to 1e100"
       :bad_point(at) => "point {at.index} of path {at.path} needs coordinates from -1e100 to 1e100"
       :too_many_pieces(path) => "path {path} takes the number of pieces over max_pieces: look for a stray point, or raise radius or max_pieces"
+      :too_far_out(at) => "point {at.index} of path {at.path} has a coordinate over 1e14 times the radius, where floats are too coarse: look for a stray point, raise radius or move the origin"
     }
   }
 }
@@ -59,6 +65,12 @@ pub fn check(options: Options, paths: [List<Point>]) fails Problem {
   for path, points in paths {
     if points.find_where(spot => not is_measurable(spot)) is some(index) {
       fail :bad_point(Location { path, index })
+    }
+
+    farthest = most_radii * options.radius
+    if points.find_where(spot => spot.x.abs() > farthest or spot.y.abs() > farthest)
+        is some(index) {
+      fail :too_far_out(Location { path, index })
     }
   }
 }

@@ -108,12 +108,18 @@ test "numbers at the limits of a float give a finite answer or a refusal" (seed:
   var rng = random.new(seed)
   values = rng.sample(awkward, 3)
   route = List.filled_by(rng.below(8), _ => point(values[rng.below(3)], values[rng.below(3)]))
-  options = Options {
+  var options = Options {
     radius: [1e-100, 0.3, 1.0, 1e15, 1e99, 1e100][rng.below(6)],
     max_angle: [1e-300, 30.0, 89.99999999999999][rng.below(3)],
     tolerance: [0.0, 1.0, 1e100][rng.below(3)],
     ignore_direction: rng.chance(0.5),
     max_pieces: 2000,
+  }
+
+  farthest = route.map(spot => spot.max_abs_component()).max() else 0.0
+  if farthest > 1e14 * options.radius {
+    expect corridors.find(List.filled(3, route), options) fails :too_far_out(_)
+    options.radius = farthest / 0.99e14
   }
 
   found = corridors.find(List.filled(3, route), options) catch :too_many_pieces(_) { return }
