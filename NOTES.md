@@ -21,6 +21,7 @@
 - Doubling back along the same line is a turn if it goes back by more than twice the tolerance.
 - A piece is wholly in one corridor or solo, so a leg's ends can be off by up to a piece.
 - Each path counts once toward a center line, however many laps it makes. Two identical paths count as two.
+- A center line and its widths are measured on all the pieces that run together there, even one that's told as solo or in the next corridor because its middle is elsewhere. So where a crowd arrives at a corridor's very end, it can pull on the line and raise `max_width` without being listed.
 - Paths that are each within the radius of the next form one corridor, which can be much wider than the radius.
 - A corridor under two radii long is dropped if a path goes straight between it and a longer one. One that stands alone is kept.
 - A solo stretch beside a corridor joins it if it's at most six radii long, and lacks company for at most one radius. A piece that heads the wrong way still stays solo. This doesn't lengthen the center line, so there can be a gap between the lines of two corridors in a row.

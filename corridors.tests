@@ -131,3 +131,9 @@ test "noisy fixes don't break up a shared road" {
   expect stories(found) == List<Text>.filled(6, "corridor 0")
   expect found.corridors[0].center_line.all(spot => spot.y.is_near(2.5, 2.5))
 }
+
+test "a center line doesn't overshoot the file that's left when a broad herd stops" {
+  herd = List.filled_by(100, i => through([(0, 9 * i), (99, 9 * i)]))
+  file = List.filled(100, through([(0, 0), (each(108..116), 0)]))
+  expect find(herd + file, usual).corridors[0].center_line.all(spot => spot.y >= -1e-9)
+}

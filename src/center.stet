@@ -28,7 +28,20 @@ fn fitted(sections: [Section], at: Size, x: F64) -> Point {
   if spread == 0.0 { return point(x, mean.y) }
 
   slope = weighted_mean(nearby, spot => (spot.x - mean.x) * (spot.y - mean.y)) / spread
-  point(x, mean.y + (x - mean.x) * slope)
+
+  // After a large jump, the line would carry on past the sections and into empty ground.
+  (lowest, highest) = sideways_range(nearby)
+  point(x, (mean.y + (x - mean.x) * slope).clamp(lowest, highest))
+}
+
+fn sideways_range(sections: [Section]) -> (F64, F64) {
+  var lowest = F64.infinity(), highest = -F64.infinity()
+  for section in sections {
+    lowest = min(lowest, min(section.entry.y, section.exit.y))
+    highest = max(highest, max(section.entry.y, section.exit.y))
+  }
+
+  (lowest, highest)
 }
 
 // Averages over both ends of each section.

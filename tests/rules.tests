@@ -4,24 +4,9 @@ import corridors { Findings, Options, Point }
 import random
 import /src/plane { point }
 import /src/shapes { distance_to_line }
+import ./traffic { Kind, some_options, some_paths }
 
 const radius = 10.0
-
-// Paths that go back and forth among a few shared places, each with its own drift and noise.
-fn traffic(seed: Int) -> List<List<Point>> {
-  var rng = random.new(seed)
-  places = List.filled_by(2 + rng.below(4), _ => point(rng.float(), rng.float()) * 200.0)
-  noise = 4.0 * rng.float()
-
-  List.filled_by(rng.below(14), _ => {
-    drift = point(rng.normal(), rng.normal()) * 4.0
-    stops = List.filled_by(2 + rng.below(4), _ => places[rng.below(places.size)] + drift)
-    List.filled_by(5 * (stops.size - 1), i => {
-      stops[i / 5].mix(stops[i / 5 + 1], F64(i % 5) / 5.0)
-        + point(rng.normal(), rng.normal()) * noise
-    })
-  })
-}
 
 // The moves that are made in a corridor, each pointing the way that its center line should.
 fn moves_in(found: Findings, number: Int) -> List<Point> {
@@ -37,8 +22,8 @@ fn moves_in(found: Findings, number: Int) -> List<Point> {
   moves
 }
 
-test "no two moves in a corridor are over 120 degrees apart" (seed: Int, ignore_direction: Bool) {
-  found = corridors.find(traffic(seed), Options { radius, ignore_direction })
+test "no two moves in a corridor are over 120 degrees apart" (seed: Int, kind: Kind) {
+  found = corridors.find(some_paths(seed, kind), some_options(seed))
   for number, corridor in found.corridors {
     headings = moves_in(found, number).map(move => move / move.length())
     expect headings.all(a => headings.all(b => a.dot(b) >= -0.5 - 1e-9))
@@ -49,30 +34,40 @@ test "no two moves in a corridor are over 120 degrees apart" (seed: Int, ignore_
   }
 }
 
+fn spots_along(line: [Point]) -> List<Point> {
+  line + List.filled_by(line.size - 1, i => line[i].mix(line[i + 1], 0.5))
+}
+
 test "a center line stays among its own paths" (seed: Int, ignore_direction: Bool) {
-  paths = traffic(seed)
+  paths = some_paths(seed, :commuters)
   for corridor in corridors.find(paths, Options { radius, ignore_direction }).corridors {
     expect 0.0 <= corridor.width <= corridor.max_width
-    for i in 1..corridor.center_line.size {
-      for share in [0.0, 0.5, 1.0] {
-        spot = corridor.center_line[i - 1].mix(corridor.center_line[i], share)
-        expect corridor.paths.any(path => distance_to_line(spot, paths[path]) <= 1.5 * radius)
-      }
+    for spot in spots_along(corridor.center_line) {
+      expect corridor.paths.any(path => distance_to_line(spot, paths[path]) <= 1.5 * radius)
     }
   }
 }
 
-test "no point is farther than the tolerance from its simplified path" (seed: Int) {
-  paths = traffic(seed)
+test "a center line never runs through empty ground" (seed: Int, kind: Kind) {
+  paths = some_paths(seed, kind)
+  for corridor in corridors.find(paths, some_options(seed)).corridors {
+    for spot in spots_along(corridor.center_line) {
+      expect paths.any(path => distance_to_line(spot, path) <= 1.5 * radius)
+    }
+  }
+}
+
+test "no point is farther than the tolerance from its simplified path" (seed: Int, kind: Kind) {
+  paths = some_paths(seed, kind).filter(path => path.size >= 2)
   for i, journey in corridors.find(paths, Options { radius, tolerance: 3.0 }).journeys {
     simplified = [journey.pieces[0].start] + journey.pieces.map(piece => piece.end)
     expect paths[i].all(spot => distance_to_line(spot, simplified) <= 3.0 + 1e-9)
   }
 }
 
-test "the units don't matter" (seed: Int, is_larger: Bool) {
+test "the units don't matter" (seed: Int, kind: Kind, is_larger: Bool) {
   scale = F64(2).powi(if is_larger { 300 } else { -300 })
-  paths = traffic(seed)
+  paths = some_paths(seed, kind)
   plain = corridors.find(paths, Options { radius })
   scaled = corridors.find(paths.map(path => path.map(spot => spot * scale)), Options {
     radius: radius * scale,

@@ -1,0 +1,93 @@
+// Random traffic of several kinds, which suits a radius of 10.
+
+import corridors { Options, Point }
+import random { Rng }
+import /src/plane { point }
+
+pub type Kind = commuters | wanderers | streets | rings | crowd
+
+pub fn some_paths(seed: Int, kind: Kind) -> List<List<Point>> {
+  var rng = random.new(seed)
+  match kind {
+    :commuters => commuters(edit rng)
+    :wanderers => wanderers(edit rng)
+    :streets => streets(edit rng)
+    :rings => rings(edit rng)
+    :crowd => crowd(edit rng)
+  }
+}
+
+// Each option has its default half of the time.
+pub fn some_options(seed: Int) -> Options {
+  var rng = random.new(~seed), options = Options { radius: 10.0 }
+  if rng.chance(0.5) { options.min_paths = rng.between(2, 5) }
+  if rng.chance(0.5) { options.max_angle = F64(rng.between(1, 89)) }
+  if rng.chance(0.5) { options.tolerance = F64(rng.between(0, 10)) }
+  options.ignore_direction = rng.chance(0.5)
+  options
+}
+
+// Paths that go back and forth among a few shared places, each with its own drift and noise.
+fn commuters(edit rng: Rng) -> List<List<Point>> {
+  places = List.filled_by(2 + rng.below(4), _ => point(rng.float(), rng.float()) * 200.0)
+  noise = 4.0 * rng.float()
+
+  List.filled_by(rng.below(14), _ => {
+    drift = point(rng.normal(), rng.normal()) * 4.0
+    stops = List.filled_by(2 + rng.below(4), _ => places[rng.below(places.size)] + drift)
+    List.filled_by(5 * (stops.size - 1), i => {
+      stops[i / 5].mix(stops[i / 5 + 1], F64(i % 5) / 5.0)
+        + point(rng.normal(), rng.normal()) * noise
+    })
+  })
+}
+
+// Random walks in a small field, which meet only by chance.
+fn wanderers(edit rng: Rng) -> List<List<Point>> {
+  List.filled_by(rng.below(14), _ => {
+    var spot = point(rng.float(), rng.float()) * 60.0
+    List.filled_by(rng.below(25), _ => {
+      spot += point(rng.normal(), rng.normal()) * 9.0
+      spot
+    })
+  })
+}
+
+// Walks on a grid whose lines are a radius or so apart, with stops, U-turns and many exact ties.
+fn streets(edit rng: Rng) -> List<List<Point>> {
+  block = [5.0, 10.0, 20.0][rng.below(3)]
+  List.filled_by(rng.below(10), _ => {
+    var spot = point(0.0, 0.0)
+    List.filled_by(rng.below(15), _ => {
+      street = block * F64(rng.below(5))
+      if rng.chance(0.5) { spot.x = street } else { spot.y = street }
+      spot
+    })
+  })
+}
+
+// Up to two laps around a shared ring, in either direction.
+fn rings(edit rng: Rng) -> List<List<Point>> {
+  inner = 10.0 + 70.0 * rng.float()
+  List.filled_by(rng.below(10), _ => {
+    (size, start) = (inner + 15.0 * rng.float(), 7.0 * rng.float())
+    step = if rng.chance(0.7) { 0.3 } else { -0.3 }
+    List.filled_by(rng.below(42), i => toward(start + step * F64(i)) * size)
+  })
+}
+
+// A broad herd beside a tight file. Each starts and stops abruptly, and not where the other does.
+fn crowd(edit rng: Rng) -> List<List<Point>> {
+  ahead = toward(7.0 * rng.float())
+  var paths = List<List<Point>>()
+  for spacing in [9.9 * rng.float(), -0.1] {
+    (from, to) = (20.0 * rng.float(), 40.0 + 20.0 * rng.float())
+    for lane in 0..rng.below(60) {
+      paths.push([from, to].map(x => point(x, spacing * F64(lane)).rotate(ahead)))
+    }
+  }
+
+  paths
+}
+
+fn toward(angle: F64) -> Point { point(angle.cos(), angle.sin()) }
