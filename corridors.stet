@@ -10,6 +10,7 @@ import ./src/network
 import ./src/options as choices
 import ./src/pieces as cutting
 import ./src/plane
+import ./src/ruler
 import ./src/search
 
 // A point on a plane, with fields `x` and `y`. It's a `vectors.Vec2<F64>`.
@@ -46,6 +47,19 @@ pub fn find(paths: [List<Point>], options: Options) -> Findings fails Problem {
         keeps_direction(leg, journey.pieces, result.corridors, options)
       }
     }
+  }
+
+  // Wherever they are in a corridor, no two moves are opposite, or within 59 degrees of it.
+  claim if succeeds {
+    every one in result.journeys {
+      every other in result.journeys {
+        every a in one.legs {
+          every b in other.legs { never_oppose(a, one.pieces, b, other.pieces) }
+        }
+      }
+    }
+  } by {
+    one_corridor_means_unopposed(a, one.pieces, b, other.pieces, result.corridors, options)
   }
 
   claim if succeeds {
@@ -118,15 +132,57 @@ spec fn keeps_direction(
 ) -> Bool {
   number = leg.corridor else return not leg.is_reversed
   number < corridors.size
+    and (options.ignore_direction or not leg.is_reversed)
     and leg.end_piece <= pieces.size
     and every i in leg.first_piece..leg.end_piece {
-      plane.may_join(
-        pieces[i].start,
-        pieces[i].end,
-        corridors[number].direction,
-        options.ignore_direction,
-      )
-        and leg.is_reversed
-          != plane.runs_along(pieces[i].start, pieces[i].end, corridors[number].direction)
+      ruler.are_within_60(course(leg, pieces[i]), corridors[number].direction)
     }
+}
+
+// The piece's heading, which is turned around if its leg is told as reversed.
+spec fn course(leg: Leg, piece: Piece) -> Point {
+  if leg.is_reversed {
+    ruler.way(piece.end, piece.start)
+  } else {
+    ruler.way(piece.start, piece.end)
+  }
+}
+
+// If two legs are in one corridor, no piece of one goes the opposite way to a piece of the other.
+spec fn never_oppose(a: Leg, a_pieces: [Piece], b: Leg, b_pieces: [Piece]) -> Bool {
+  if a.corridor is none or a.corridor != b.corridor { return true }
+  a.end_piece <= a_pieces.size
+    and b.end_piece <= b_pieces.size
+    and every i in a.first_piece..a.end_piece {
+      every k in b.first_piece..b.end_piece {
+        ruler.are_unopposed(course(a, a_pieces[i]), course(b, b_pieces[k]))
+      }
+    }
+}
+
+proof fn one_corridor_means_unopposed(
+  a: Leg,
+  a_pieces: [Piece],
+  b: Leg,
+  b_pieces: [Piece],
+  corridors: [Corridor],
+  options: Options,
+) {
+  require keeps_direction(a, a_pieces, corridors, options),
+    keeps_direction(b, b_pieces, corridors, options)
+  claim never_oppose(a, a_pieces, b, b_pieces)
+
+  if a.corridor is some(number) and a.corridor == b.corridor {
+    prove every i in a.first_piece..a.end_piece {
+      every k in b.first_piece..b.end_piece {
+        ruler.are_unopposed(course(a, a_pieces[i]), course(b, b_pieces[k]))
+      }
+    } by {
+      ruler.one_axis_means_unopposed(
+        course(a, a_pieces[i]),
+        course(b, b_pieces[k]),
+        corridors[number].direction,
+      )
+    }
+  }
 }

@@ -1,6 +1,7 @@
 // Points on a plane, and the little geometry that the other modules share.
 
 import vectors
+import ./ruler
 
 pub type Point = vectors.Vec2<F64>
 
@@ -21,16 +22,21 @@ pub fn line_length(line: [Point]) -> F64 {
 }
 
 pub fn heading(start: Point, end: Point) -> Heading {
-  if distance(start, end) < shortest_move { return Heading.zero() }
-  (end - start).normalize_or_zero()
+  length = distance(start, end)
+  if length >= shortest_move { (end - start) / length } else { Heading.zero() }
 }
 
 // Whether a move from `start` to `end` heads within 60 degrees of `axis`. This is what it means for
 // a piece to run along a corridor.
 pub fn runs_along(start: Point, end: Point, axis: Heading) -> Bool {
-  end.dot(axis) > start.dot(axis)
-    and 2.0 * (end - start).dot(axis) >= distance(start, end) >= shortest_move
+  claim if result { ruler.are_within_60(ruler.way(start, end), axis) }
+
+  way = heading(start, end)
+  end.dot(axis) > start.dot(axis) and way.dot(axis) >= 0.5 and is_unit(way) and is_unit(axis)
 }
+
+// A dot product is a cosine only if both vectors pass this.
+fn is_unit(way: Heading) -> Bool { 0.999999 <= way.dot(way) <= 1.000001 }
 
 // Whether a move from `start` to `end` may be part of a corridor that runs along `axis`.
 pub fn may_join(start: Point, end: Point, axis: Heading, ignore_direction: Bool) -> Bool {

@@ -1,0 +1,37 @@
+// The geometry that claims are stated in. It's written out in coordinates and calls none of the
+// package's code, so that a slip there can't change what a claim means. Its floats round as usual.
+
+import ./plane { Heading, Point }
+
+pub spec fn dot(a: Point, b: Point) -> F64 { a.x * b.x + a.y * b.y }
+
+pub spec fn length(start: Point, end: Point) -> F64 { dot(end - start, end - start).sqrt() }
+
+// The heading of a move.
+pub spec fn way(start: Point, end: Point) -> Heading { (end - start) / length(start, end) }
+
+// Whether both have a length of 1, and are at most 60 degrees apart.
+pub spec fn are_within_60(a: Heading, b: Heading) -> Bool {
+  dot(a, b) >= 0.5 and 0.999999 <= dot(a, a) <= 1.000001 and 0.999999 <= dot(b, b) <= 1.000001
+}
+
+// Whether two headings are at most 121 degrees apart, and so nowhere near opposite.
+pub spec fn are_unopposed(a: Heading, b: Heading) -> Bool { dot(a, b) >= -0.51 }
+
+pub proof fn one_axis_means_unopposed(a: Heading, b: Heading, axis: Heading) {
+  require are_within_60(a, axis), are_within_60(b, axis)
+  claim are_unopposed(a, b)
+
+  parts_are_small(a)
+  parts_are_small(b)
+  parts_are_small(axis)
+
+  // Multiplying out this square gives the claim.
+  spec rest = a + b - axis
+  prove dot(rest, rest) >= 0.0
+}
+
+proof fn parts_are_small(a: Heading) {
+  require dot(a, a) <= 1.000001
+  claim a.x.abs() <= 2.0 and a.y.abs() <= 2.0
+}
