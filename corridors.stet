@@ -111,6 +111,7 @@ spec fn covers(journey: Journey, path: [Point]) -> Bool {
   cutting.lead_to(journey.pieces, path, path.size - 1)
     and journeys.share_out(journey.legs, journey.pieces, journey.pieces.size)
     and journeys.are_distinct(journey.legs)
+    and journeys.are_measured(journey.legs, journey.pieces)
 }
 
 // The corridor lists each path whose journey goes through it once, and lists no other.

@@ -3,6 +3,7 @@
 import ./network { Corridor }
 import ./pieces { Piece }
 import ./plane
+import ./ruler
 
 // A stretch of a journey that's in one corridor, or that's solo if `corridor` is none.
 pub data Leg {
@@ -15,6 +16,7 @@ pub data Leg {
   // Positions in the original path, as in a Piece.
   from: F64,
   to: F64,
+  // The sum of its pieces' lengths.
   length: F64,
 }
 
@@ -44,6 +46,19 @@ pub spec fn share_out(legs: [Leg], pieces: [Piece], count: Int) -> Bool {
     }
 }
 
+// Whether each leg is as long as its pieces are together.
+pub spec fn are_measured(legs: [Leg], pieces: [Piece]) -> Bool {
+  every leg in legs {
+    identical(leg.length, total_length(pieces, leg.first_piece, leg.end_piece))
+  }
+}
+
+spec fn total_length(pieces: [Piece], first: Int, end: Int) -> F64 {
+  if not (0 <= first < end <= pieces.size) { return 0.0 }
+  last = ruler.length(pieces[end - 1].start, pieces[end - 1].end)
+  if end == first + 1 { last } else { total_length(pieces, first, end - 1) + last }
+}
+
 // Whether no leg just carries on from the one before.
 pub spec fn are_distinct(legs: [Leg]) -> Bool {
   every i in 1..legs.size {
@@ -69,7 +84,9 @@ spec fn is_true_to(leg: Leg, pieces: [Piece], labels: [Size?], corridors: [Corri
 // Joins neighboring pieces that have the same label, and go the same way, into legs.
 pub fn legs_of(pieces: [Piece], labels: [Size?], corridors: [Corridor]) -> List<Leg> {
   require labels.size == pieces.size
-  claim share_out(result, pieces, pieces.size) and are_distinct(result)
+  claim share_out(result, pieces, pieces.size)
+    and are_distinct(result)
+    and are_measured(result, pieces)
   claim every leg in result { is_true_to(leg, pieces, labels, corridors) }
 
   claim every number in 0..corridors.size {
@@ -78,7 +95,7 @@ pub fn legs_of(pieces: [Piece], labels: [Size?], corridors: [Corridor]) -> List<
 
   var legs = List<Leg>()
   for at, piece in pieces {
-    invariant share_out(legs, pieces, at) and are_distinct(legs)
+    invariant share_out(legs, pieces, at) and are_distinct(legs) and are_measured(legs, pieces)
     invariant every leg in legs { is_true_to(leg, pieces, labels, corridors) }
 
     invariant every number in 0..corridors.size {

@@ -1,4 +1,5 @@
 import ./plane { point }
+import ./shapes { spot_at }
 
 fn pieces_of(path: [Point], tolerance: F64, longest: F64) -> List<Piece> {
   cut(path, tolerance, longest, 100_000) else panic("there's room")
@@ -26,11 +27,6 @@ test "too many pieces are refused before they're made" {
   expect cut([point(0.0, 0.0), point(30.0, 0.0)], 1.0, 10.0, 3) is not none
   expect cut([point(0.0, 0.0), point(30.0, 0.0)], 1.0, 10.0, 2) is none
   expect cut([point(0.0, 0.0), point(1e90, 0.0)], 1.0, 10.0, 1000) is none
-}
-
-fn spot_at(path: [Point], position: F64) -> Point {
-  step = min(position.floor().to_int() else panic("it's finite"), path.size - 2)
-  path[step].mix(path[step + 1], position - F64(step))
 }
 
 test "each piece is short, and ends near the position it gives" (steps: List<(i8, i8)>, slack: u8) {

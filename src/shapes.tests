@@ -48,3 +48,9 @@ pub fn distance_to_line(spot: Point, line: [Point]) -> F64 {
 
   least
 }
+
+// The place that a position such as 2.5 names.
+pub fn spot_at(path: [Point], position: F64) -> Point {
+  step = min(position.floor().to_int() else panic("it's finite"), path.size - 2)
+  path[step].mix(path[step + 1], position - F64(step))
+}

@@ -3,7 +3,7 @@
 import corridors { Findings, Options, Point }
 import random
 import /src/plane { point }
-import /src/shapes { distance_to_line }
+import /src/shapes { distance_to_line, spot_at }
 import ./traffic { Kind, some_options, some_paths }
 
 const radius = 10.0
@@ -62,6 +62,34 @@ test "no point is farther than the tolerance from its simplified path" (seed: In
   for i, journey in corridors.find(paths, Options { radius, tolerance: 3.0 }).journeys {
     simplified = [journey.pieces[0].start] + journey.pieces.map(piece => piece.end)
     expect paths[i].all(spot => distance_to_line(spot, simplified) <= 3.0 + 1e-9)
+  }
+}
+
+// The part of a path between two positions.
+fn part_of(path: [Point], from: F64, to: F64) -> List<Point> {
+  var part: List<Point> = [spot_at(path, from)]
+  for i, spot in path {
+    if from < F64(i) < to { part.push(spot) }
+  }
+
+  part + [spot_at(path, to)]
+}
+
+test "with no tolerance, a leg is as long as the part of the path it names" (
+  seed: Int,
+  kind: Kind,
+) {
+  paths = some_paths(seed, kind)
+  for i, journey in corridors.find(paths, Options {
+    ..some_options(seed),
+    tolerance: 0.0,
+  }).journeys {
+    for leg in journey.legs {
+      part = part_of(paths[i], leg.from, leg.to)
+      var traveled = 0.0
+      for k in 1..part.size { traveled += (part[k] - part[k - 1]).length() }
+      expect leg.length.is_near(traveled, 1e-9)
+    }
   }
 }
 
