@@ -30,6 +30,7 @@ pub data Findings { corridors: List<Corridor>, journeys: List<Journey> }
 // Each path lists its points in the order that they were visited.
 pub fn find(paths: [List<Point>], options: Options) -> Findings fails Problem {
   claim if succeeds { result.journeys.size == paths.size }
+  claim if succeeds { network.are_busiest_first(result.corridors) }
   claim if succeeds {
     every i, path in paths { covers(result.journeys[i], path) }
   }

@@ -35,6 +35,10 @@ pub spec fn are_users(users: [Size], labels: [Labels], label: Int) -> Bool {
     })
 }
 
+pub spec fn are_busiest_first(corridors: [Corridor]) -> Bool {
+  every i in 1..corridors.size { corridors[i - 1].paths.size >= corridors[i].paths.size }
+}
+
 pub spec fn has_label(labels: [Size?], label: Int) -> Bool {
   any own in labels { own is some(number) and number == label }
 }
@@ -59,8 +63,8 @@ pub spec fn keep_direction(
   }
 }
 
-// `proposed` has a strand's number for each piece that's in one. The corridors keep the strands'
-// order.
+// `proposed` has a strand's number for each piece that's in one. Corridors that have as many paths
+// as each other keep their strands' order.
 pub fn admit(
   pieces: [List<Piece>],
   proposed: [Labels],
@@ -68,7 +72,7 @@ pub fn admit(
   min_paths: Int,
   ignore_direction: Bool,
 ) -> Network {
-  claim result.labels.size == pieces.size
+  claim result.labels.size == pieces.size and are_busiest_first(result.corridors)
   claim every number, corridor in result.corridors {
     corridor.paths.size >= min_paths and are_users(corridor.paths, result.labels, number)
   }
@@ -83,34 +87,52 @@ pub fn admit(
   )
   users = users_of(aligned, strands.size)
 
-  var corridors = List<Corridor>(), numbers = List<Size?>()
-  spec var origins = List<Int>()
-  for at, strand in strands {
-    invariant numbers.size == at and origins.size == corridors.size
-    invariant every i, number in numbers {
-      if number is some(n) { n < origins.size and origins[n] == i }
-    }
+  chosen = busiest_first(users, min_paths)
+  corridors = chosen.map(at => {
+    Strand { center_line, width, max_width, axis, .. } = strands[at]
+    Corridor { center_line, width, max_width, direction: axis, paths: users[at] }
+  })
 
-    invariant every n, origin in origins {
-      0 <= origin < at
-        and (numbers[origin] is some(number) and number == n)
-        and corridors[n].paths == users[origin]
-        and users[origin].size >= min_paths
-        and identical(corridors[n].direction, strands[origin].axis)
-    }
+  numbers = numbers_of(chosen, strands.size)
+  Network { corridors, labels: aligned.map(own => renumbered(own, numbers)) }
+}
 
-    if users[at].size < min_paths {
-      numbers.push(none)
-      continue
-    }
+// Lists the strands that have enough users, starting with those that have the most.
+fn busiest_first(users: [List<Size>], min_paths: Int) -> List<Size> {
+  claim every at in result { at < users.size and users[at].size >= min_paths }
+  claim every i in 1..result.size { users[result[i - 1]].size >= users[result[i]].size }
+  claim has_no_repeats(result)
 
-    Strand { center_line, width, max_width, axis, .. } = strand
-    numbers.push(corridors.size)
-    corridors.push(Corridor { center_line, width, max_width, direction: axis, paths: users[at] })
-    spec origins = origins + [at]
+  var chosen = List<Size>()
+  for at, own in users {
+    invariant has_no_repeats(chosen)
+      and every earlier in chosen { earlier < at and users[earlier].size >= min_paths }
+
+    if own.size >= min_paths { chosen.push(at) }
   }
 
-  Network { corridors, labels: aligned.map(own => renumbered(own, numbers)) }
+  chosen.sort_by_int(at => -users[at].size)
+  chosen
+}
+
+spec fn has_no_repeats(chosen: [Size]) -> Bool {
+  every i, a in chosen {
+    every k, b in chosen { i == k or a != b }
+  }
+}
+
+// The position in `chosen`, if any, of each of `count` strands.
+fn numbers_of(chosen: [Size], count: Size) -> List<Size?> {
+  proved require has_no_repeats(chosen), every at in chosen { at < count }
+  claim result.size == count
+  claim every n, at in chosen { result[at] is some(number) and number == n }
+  claim every at, number in result {
+    if number is some(n) { n < chosen.size and chosen[n] == at }
+  }
+
+  var numbers = List<Size?>.filled(count, none)
+  for number, at in chosen { numbers[at] = number }
+  numbers
 }
 
 // Drops the label of any piece that doesn't run along its strand.

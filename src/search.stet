@@ -7,7 +7,7 @@ import ./segments { Closeness, Segment }
 import ./sweep { Strand }
 import ./tidy
 
-// The strands that have the most paths come first. `labels` has a list for each path.
+// `labels` has a list for each path.
 pub data Proposal { strands: List<Strand>, labels: List<Labels> }
 
 pub fn propose(pieces: [List<Piece>], closeness: Closeness, min_paths: Int) -> Proposal {
@@ -22,7 +22,6 @@ pub fn propose(pieces: [List<Piece>], closeness: Closeness, min_paths: Int) -> P
   )
   strands.retain(strand => path_count(strand, segments) >= min_paths)
   tidy.drop_scraps(edit strands, segments, closeness.sideways)
-  strands.sort_by_int(strand => -path_count(strand, segments))
 
   var in_order = tidy.labels_of(segments, strands)
   tidy.close_gaps(edit in_order, segments, grouping.is_busy, strands, closeness)

@@ -34,6 +34,15 @@ test "no two moves in a corridor are over 120 degrees apart" (seed: Int, kind: K
   }
 }
 
+test "the corridors that the most journeys go through come first" (seed: Int, kind: Kind) {
+  found = corridors.find(some_paths(seed, kind), some_options(seed))
+  counts = List.filled_by(found.corridors.size, number => {
+    found.journeys.count(journey => journey.legs.any(leg => leg.corridor == number))
+  })
+
+  expect counts.reversed().is_sorted()
+}
+
 fn spots_along(line: [Point]) -> List<Point> {
   line + List.filled_by(line.size - 1, i => line[i].mix(line[i + 1], 0.5))
 }
