@@ -11,7 +11,7 @@
 1. A path's pieces cover it in order, without gaps.
 2. A corridor has at least the minimum number of different paths, so one path looping around can't create it.
 3. Opposite directions are kept apart, unless I choose to ignore direction.
-4. My journey is retold whole and in order, and names a corridor just where its pieces are in that corridor.
+4. My journey is retold whole and in order, and names a corridor just where its pieces are in that corridor. None of them has its middle farther from the center line than `max_width` plus eight radii.
 5. Simplifying never moves my path by more than the tolerance.
 6. A center line runs where the paths do, and not through the empty ground between them.
 7. Input that can't be measured is refused with a reason, and never gives a wrong answer or a crash.

@@ -50,6 +50,14 @@ pub fn find(paths: [List<Point>], options: Options) -> Findings fails Problem {
     }
   }
 
+  claim if succeeds {
+    every journey in result.journeys {
+      every leg in journey.legs {
+        stays_near(leg, journey.pieces, result.corridors, options.radius)
+      }
+    }
+  }
+
   // Wherever they are in a corridor, no two moves are opposite, or within 59 degrees of it.
   claim if succeeds {
     every one in result.journeys {
@@ -76,9 +84,7 @@ pub fn find(paths: [List<Point>], options: Options) -> Findings fails Problem {
   choices.check(options, paths)
   pieces = cut_all(paths, options)
   proposal = search.propose(pieces, choices.closeness(options), options.min_paths)
-  found = network.admit(
-    pieces, proposal.labels, proposal.strands, options.min_paths, options.ignore_direction,
-  )
+  found = network.admit(pieces, proposal.labels, proposal.strands, options)
 
   retold = List.filled_by(paths.size, path => {
     Journey {
@@ -121,6 +127,21 @@ spec fn lists_its_users(corridor: Corridor, number: Int, retold: [Journey]) -> B
     and (every path in corridor.paths { path < retold.size })
     and every path, journey in retold {
       corridor.paths.has(path) == journeys.visits(journey.legs, number)
+    }
+}
+
+// Each piece of a leg in a corridor is near its center line.
+spec fn stays_near(leg: Leg, pieces: [Piece], corridors: [Corridor], radius: F64) -> Bool {
+  number = leg.corridor else return true
+  number < corridors.size
+    and leg.end_piece <= pieces.size
+    and every i in leg.first_piece..leg.end_piece {
+      network.is_beside(
+        pieces[i],
+        corridors[number].center_line,
+        corridors[number].max_width,
+        radius,
+      )
     }
 }
 

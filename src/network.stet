@@ -1,8 +1,10 @@
 // Decides which strands become corridors. The searches that propose them are only tested, so the
-// rules about paths and directions are applied here, where they're proved.
+// rules about paths, places and directions are applied here, where they're proved.
 
+import ./options { Options }
 import ./pieces { Piece }
 import ./plane { Heading, Point }
+import ./ruler
 import ./sweep { Strand }
 
 pub data Corridor {
@@ -43,24 +45,29 @@ pub spec fn has_label(labels: [Size?], label: Int) -> Bool {
   any own in labels { own is some(number) and number == label }
 }
 
-// Whether each piece that has a label runs along the corridor that it names.
-pub spec fn keep_direction(
+// Whether the piece's middle is no farther from a center line than the corridor's greatest width
+// and eight radii. Six of those are for a solo stretch that has joined it.
+pub spec fn is_beside(piece: Piece, center_line: [Point], max_width: F64, radius: F64) -> Bool {
+  ruler.is_near_line((piece.start + piece.end) * 0.5, center_line, max_width + 8.0 * radius)
+}
+
+// Whether each piece that has a label runs along the corridor that it names, and is beside it.
+pub spec fn belong(
   pieces: [Piece],
   labels: [Size?],
   corridors: [Corridor],
-  ignore_direction: Bool,
+  options: Options,
 ) -> Bool {
   labels.size == pieces.size and every i, label in labels {
     if label is some(number) {
-      number < corridors.size
-        and plane.may_join(
-          pieces[i].start,
-          pieces[i].end,
-          corridors[number].direction,
-          ignore_direction,
-        )
+      number < corridors.size and belongs(pieces[i], corridors[number], options)
     }
   }
+}
+
+spec fn belongs(piece: Piece, corridor: Corridor, options: Options) -> Bool {
+  plane.may_join(piece.start, piece.end, corridor.direction, options.ignore_direction)
+    and is_beside(piece, corridor.center_line, corridor.max_width, options.radius)
 }
 
 // `proposed` has a strand's number for each piece that's in one. Corridors that have as many paths
@@ -69,25 +76,22 @@ pub fn admit(
   pieces: [List<Piece>],
   proposed: [Labels],
   strands: [Strand],
-  min_paths: Int,
-  ignore_direction: Bool,
+  options: Options,
 ) -> Network {
   claim result.labels.size == pieces.size and are_busiest_first(result.corridors)
   claim every number, corridor in result.corridors {
-    corridor.paths.size >= min_paths and are_users(corridor.paths, result.labels, number)
+    corridor.paths.size >= options.min_paths and are_users(corridor.paths, result.labels, number)
   }
 
-  claim every path, own in pieces {
-    keep_direction(own, result.labels[path], result.corridors, ignore_direction)
-  }
+  claim every path, own in pieces { belong(own, result.labels[path], result.corridors, options) }
 
   aligned = List.filled_by(
     pieces.size,
-    path => without_strays(pieces[path], proposed[path], strands, ignore_direction),
+    path => without_strays(pieces[path], proposed[path], strands, options),
   )
   users = users_of(aligned, strands.size)
 
-  chosen = busiest_first(users, min_paths)
+  chosen = busiest_first(users, options.min_paths)
   corridors = chosen.map(at => {
     Strand { center_line, width, max_width, axis, .. } = strands[at]
     Corridor { center_line, width, max_width, direction: axis, paths: users[at] }
@@ -135,29 +139,32 @@ fn numbers_of(chosen: [Size], count: Size) -> List<Size?> {
   numbers
 }
 
-// Drops the label of any piece that doesn't run along its strand.
-fn without_strays(
-  pieces: [Piece],
-  labels: [Size?],
-  strands: [Strand],
-  ignore_direction: Bool,
-) -> Labels {
+// Drops the label of any piece that doesn't fit its strand.
+fn without_strays(pieces: [Piece], labels: [Size?], strands: [Strand], options: Options) -> Labels {
   claim result.size == pieces.size
   claim every i, label in result {
     if label is some(at) {
       at < strands.size
-        and plane.may_join(pieces[i].start, pieces[i].end, strands[at].axis, ignore_direction)
+        and plane.may_join(
+          pieces[i].start,
+          pieces[i].end,
+          strands[at].axis,
+          options.ignore_direction,
+        )
+        and is_beside(pieces[i], strands[at].center_line, strands[at].max_width, options.radius)
     }
   }
 
   List.filled_by(pieces.size, i => {
     at = try labels[i]
-    if plane.may_join(pieces[i].start, pieces[i].end, strands[at].axis, ignore_direction) {
-      at
-    } else {
-      none
-    }
+    if fits(pieces[i], strands[at], options) { at } else { none }
   })
+}
+
+fn fits(piece: Piece, strand: Strand, options: Options) -> Bool {
+  reach = strand.max_width + 8.0 * options.radius
+  plane.may_join(piece.start, piece.end, strand.axis, options.ignore_direction)
+    and plane.is_near_line((piece.start + piece.end) * 0.5, strand.center_line, strand.axis, reach)
 }
 
 fn users_of(labels: [Labels], count: Size) -> List<List<Size>> {

@@ -26,6 +26,32 @@ pub fn heading(start: Point, end: Point) -> Heading {
   if length >= shortest_move { (end - start) / length } else { Heading.zero() }
 }
 
+// Whether `spot` is within `limit` of the line. If it is, and the line runs along `axis`, a binary
+// search nearly always shows that.
+pub fn is_near_line(spot: Point, line: [Point], axis: Heading, limit: F64) -> Bool {
+  claim if result { ruler.is_near_line(spot, line, limit) }
+
+  if line.size < 2 { return false }
+  abreast = line.partition_point(corner => (corner - spot).dot(axis) < 0.0).clamp(1, line.size - 1)
+  if is_near_run(spot, line[abreast - 1], line[abreast], limit) { return true }
+
+  for i in 1..line.size {
+    if is_near_run(spot, line[i - 1], line[i], limit) { return true }
+  }
+
+  false
+}
+
+fn is_near_run(spot: Point, start: Point, end: Point, limit: F64) -> Bool {
+  claim if result { ruler.is_near_run(spot, start, end, limit) }
+
+  (way, length) = (heading(start, end), distance(start, end))
+  along = min(max((spot - start).dot(way), 0.0), length)
+  is_near = distance(spot - start, way * along) <= limit
+  prove if is_near { ruler.is_near_place(spot, start, end, along, limit) }
+  is_near
+}
+
 // Whether a move from `start` to `end` heads within 60 degrees of `axis`. This is what it means for
 // a piece to run along a corridor.
 pub fn runs_along(start: Point, end: Point, axis: Heading) -> Bool {

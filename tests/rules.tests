@@ -66,6 +66,32 @@ test "a center line never runs through empty ground" (seed: Int, kind: Kind) {
   }
 }
 
+test "each path that a corridor lists goes through it, and strays little" (seed: Int, kind: Kind) {
+  found = corridors.find(some_paths(seed, kind), some_options(seed))
+  for number, corridor in found.corridors {
+    for path in corridor.paths {
+      journey = found.journeys[path]
+      distances = journey.legs
+        .filter(leg => leg.corridor == number)
+        .flat_map(leg => copy journey.pieces[leg.first_piece..leg.end_piece])
+        .map(piece => distance_to_line(piece.start.mix(piece.end, 0.5), corridor.center_line))
+
+      expect distances.any(distance => distance <= corridor.max_width + radius)
+      expect distances.all(distance => distance <= corridor.max_width + 7.0 * radius)
+    }
+  }
+}
+
+test "enough different paths pass every part of a center line" (seed: Int, kind: Kind) {
+  (paths, options) = (some_paths(seed, kind), some_options(seed))
+  for corridor in corridors.find(paths, options).corridors {
+    reach = corridor.max_width + 1.5 * radius
+    for spot in spots_along(corridor.center_line) {
+      expect paths.count(path => distance_to_line(spot, path) <= reach) >= options.min_paths
+    }
+  }
+}
+
 test "no point is farther than the tolerance from its simplified path" (seed: Int, kind: Kind) {
   paths = some_paths(seed, kind).filter(path => path.size >= 2)
   for i, journey in corridors.find(paths, Options { radius, tolerance: 3.0 }).journeys {
