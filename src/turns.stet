@@ -1,6 +1,15 @@
 // Simplifies a path to the turns that are worth describing.
 
 import ./plane { Point }
+import ./ruler
+
+// Whether each point between `first` and `last` is within `tolerance` of the run that joins them.
+pub spec fn is_straight(path: [Point], first: Int, last: Int, tolerance: F64) -> Bool {
+  opaque
+  0 <= first < last < path.size and every at in first + 1..last {
+    ruler.is_near_run(path[at], path[first], path[last], tolerance)
+  }
+}
 
 // Returns the indexes of the path's two ends, and of the turns between them that can't be left out
 // without misplacing the path by more than `tolerance`.
@@ -8,14 +17,21 @@ pub fn find(path: [Point], tolerance: F64) -> List<Size> {
   require not path.is_empty()
   claim result.size >= 1 and result[0] == 0 and result[result.size - 1] == path.size - 1
   claim every i in 1..result.size { result[i - 1] < result[i] < path.size }
+  claim every i in 1..result.size { is_straight(path, result[i - 1], result[i], tolerance) }
 
   var turns: List<Size> = [0], turn = 0
   while turn < path.size - 1 {
+    invariant turns.size >= 1 and turns[turns.size - 1] == turn
+    invariant every i in 1..turns.size { is_straight(path, turns[i - 1], turns[i], tolerance) }
+
     turn = next_turn(path, turn, tolerance)
 
     // Noise can put a turn in the middle of a straight run, which only shows once the run has
     // ended.
     while turns.size >= 2 and worst_misfit(path, turns[turns.size - 2], turn, tolerance) is none {
+      invariant turns.size >= 1 and is_straight(path, turns[turns.size - 1], turn, tolerance)
+      invariant every i in 1..turns.size { is_straight(path, turns[i - 1], turns[i], tolerance) }
+
       _ = turns.pop()
     }
 
@@ -29,7 +45,7 @@ pub fn find(path: [Point], tolerance: F64) -> List<Size> {
 // the whole path instead, as Douglas-Peucker does, takes quadratic time on laps and zigzags.
 fn next_turn(path: [Point], first: Size, tolerance: F64) -> Size {
   require first < path.size - 1
-  claim first < result < path.size
+  claim first < result < path.size and is_straight(path, first, result, tolerance)
 
   var last = first + 1
   while last < path.size - 1 and worst_misfit(path, first, last, tolerance) is none {
@@ -45,6 +61,7 @@ fn next_turn(path: [Point], first: Size, tolerance: F64) -> Size {
 fn worst_misfit(path: [Point], first: Size, last: Size, tolerance: F64) -> Size? {
   require first < last < path.size
   claim if result is some(at) { first < at < last }
+  claim if result is none { is_straight(path, first, last, tolerance) }
 
   heading = plane.heading(path[first], path[last])
   length = plane.distance(path[first], path[last])
@@ -52,10 +69,20 @@ fn worst_misfit(path: [Point], first: Size, last: Size, tolerance: F64) -> Size?
   var worst: Size? = none, worst_distance = tolerance
   var peak: Size? = none, peak_progress = 0.0, about_face: Size? = none
   for at in first + 1..last {
+    invariant worst is not none
+      or (identical(worst_distance, tolerance) and every k in first + 1..at {
+        ruler.is_near_run(path[k], path[first], path[last], tolerance)
+      })
+
     offset = path[at] - path[first]
     progress = offset.dot(heading)
-    distance = plane.distance(offset, heading * progress.clamp(0.0, length))
-    if distance > worst_distance { (worst, worst_distance) = (at, distance) }
+    along = min(max(progress, 0.0), length)
+    distance = plane.distance(offset, heading * along)
+    prove if distance <= tolerance {
+      ruler.is_near_place(path[at], path[first], path[last], along, tolerance)
+    }
+
+    if not (distance <= worst_distance) { (worst, worst_distance) = (at, distance) }
 
     // A path can double back without ever leaving the line. Noise can move each of two points by
     // the tolerance, so a smaller retreat than twice that doesn't count.
