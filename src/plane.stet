@@ -11,6 +11,10 @@ pub type Heading = vectors.Vec2<F64>
 // A shorter move counts as standing still. Its square would lose its digits, and its heading too.
 const shortest_move = 1e-150
 
+// For a distance that's far more radii than `options.check` lets in. The prover can't rule that
+// out, since it doesn't follow floats over 1e60.
+pub fn out_of_scale() -> never { panic("no coordinate is over 1e14 radii") }
+
 pub fn point(x: F64, y: F64) -> Point { Point { x, y } }
 
 pub fn distance(a: Point, b: Point) -> F64 { (b - a).length() }
