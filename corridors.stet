@@ -36,6 +36,10 @@ pub fn find(paths: [List<Point>], options: Options) -> Findings fails Problem {
   }
 
   claim if succeeds {
+    every i, path in paths { are_faithful(result.journeys[i].pieces, path, options) }
+  }
+
+  claim if succeeds {
     every number, corridor in result.corridors {
       corridor.paths.size >= options.min_paths
         and lists_its_users(corridor, number, result.journeys)
@@ -102,6 +106,10 @@ fn cut_all(paths: [List<Point>], options: Options) -> List<List<Piece>> fails Pr
       and every i, path in paths { cutting.lead_to(result[i], path, path.size - 1) }
   }
 
+  claim if succeeds {
+    every i, path in paths { are_faithful(result[i], path, options) }
+  }
+
   var pieces = List<List<Piece>>(), room = options.max_pieces
   for number, path in paths {
     own = cutting.cut(path, choices.turn_tolerance(options), choices.longest_piece(options), room)
@@ -119,6 +127,13 @@ spec fn covers(journey: Journey, path: [Point]) -> Bool {
     and journeys.share_out(journey.legs, journey.pieces, journey.pieces.size)
     and journeys.are_distinct(journey.legs)
     and journeys.are_measured(journey.legs, journey.pieces)
+}
+
+// Each piece stands for its part of the path, to the tolerance that the user chose.
+spec fn are_faithful(pieces: [Piece], path: [Point], options: Options) -> Bool {
+  every piece in pieces {
+    cutting.stands_for(piece, path, options.tolerance else (options.radius / 2.0))
+  }
 }
 
 // The corridor lists each path whose journey goes through it once, and lists no other.

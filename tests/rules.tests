@@ -110,6 +110,23 @@ fn part_of(path: [Point], from: F64, to: F64) -> List<Point> {
   part + [spot_at(path, to)]
 }
 
+test "a piece is where the path is, between the positions that it gives" (seed: Int, kind: Kind) {
+  (paths, options) = (some_paths(seed, kind), some_options(seed))
+  tolerance = (options.tolerance else 5.0) + 1e-9
+  for i, journey in corridors.find(paths, options).journeys {
+    for piece in journey.pieces {
+      part = part_of(paths[i], piece.from, piece.to)
+      expect (part[0] - piece.start).length() <= tolerance
+      expect (part[part.size - 1] - piece.end).length() <= tolerance
+      expect piece.length() <= 2.0 * radius + 1e-9
+
+      // In between, the path may be one tolerance to the side and have backed up by two.
+      reach = F64(5).sqrt() * tolerance
+      expect part.all(spot => distance_to_line(spot, [piece.start, piece.end]) <= reach)
+    }
+  }
+}
+
 test "with no tolerance, a leg is as long as the part of the path it names" (
   seed: Int,
   kind: Kind,

@@ -2,6 +2,15 @@
 
 part of pieces
 
+// Whether point `step` is `before` along the run, and the next point is `after`.
+spec fn spans(path: [Point], first: Int, last: Int, step: Int, before: F64, after: F64) -> Bool {
+  if not (0 <= first <= step < last < path.size) { return false }
+  before.abs() <= 1e50
+    and after.abs() <= 1e50
+    and identical(before, share_at(path, first, last, step))
+    and identical(after, share_at(path, first, last, step + 1))
+}
+
 proof fn shares_grow(part: Size, count: Size) {
   require 1 <= part < count
   claim 0.0 < F64(part) / F64(count) <= 1.0
@@ -10,7 +19,7 @@ proof fn shares_grow(part: Size, count: Size) {
 
 proof fn stays_in_its_step(step: Size, before: F64, after: F64, share: F64) {
   require step <= 1 << 48, -1e50 <= before < share <= after <= 1e50
-  claim F64(step) <= position(step, before, after, share) <= F64(step + 1)
+  claim F64(step) <= position_at(step, before, after, share) <= F64(step + 1)
 
   spec fraction = (share - before) / (after - before)
   prove 0.0 <= fraction <= 1.0
@@ -20,7 +29,7 @@ proof fn stays_in_its_step(step: Size, before: F64, after: F64, share: F64) {
 
 proof fn positions_grow(step: Size, before: F64, after: F64, less: F64, more: F64) {
   claim if -1e50 <= before < less <= more <= after <= 1e50 {
-    position(step, before, after, less) <= position(step, before, after, more)
+    position_at(step, before, after, less) <= position_at(step, before, after, more)
   }
 
   if -1e50 <= before < less <= more <= after <= 1e50 {
