@@ -2,9 +2,11 @@
 // different paths and not segments. And a bundle keeps to one general direction, or it could creep
 // around a U-turn from neighbor to neighbor, and hold both directions of a road.
 
+must only panic explicitly
+
 import ./index { Index, Pool }
 import ./plane { Heading }
-import ./segments { Closeness, Segment, is_joined }
+import ./segments { Closeness, Segment, are_under, is_joined }
 
 // The cosine of 45 degrees. A bundle spreads only from segments that are this close to its axis,
 // but takes in any that run along it. With one limit for both, a flow that heads right at the limit
@@ -14,21 +16,35 @@ const spreading_cosine = 0.7071
 // `members` are positions in the list of segments.
 pub data Bundle { axis: Heading, members: List<Size> }
 
+pub spec fn Bundle.is_of(self, count: Int) -> Bool {
+  @members.size > 0 and are_under(@members, count)
+}
+
 pub data Grouping { bundles: List<Bundle>, is_busy: List<Bool> }
 
 // The segments have to be listed path by path, and in order within each.
 pub fn group(segments: [Segment], closeness: Closeness, min_paths: Int) -> Grouping {
+  proved require min_paths >= 1
+  claim result.is_busy.size == segments.size
+  claim every bundle in result.bundles { bundle.is_of(segments.size) }
+
   index = Index(segments, closeness, min_paths)
   is_busy = List.filled_by(segments.size, id => index.is_busy(id))
 
   var pool = Pool(index), bundles = List<Bundle>()
   var has_spread = List.filled(segments.size, false)
   for seed in seeds(segments, is_busy) {
+    invariant pool.is_of(index) and has_spread.size == segments.size
+    invariant every bundle in bundles { bundle.is_of(segments.size) }
+
     if not pool.has(seed) { continue }
 
     axis = segments[seed].heading
     var members = List<Size>(), pending: List<Size> = [seed]
     while pending.pop() is some(id) {
+      invariant pool.is_of(index) and has_spread.size == segments.size
+      invariant are_under(members, segments.size) and are_under(pending, segments.size)
+
       if replace(edit has_spread[id], true) { continue }
       var reached = pool.take_neighbors(index, id, other => may_join(other, axis, closeness))
       members.extend(reached)
@@ -39,6 +55,8 @@ pub fn group(segments: [Segment], closeness: Closeness, min_paths: Int) -> Group
       if is_joined(segments, id + 1) and pool.has(id + 1) { reached.push(id + 1) }
 
       for next in reached {
+        invariant are_under(pending, segments.size)
+
         cosine = closeness.alignment(segments[next].heading, axis)
         if is_busy[next] and cosine >= spreading_cosine { pending.push(next) }
       }
@@ -57,8 +75,13 @@ fn may_join(segment: Segment, axis: Heading, closeness: Closeness) -> Bool {
 // Lists the busy segments, starting with those that are deepest inside a busy stretch of their
 // path. A seed gives its bundle an axis, and one from the middle leaves room to bend at both ends.
 fn seeds(segments: [Segment], is_busy: [Bool]) -> List<Size> {
-  var depths = List<(Size, Int)>(), first = 0
+  proved require is_busy.size == segments.size
+  claim are_under(result, segments.size)
+
+  var depths = List<(Size, Size)>(), first = 0
   while first < segments.size {
+    invariant every entry in depths { entry.0 < segments.size }
+
     var end = first
     while end < segments.size and is_busy[end] and segments[end].path == segments[first].path {
       end += 1

@@ -4,6 +4,8 @@
 // of neighbors for each segment, so no search lists them all: one stops as soon as it has seen
 // enough paths, and the other skips what has already been taken.
 
+must only panic explicitly
+
 import ./plane { Heading, Point }
 import ./segments { Closeness, Segment }
 
@@ -52,7 +54,26 @@ pub type Index {
   nodes: List<Node> = [],
 }
 
+// Whether this is a finished index of `count` segments.
+pub spec fn Index.is_of(self, count: Int) -> Bool {
+  @is_sound() and @segments.size == count and (count == 0 or @nodes.size > 0)
+}
+
+pub spec fn Index.has(self, id: Int) -> Bool { @is_of(@segments.size) and id < @segments.size }
+
+// Whether every position that's stored is in range.
+spec fn Index.is_sound(self) -> Bool {
+  @min_paths >= 1 and (every id in @order { id < @segments.size }) and every at, node in @nodes {
+    node.from < node.to <= @order.size
+      and (if node.parent is some(parent) { parent < at })
+      and (if node.children is some((left, right)) { left < @nodes.size and right < @nodes.size })
+  }
+}
+
 pub fn Index.new(segments: [Segment], closeness: Closeness, min_paths: Int) -> Index {
+  proved require min_paths >= 1
+  claim result.is_of(segments.size)
+
   longest = segments.map(segment => segment.length).max() else 0.0
   order: List<Size> = List.filled_by(segments.size, id => id)
   var index = Index { segments, closeness, min_paths, longest, order }
@@ -61,15 +82,26 @@ pub fn Index.new(segments: [Segment], closeness: Closeness, min_paths: Int) -> I
   _ = index.add_node(0, segments.size, none)
   var at = 0
   while at < index.nodes.size {
+    invariant index.is_of(segments.size)
+
     index.split(at)
     at += 1
   }
 
-  for node in reverse 0..index.nodes.size { index.nodes[node].paths = index.paths_in(node) }
+  for node in reverse 0..index.nodes.size {
+    invariant index.is_of(segments.size)
+
+    index.nodes[node].paths = index.paths_in(node)
+  }
+
   index
 }
 
 fn Index.add_node(edit self, from: Size, to: Size, parent: Size?) -> Size {
+  proved require @is_sound(), from < to <= @order.size
+  proved require if parent is some(at) { at < @nodes.size }
+  claim @is_sound() and result == (old @nodes).size and @nodes.size == result + 1
+
   first = @segments[@order[from]]
   var middles = Bounds { low: first.middle(), high: first.middle() }
   var headings = Bounds { low: first.heading, high: first.heading }
@@ -85,6 +117,9 @@ fn Index.add_node(edit self, from: Size, to: Size, parent: Size?) -> Size {
 // Gives a large node two children, by halving its widest side. That tends to fall in the gap
 // between two lanes, where a median would fall inside one.
 fn Index.split(edit self, at: Size) {
+  proved require @is_sound(), at < @nodes.size
+  claim @is_sound() and @nodes.size >= (old @nodes).size
+
   Node { from, to, middles, headings, .. } = @nodes[at]
   if to - from <= leaf_size { return }
 
@@ -111,6 +146,8 @@ fn Index.split(edit self, at: Size) {
 }
 
 fn Index.paths_in(self, at: Size) -> List<Size> {
+  proved require @is_sound(), at < @nodes.size
+
   node = @nodes[at]
   var paths = match node.children {
     some((left, right)) => @nodes[left].paths + @nodes[right].paths
@@ -139,10 +176,14 @@ fn Index.may_hold_neighbor(self, node: Node, segment: Segment) -> Bool {
 
 // Whether at least `min_paths` different paths, counting its own, run beside the segment.
 pub fn Index.is_busy(self, id: Size) -> Bool {
+  proved require @has(id)
+
   segment = @segments[id]
   middle = segment.middle()
   var seen = Set.of([segment.path]), pending: List<Size> = [0]
   while seen.size < @min_paths {
+    invariant every at in pending { at < @nodes.size }
+
     node = @nodes[pending.pop() else return false]
     if not @may_hold_neighbor(node, segment) or node.paths.all(path => seen.has(path)) { continue }
 
@@ -165,14 +206,31 @@ pub fn Index.is_busy(self, id: Size) -> Bool {
 // The segments of an index that haven't been taken yet, and how many of them each node has.
 pub type Pool { is_taken: List<Bool>, counts: List<Int> }
 
+// The limit on the counts is loose, since it only has to show that they don't overflow.
+pub spec fn Pool.is_of(self, index: Index) -> Bool {
+  @is_taken.size == index.segments.size
+    and @counts.size == index.nodes.size
+    and every count in @counts { count >= -@taken_count() }
+}
+
+spec fn Pool.taken_count(self) -> Int { @is_taken.count(is_taken => is_taken) }
+
+pub spec fn Pool.knows(self, id: Int) -> Bool { id < @is_taken.size }
+
 pub fn Pool.new(index: Index) -> Pool {
+  claim if index.is_sound() { result.is_of(index) }
+
   Pool {
     is_taken: List.filled(index.segments.size, false),
     counts: index.nodes.map(node => node.to - node.from),
   }
 }
 
-pub fn Pool.has(self, id: Size) -> Bool { not @is_taken[id] }
+pub fn Pool.has(self, id: Size) -> Bool {
+  proved require @knows(id)
+
+  not @is_taken[id]
+}
 
 // Removes and returns the neighbors of segment `id` that `is_wanted` accepts. A segment that has a
 // length is its own neighbor.
@@ -182,9 +240,15 @@ pub fn Pool.take_neighbors(
   id: Size,
   is_wanted: fn(Segment) -> Bool,
 ) -> List<Size> {
+  proved require index.has(id), @is_of(index)
+  claim @is_of(index) and every other in result { index.has(other) }
+
   segment = index.segments[id]
   var taken = List<Size>(), pending: List<Size> = [0]
   while pending.pop() is some(at) {
+    invariant @is_of(index) and every other in taken { other < index.segments.size }
+    invariant every next in pending { next < index.nodes.size }
+
     node = index.nodes[at]
     if @counts[at] == 0 or not index.may_hold_neighbor(node, segment) { continue }
 
@@ -194,6 +258,8 @@ pub fn Pool.take_neighbors(
     }
 
     for other in index.order[node.from..node.to] {
+      invariant @is_of(index) and every earlier in taken { earlier < index.segments.size }
+
       if @has(other)
           and index.closeness.are_neighbors(index.segments[other], segment)
           and is_wanted(index.segments[other]) {
@@ -207,9 +273,17 @@ pub fn Pool.take_neighbors(
 }
 
 fn Pool.remove(edit self, index: Index, id: Size, leaf: Size) {
+  proved require index.has(id), @is_of(index), not @is_taken[id], leaf < index.nodes.size
+  claim @is_of(index)
+
   @is_taken[id] = true
   var node: Size? = leaf
   while node is some(at) {
+    invariant @is_of(index)
+    invariant if node is some(next) {
+      next < @counts.size and every k in 0..next + 1 { @counts[k] > -@taken_count() }
+    }
+
     @counts[at] -= 1
     node = index.nodes[at].parent
   }

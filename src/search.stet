@@ -11,6 +11,8 @@ import ./tidy
 pub data Proposal { strands: List<Strand>, labels: List<Labels> }
 
 pub fn propose(pieces: [List<Piece>], closeness: Closeness, min_paths: Int) -> Proposal {
+  proved require min_paths >= 1
+
   var segments = List<Segment>()
   for path, own in pieces {
     for index, piece in own { segments.push(Segment(path, index, piece.start, piece.end)) }

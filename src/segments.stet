@@ -28,6 +28,11 @@ pub fn is_joined(segments: [Segment], id: Size) -> Bool {
   0 < id < segments.size and segments[id].path == segments[id - 1].path
 }
 
+// Whether each of `ids` is a position in a list of `count` items.
+pub spec fn are_under(ids: [Size], count: Int) -> Bool {
+  every id in ids { id < count }
+}
+
 pub fn Segment.middle(self) -> Point { (@start + @end) * 0.5 }
 
 // How far `spot` is to either side of the segment's line.
