@@ -1,6 +1,8 @@
 // Draws a smooth center line through a strand's sections. Their own centers jump sideways whenever
 // a path joins or leaves, and most of all at the ends, where few paths are left.
 
+must only panic explicitly
+
 import math
 import ./lanes { Section }
 import ./plane { Point, point }
@@ -20,6 +22,8 @@ pub fn line_through(sections: [Section]) -> List<Point> {
 // The point at `x` on the straight line that best fits the sections around number `at`. A plain
 // average would pull the ends of a slanted corridor off their course.
 fn fitted(sections: [Section], at: Size, x: F64) -> Point {
+  require at < sections.size
+
   nearby = sections[max(at - reach, 0)..min(at + reach + 1, sections.size)]
   if nearby.all(section => weight(section) == 0.0) { return point(x, sections[at].middle().y) }
 

@@ -1,5 +1,7 @@
 // Divides one slice of a bundle into lanes, and measures them. Here x runs along the bundle's axis.
 
+must only panic explicitly
+
 import math
 import ./plane { Heading, Point, point }
 
@@ -16,6 +18,13 @@ pub data Track {
 
 pub fn Track.middle_x(self) -> F64 { (@start.x + @end.x) / 2.0 }
 
+// Whether the tracks name only the first `count` segments, and the first `strands` strands.
+pub spec fn are_within(tracks: [Track], count: Int, strands: Int) -> Bool {
+  every track in tracks {
+    track.id < count and (if track.strand is some(strand) { strand < strands })
+  }
+}
+
 // The y of the track's line at `x`, which may be past its ends.
 fn Track.offset_at(self, x: F64) -> F64 { @start.y + (x - @start.x) * @heading.y / @heading.x }
 
@@ -24,11 +33,24 @@ pub data Lane { from: F64, to: F64, tracks: List<Track> }
 
 // Starts a new lane wherever two tracks are more than `radius` apart sideways.
 pub fn divide(tracks: [Track], from: F64, to: F64, radius: F64) -> List<Lane> {
+  claim every count: Int, strands: Int {
+    if are_within(tracks, count, strands) {
+      every lane in result { are_within(lane.tracks, count, strands) }
+    }
+  }
+
   x = (from + to) / 2.0
   sorted = tracks.sorted_by(track => track.offset_at(x))
 
   var lanes = List<Lane>()
   for i, track in sorted {
+    invariant i == 0 or lanes.size > 0
+    invariant every count: Int, strands: Int {
+      if are_within(tracks, count, strands) {
+        every lane in lanes { are_within(lane.tracks, count, strands) }
+      }
+    }
+
     if i == 0 or gap(sorted[i - 1], track, x) > radius { lanes.push(Lane { from, to, tracks: [] }) }
     lanes[lanes.size - 1].tracks.push(track)
   }
@@ -41,8 +63,6 @@ fn gap(a: Track, b: Track, x: F64) -> F64 {
   (b.offset_at(x) - a.offset_at(x)) * (a.heading.x + b.heading.x) / 2.0
 }
 
-pub fn Lane.path_count(self) -> Int { Set.of(@tracks.map(track => track.path)).size }
-
 // The part of a center line that's in one slice.
 pub data Section { entry: Point, exit: Point, width: F64, path_count: Size }
 
@@ -51,9 +71,11 @@ pub fn Section.middle(self) -> Point { @entry.mix(@exit, 0.5) }
 // One path's part of a lane: the range of x that it covers, and its tracks' offsets.
 data Passage { from: F64, to: F64, total_offset: F64 = 0.0, count: Int = 0 }
 
-// The lane has to have at least `min_paths` paths. Each of them counts once, so that one with many
-// laps can't drag the center toward itself.
-pub fn Lane.section(self, min_paths: Int) -> Section {
+// Returns none if the lane has fewer than `min_paths` paths. Each of them counts once, so that one
+// with many laps can't drag the center toward itself.
+pub fn Lane.section(self, min_paths: Int) -> Section? {
+  proved require min_paths >= 1
+
   x = (@from + @to) / 2.0
   var by_path = Map<Size, Passage>(), flow = Point.zero()
   for track in @tracks {
@@ -64,6 +86,8 @@ pub fn Lane.section(self, min_paths: Int) -> Section {
     passage.count += 1
     flow += track.heading
   }
+
+  if by_path.size < min_paths { return none }
 
   // The section starts once enough paths have arrived, and stops when too few are left.
   passages = by_path.values()

@@ -4,12 +4,17 @@
 // different paths continues a strand from the slice before. A strand ends where it thins out, forks
 // or meets another, so that no center line averages two branches.
 
+must only panic explicitly
+
 import ./bundles { Bundle }
 import ./center
-import ./lanes { Lane, Section, Track }
+import ./lanes { Lane, Section, Track, are_within }
 import ./plane { Heading, Point }
-import ./segments { Segment }
+import ./segments { Segment, are_under }
 import ./turns
+
+// No bundle is anywhere near this many slices long.
+const farthest_slice = 1 << 62
 
 // A candidate for a corridor. `members` are the segments whose middles are in it.
 pub data Strand {
@@ -23,7 +28,15 @@ pub data Strand {
 // A strand that the sweep is still adding to, with a section for each slice.
 data Draft { members: List<Size> = [], sections: List<Section> = [] }
 
+// Whether each draft has a section, and names only the first `count` segments.
+spec fn are_sound(drafts: [Draft], count: Int) -> Bool {
+  every draft in drafts { draft.sections.size > 0 and are_under(draft.members, count) }
+}
+
 pub fn strands(segments: [Segment], bundle: Bundle, radius: F64, min_paths: Int) -> List<Strand> {
+  proved require bundle.is_of(segments.size), min_paths >= 1
+  claim every strand in result { are_under(strand.members, segments.size) }
+
   frame = Frame { origin: segments[bundle.members[0]].start, axis: bundle.axis }
   thickness = radius / 2.0
 
@@ -32,22 +45,35 @@ pub fn strands(segments: [Segment], bundle: Bundle, radius: F64, min_paths: Int)
 
   var drafts = List<Draft>(), active = List<Track>(), slice = 0
   while not (waiting.is_empty() and active.is_empty()) {
+    invariant are_sound(drafts, segments.size)
+    invariant are_within(waiting, segments.size, 0)
+      and are_within(active, segments.size, drafts.size)
+    invariant active.is_empty() or slice <= farthest_slice
+
     if active.is_empty() {
       slice = slice_at(waiting[waiting.size - 1].start.x, thickness)
     }
 
     while waiting.last() is some(next) and slice_at(next.start.x, thickness) <= slice {
+      invariant are_within(waiting, segments.size, 0)
+        and are_within(active, segments.size, drafts.size)
+
       active.push(waiting.remove(waiting.size - 1))
     }
 
     var found = lanes.divide(active, F64(slice) * thickness, F64(slice + 1) * thickness, radius)
-    follow(edit found, edit drafts, min_paths)
+    follow(edit found, edit drafts, min_paths, proof_only(segments.size))
 
     // A track that ends where the next one starts shares a slice with it, so a path is never
     // dropped from one slice to the next.
     active = []
     for lane in found {
+      invariant are_sound(drafts, segments.size) and are_within(active, segments.size, drafts.size)
+
       for track in lane.tracks {
+        invariant are_sound(drafts, segments.size)
+          and are_within(active, segments.size, drafts.size)
+
         if track.strand is some(strand) and slice_at(track.middle_x(), thickness) == slice {
           drafts[strand].members.push(track.id)
         }
@@ -63,27 +89,38 @@ pub fn strands(segments: [Segment], bundle: Bundle, radius: F64, min_paths: Int)
 }
 
 fn slice_at(x: F64, thickness: F64) -> Int {
-  (x / thickness).floor().to_int() else panic("a bundle is only as long as its segments")
+  claim result <= farthest_slice
+
+  (x / thickness).floor().to_int(-farthest_slice, farthest_slice) else plane.out_of_scale()
 }
 
 // Adds each busy lane to a strand, and marks every track with the strand that it's now in, if any.
-fn follow(edit found: [Lane], edit drafts: List<Draft>, min_paths: Int) {
-  is_busy = found.map(lane => lane.path_count() >= min_paths)
+// `count` is the number of segments.
+fn follow(edit found: [Lane], edit drafts: List<Draft>, min_paths: Int, count: ProofOnly<Int>) {
+  proved require min_paths >= 1, are_sound(drafts, count)
+  proved require every lane in found { are_within(lane.tracks, count, drafts.size) }
+  claim are_sound(drafts, count)
+  claim every lane in found { are_within(lane.tracks, count, drafts.size) }
+
+  sections = found.map(lane => lane.section(min_paths))
   sources = found.map(lane => Set.of(lane.tracks.filter_map(track => track.strand)).keys())
 
   var branch_counts = Map<Size, Int>()
   for i, strands in sources {
-    if is_busy[i] {
+    if sections[i] is not none {
       for strand in strands { branch_counts.increment(strand) }
     }
   }
 
   for i, edit lane in found {
+    invariant are_sound(drafts, count) and drafts.size >= (old drafts).size
+    invariant every other in found { are_within(other.tracks, count, drafts.size) }
+
     var strand: Size? = none
-    if is_busy[i] {
+    if sections[i] is some(section) {
       at = if sources[i] is [only] and branch_counts.get(only) == 1 { only } else { drafts.size }
       if at == drafts.size { drafts.push(Draft {}) }
-      drafts[at].sections.push(lane.section(min_paths))
+      drafts[at].sections.push(section)
       strand = at
     }
 
@@ -92,6 +129,8 @@ fn follow(edit found: [Lane], edit drafts: List<Draft>, min_paths: Int) {
 }
 
 fn Draft.finish(self, frame: Frame, radius: F64) -> Strand {
+  require not @sections.is_empty()
+
   line = center.line_through(@sections)
   widths = @sections.map(section => section.width).sorted_by(width => width)
   Strand {
