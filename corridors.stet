@@ -5,6 +5,8 @@
 
 pub module
 
+must only panic explicitly
+
 import ./src/journeys
 import ./src/network
 import ./src/options as choices

@@ -2,8 +2,6 @@
 // different paths and not segments. And a bundle keeps to one general direction, or it could creep
 // around a U-turn from neighbor to neighbor, and hold both directions of a road.
 
-must only panic explicitly
-
 import ./index { Index, Pool }
 import ./plane { Heading }
 import ./segments { Closeness, Segment, are_under, is_joined }

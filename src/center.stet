@@ -1,8 +1,6 @@
 // Draws a smooth center line through a strand's sections. Their own centers jump sideways whenever
 // a path joins or leaves, and most of all at the ends, where few paths are left.
 
-must only panic explicitly
-
 import math
 import ./lanes { Section }
 import ./plane { Point, point }

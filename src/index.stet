@@ -4,8 +4,6 @@
 // of neighbors for each segment, so no search lists them all: one stops as soon as it has seen
 // enough paths, and the other skips what has already been taken.
 
-must only panic explicitly
-
 import ./plane { Heading, Point }
 import ./segments { Closeness, Segment }
 

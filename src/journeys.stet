@@ -4,6 +4,7 @@ import ./network { Corridor }
 import ./pieces { Piece }
 import ./plane
 import ./ruler
+import ./segments { are_labels }
 
 // A stretch of a journey that's in one corridor, or that's solo if `corridor` is none.
 pub data Leg {
@@ -84,6 +85,7 @@ spec fn is_true_to(leg: Leg, pieces: [Piece], labels: [Size?], corridors: [Corri
 // Joins neighboring pieces that have the same label, and go the same way, into legs.
 pub fn legs_of(pieces: [Piece], labels: [Size?], corridors: [Corridor]) -> List<Leg> {
   require labels.size == pieces.size
+  proved require are_labels(labels, pieces.size, corridors.size)
   claim share_out(result, pieces, pieces.size)
     and are_distinct(result)
     and are_measured(result, pieces)
@@ -126,6 +128,8 @@ pub fn legs_of(pieces: [Piece], labels: [Size?], corridors: [Corridor]) -> List<
 }
 
 fn runs_against(piece: Piece, label: Size?, corridors: [Corridor]) -> Bool {
+  proved require if label is some(number) { number < corridors.size }
+
   label is some(number)
     and not plane.runs_along(piece.start, piece.end, corridors[number].direction)
 }

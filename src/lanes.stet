@@ -1,7 +1,5 @@
 // Divides one slice of a bundle into lanes, and measures them. Here x runs along the bundle's axis.
 
-must only panic explicitly
-
 import math
 import ./plane { Heading, Point, point }
 
@@ -78,7 +76,9 @@ pub fn Lane.section(self, min_paths: Int) -> Section? {
 
   x = (@from + @to) / 2.0
   var by_path = Map<Size, Passage>(), flow = Point.zero()
-  for track in @tracks {
+  for i, track in @tracks {
+    invariant every _, so_far in by_path { so_far.count <= i }
+
     edit passage = by_path.get_or_insert(track.path, Passage { from: @to, to: @from })
     passage.from = min(passage.from, max(track.start.x, @from))
     passage.to = max(passage.to, min(track.end.x, @to))

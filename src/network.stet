@@ -5,6 +5,7 @@ import ./options { Options }
 import ./pieces { Piece }
 import ./plane { Heading, Point }
 import ./ruler
+import ./segments { are_labels }
 import ./sweep { Strand }
 
 pub data Corridor {
@@ -27,6 +28,12 @@ pub type Labels = List<Size?>
 
 // `labels` has a list for each path.
 pub data Network { corridors: List<Corridor>, labels: List<Labels> }
+
+// Whether each piece has a label, which is none or a number under `count`.
+pub spec fn label_all(labels: [Labels], pieces: [List<Piece>], count: Int) -> Bool {
+  labels.size == pieces.size
+    and every path, own in pieces { are_labels(labels[path], own.size, count) }
+}
 
 // Whether `users` lists just the paths that have a piece with this label, and each of them once.
 pub spec fn are_users(users: [Size], labels: [Labels], label: Int) -> Bool {
@@ -78,6 +85,7 @@ pub fn admit(
   strands: [Strand],
   options: Options,
 ) -> Network {
+  proved require label_all(proposed, pieces, strands.size)
   claim result.labels.size == pieces.size and are_busiest_first(result.corridors)
   claim every number, corridor in result.corridors {
     corridor.paths.size >= options.min_paths and are_users(corridor.paths, result.labels, number)
@@ -141,6 +149,7 @@ fn numbers_of(chosen: [Size], count: Size) -> List<Size?> {
 
 // Drops the label of any piece that doesn't fit its strand.
 fn without_strays(pieces: [Piece], labels: [Size?], strands: [Strand], options: Options) -> Labels {
+  proved require are_labels(labels, pieces.size, strands.size)
   claim result.size == pieces.size
   claim every i, label in result {
     if label is some(at) {
@@ -168,6 +177,7 @@ fn fits(piece: Piece, strand: Strand, options: Options) -> Bool {
 }
 
 fn users_of(labels: [Labels], count: Size) -> List<List<Size>> {
+  proved require every own in labels { are_labels(own, own.size, count) }
   claim result.size == count
   claim every label, users in result { are_users(users, labels, label) }
 
@@ -183,6 +193,7 @@ fn users_of(labels: [Labels], count: Size) -> List<List<Size>> {
 }
 
 fn add_user(edit users: [List<Size>], path: Size, labels: [Size?]) {
+  proved require are_labels(labels, labels.size, users.size)
   proved require every own in users {
     every user in own { user < path }
   }
@@ -197,5 +208,7 @@ fn add_user(edit users: [List<Size>], path: Size, labels: [Size?]) {
 }
 
 fn renumbered(labels: [Size?], numbers: [Size?]) -> Labels {
+  proved require are_labels(labels, labels.size, numbers.size)
+
   labels.map(label => numbers[try label])
 }

@@ -1,7 +1,5 @@
 // Cuts a path into short, straight pieces.
 
-must only panic explicitly
-
 import ./plane { Point }
 import ./ruler
 import ./turns

@@ -33,6 +33,13 @@ pub spec fn are_under(ids: [Size], count: Int) -> Bool {
   every id in ids { id < count }
 }
 
+// Whether there are `size` labels, and each is none or a number under `count`.
+pub spec fn are_labels(labels: [Size?], size: Int, count: Int) -> Bool {
+  labels.size == size and every label in labels {
+    if label is some(number) { number < count }
+  }
+}
+
 pub fn Segment.middle(self) -> Point { (@start + @end) * 0.5 }
 
 // How far `spot` is to either side of the segment's line.

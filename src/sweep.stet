@@ -4,8 +4,6 @@
 // different paths continues a strand from the slice before. A strand ends where it thins out, forks
 // or meets another, so that no center line averages two branches.
 
-must only panic explicitly
-
 import ./bundles { Bundle }
 import ./center
 import ./lanes { Lane, Section, Track, are_within }
@@ -25,6 +23,11 @@ pub data Strand {
   max_width: F64,
 }
 
+// Whether the strands name only the first `count` segments.
+pub spec fn are_of(strands: [Strand], count: Int) -> Bool {
+  every strand in strands { are_under(strand.members, count) }
+}
+
 // A strand that the sweep is still adding to, with a section for each slice.
 data Draft { members: List<Size> = [], sections: List<Section> = [] }
 
@@ -35,7 +38,7 @@ spec fn are_sound(drafts: [Draft], count: Int) -> Bool {
 
 pub fn strands(segments: [Segment], bundle: Bundle, radius: F64, min_paths: Int) -> List<Strand> {
   proved require bundle.is_of(segments.size), min_paths >= 1
-  claim every strand in result { are_under(strand.members, segments.size) }
+  claim are_of(result, segments.size)
 
   frame = Frame { origin: segments[bundle.members[0]].start, axis: bundle.axis }
   thickness = radius / 2.0

@@ -2,12 +2,15 @@
 // or a fork leaves scraps of corridor, and short gaps in journeys that never left the crowd.
 
 import ./plane
-import ./segments { Closeness, Segment, is_joined }
+import ./segments { Closeness, Segment, are_labels, is_joined }
 import ./sweep { Strand }
 
 // Returns the number of the strand that each segment is in. Here and below, the segments are listed
 // path by path, and in order within each.
 pub fn labels_of(segments: [Segment], strands: [Strand]) -> List<Size?> {
+  proved require sweep.are_of(strands, segments.size)
+  claim are_labels(result, segments.size, strands.size)
+
   var labels = List<Size?>.filled(segments.size, none)
   for number, strand in strands {
     for id in strand.members { labels[id] = number }
@@ -19,6 +22,9 @@ pub fn labels_of(segments: [Segment], strands: [Strand]) -> List<Size?> {
 // Removes each strand that's shorter than a full piece, if a path goes straight between it and one
 // that isn't. A short strand that stands alone is a real finding, and stays.
 pub fn drop_scraps(edit strands: List<Strand>, segments: [Segment], radius: F64) {
+  proved require sweep.are_of(strands, segments.size)
+  claim sweep.are_of(strands, segments.size)
+
   labels = labels_of(segments, strands)
   is_short = strands.map(strand => plane.line_length(strand.center_line) < 2.0 * radius)
 
@@ -48,7 +54,12 @@ pub fn close_gaps(
   strands: [Strand],
   closeness: Closeness,
 ) {
+  proved require are_labels(labels, segments.size, strands.size), is_busy.size == segments.size
+  claim are_labels(labels, segments.size, strands.size)
+
   for (first, end) in gaps(labels, segments) {
+    invariant are_labels(labels, segments.size, strands.size)
+
     before = if is_joined(segments, first) { labels[first - 1] } else { none }
     after = if is_joined(segments, end) { labels[end] } else { none }
 
@@ -78,6 +89,8 @@ pub fn close_gaps(
 
 // The range of each run of one path's segments that have no label.
 fn gaps(labels: [Size?], segments: [Segment]) -> List<(Size, Size)> {
+  claim every gap in result { gap.0 < gap.1 <= labels.size }
+
   var found = List<(Size, Size)>()
   for id, label in labels {
     if label is not none { continue }
