@@ -31,6 +31,7 @@ pub data Findings { corridors: List<Corridor>, journeys: List<Journey> }
 
 // Each path lists its points in the order that they were visited.
 pub fn find(paths: [List<Point>], options: Options) -> Findings fails Problem {
+  claim if is_measurable(paths, options) { succeeds or fails :too_many_pieces(_) } else { fails }
   claim if succeeds { result.journeys.size == paths.size }
   claim if succeeds { network.are_busiest_first(result.corridors) }
   claim if succeeds {
@@ -103,6 +104,7 @@ pub fn find(paths: [List<Point>], options: Options) -> Findings fails Problem {
 }
 
 fn cut_all(paths: [List<Point>], options: Options) -> List<List<Piece>> fails Problem {
+  claim succeeds or fails :too_many_pieces(_)
   claim if succeeds {
     result.size == paths.size
       and every i, path in paths { cutting.lead_to(result[i], path, path.size - 1) }
@@ -121,6 +123,23 @@ fn cut_all(paths: [List<Point>], options: Options) -> List<List<Piece>> fails Pr
   }
 
   pieces
+}
+
+// The limits on input that README.md gives.
+spec fn is_measurable(paths: [List<Point>], options: Options) -> Bool {
+  1e-100 <= options.radius <= 1e100
+    and options.min_paths >= 2
+    and 0.0 < options.max_angle < 90.0
+    and 0.0 <= (options.tolerance else (options.radius / 2.0)) <= 1e100
+    and every path in paths {
+      every spot in path {
+        is_within(spot, 1e100) and is_within(spot, 1e14 * options.radius)
+      }
+    }
+}
+
+spec fn is_within(spot: Point, limit: F64) -> Bool {
+  spot.x.abs() <= limit and spot.y.abs() <= limit
 }
 
 // The pieces lead from the path's first point to its last, and the legs share them out.

@@ -63,21 +63,18 @@ pub fn check(options: Options, paths: [List<Point>]) fails Problem {
   if not (0.0 <= turn_tolerance(options) <= largest_distance) { fail :bad_tolerance }
 
   for path, points in paths {
-    if points.find_where(spot => not is_measurable(spot)) is some(index) {
+    if points.find_where(spot => not is_within(spot, largest_distance)) is some(index) {
       fail :bad_point(Location { path, index })
     }
 
     farthest = most_radii * options.radius
-    if points.find_where(spot => spot.x.abs() > farthest or spot.y.abs() > farthest)
-        is some(index) {
+    if points.find_where(spot => not is_within(spot, farthest)) is some(index) {
       fail :too_far_out(Location { path, index })
     }
   }
 }
 
-fn is_measurable(spot: Point) -> Bool {
-  spot.x.abs() <= largest_distance and spot.y.abs() <= largest_distance
-}
+fn is_within(spot: Point, limit: F64) -> Bool { spot.x.abs() <= limit and spot.y.abs() <= limit }
 
 pub fn turn_tolerance(options: Options) -> F64 { options.tolerance else (options.radius / 2.0) }
 
