@@ -38,10 +38,10 @@ demo/ is a larger example, which also draws its corridors: `stet build demo/main
 ## Options
 | Option | Default | Meaning |
 |-|-|-|
-| `radius` | | How far apart two paths may be sideways and still be traveling together, in the points' units |
+| `radius` | | How far apart two paths may be sideways and still be traveling together, in the points' units, from 1e-100 to 1e100 |
 | `min_paths` | 3 | How many different paths a corridor needs, at least 2 |
 | `max_angle` | 30 | How far apart two neighboring pieces' headings may be, in degrees, over 0 and under 90 |
-| `tolerance` | `radius / 2` | How far simplifying may move a path. Raise it if noise breaks journeys into many short legs, and lower it to follow tight curves |
+| `tolerance` | `radius / 2` | How far simplifying may move a path, from 0 to 1e100. Raise it if noise breaks journeys into many short legs, and lower it to follow tight curves |
 | `ignore_direction` | false | Whether opposite directions can share a corridor |
 | `max_pieces` | 10,000,000 | Keeps a stray point, or a radius in the wrong units, from filling the memory |
 
@@ -64,11 +64,22 @@ A corridor keeps to one general direction, so a U-turn or a ring becomes several
 On one core, a million points take 1 to 4 seconds, even with 10,000 paths on one road. Eight million pieces took 43 seconds and 2 GB. bench/ has those inputs.
 
 ## What's proved
-These hold whenever `find` returns an answer.
-- A path's pieces lead from its first point to its last, and each starts where the one before ended. That no piece's `to` comes before its `from` is checked on every call.
-- A journey's legs share out its pieces in order, with none left out or repeated.
-- Every corridor is used by at least `min_paths` different paths, and lists exactly those whose journeys go through it.
-- Every piece in a corridor passes one test of heading along the corridor's `direction`. Only `ignore_direction` lets it pass backward, and then its leg says so. A move and its exact reverse never both pass. That the test means "within 60 degrees" is only tested.
-- No point in the input was NaN or infinite.
+These hold whenever `find` returns an answer. Distances and angles are as floats work them out, by the formulas in src/ruler.stet, which the code doesn't share.
 
-The rest is only tested: that the corridors which exist are found, their center lines, widths and order, that simplifying keeps to the tolerance, and that `find` neither panics nor refuses good input. The tests use drawn scenes, random traffic and numbers at the limits of a float, and compare the neighbor search with trying every pair.
+| Proved | Where the proof stops |
+|-|-|
+| A path's pieces lead from its first point to its last. Each starts where the one before ended, and its `to` is never before its `from`. | |
+| Each piece lies on a straight run between two of the path's points, and every point between those two is within `tolerance` of the run. | That needless turns are left out, that doubling back is a turn, and that pieces are at most two radii long are only tested. |
+| A piece's `from` and `to` are positions where the path is as far along that run as its `start` and `end`. | That the path is within `tolerance` of `start` and `end` there, between two of its points, is only tested. |
+| A journey's legs share out its pieces in order, with none left out or repeated. A leg's `length` is the sum of theirs. | |
+| Every corridor is used by at least `min_paths` different paths, and lists exactly those whose journeys go through it. Those with the most paths come first. | That enough paths pass each part of a corridor is only tested. |
+| A piece in a corridor has its middle within `max_width` plus eight radii of the center line. | That's a loose limit, and it takes `max_width` and the center line on trust. Tests ask that each listed path also comes within `max_width` plus one radius. |
+| A piece in a corridor heads within 60 degrees of its `direction`. Only `ignore_direction` lets it go backward, and then its leg says so. With those legs turned around, no two moves anywhere in a corridor are over 121 degrees apart. | That `max_angle` is kept, and that the center line runs the way of `direction`, are only tested. |
+
+Two more things are proved of every call.
+- **Refusals.** An option or a coordinate that's outside the limits under Options is refused. Other input can only be refused for too many pieces. That there really are too many, and which reason a refusal gives, are only tested.
+- **Crashes.** No index, integer overflow or contract in the package can fail. One thing is checked at run time, and would panic: that cutting and sweeping never meet a distance of more than 1e18 radii. The limit of 1e14 radii on input should rule that out, but the prover doesn't follow floats as large as 1e100. It isn't proved that a call ends, or that it has enough memory.
+
+The proofs assume that Stet's own libraries keep their claims.
+
+The search only proposes corridors, and a proved step leaves out any piece or corridor that would break a rule. So a search that found nothing would pass the proofs. That the corridors which exist are found is only tested, and so are their widths, and that center lines keep off empty ground. The tests use drawn scenes, five kinds of random traffic with random options, and numbers at the limits of a float, and compare the neighbor search with trying every pair.
