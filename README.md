@@ -78,7 +78,7 @@ These hold whenever `find` returns an answer. Distances and angles are as floats
 
 Two more things are proved of every call.
 - **Refusals.** An option or a coordinate that's outside the limits under Options is refused. Other input can only be refused for too many pieces. That there really are too many, and which reason a refusal gives, are only tested.
-- **Crashes.** No index, integer overflow or contract in the package can fail. One thing is checked at run time, and would panic: that cutting and sweeping never meet a distance of more than 1e18 radii. The limit of 1e14 radii on input should rule that out, but the prover doesn't follow floats as large as 1e100. It isn't proved that a call ends, or that it has enough memory.
+- **Crashes.** No index, integer overflow or contract in the package can fail. One thing is checked at run time, and would panic: that cutting and sweeping never meet a distance that's thousands of times the limit of 1e14 radii. The check on input should rule that out, but the prover doesn't follow floats as large as 1e100. It isn't proved that a call ends, or that it has enough memory.
 
 The proofs assume that Stet's own libraries keep their claims.
 

@@ -32,15 +32,11 @@ pub fn group(segments: [Segment], closeness: Closeness, min_paths: Int) -> Group
   var pool = Pool(index), bundles = List<Bundle>()
   var has_spread = List.filled(segments.size, false)
   for seed in seeds(segments, is_busy) {
-    invariant pool.is_of(index) and has_spread.size == segments.size
-    invariant every bundle in bundles { bundle.is_of(segments.size) }
-
     if not pool.has(seed) { continue }
 
     axis = segments[seed].heading
     var members = List<Size>(), pending: List<Size> = [seed]
     while pending.pop() is some(id) {
-      invariant pool.is_of(index) and has_spread.size == segments.size
       invariant are_under(members, segments.size) and are_under(pending, segments.size)
 
       if replace(edit has_spread[id], true) { continue }
@@ -53,8 +49,6 @@ pub fn group(segments: [Segment], closeness: Closeness, min_paths: Int) -> Group
       if is_joined(segments, id + 1) and pool.has(id + 1) { reached.push(id + 1) }
 
       for next in reached {
-        invariant are_under(pending, segments.size)
-
         cosine = closeness.alignment(segments[next].heading, axis)
         if is_busy[next] and cosine >= spreading_cosine { pending.push(next) }
       }
@@ -78,8 +72,6 @@ fn seeds(segments: [Segment], is_busy: [Bool]) -> List<Size> {
 
   var depths = List<(Size, Size)>(), first = 0
   while first < segments.size {
-    invariant every entry in depths { entry.0 < segments.size }
-
     var end = first
     while end < segments.size and is_busy[end] and segments[end].path == segments[first].path {
       end += 1

@@ -80,17 +80,11 @@ pub fn Index.new(segments: [Segment], closeness: Closeness, min_paths: Int) -> I
   _ = index.add_node(0, segments.size, none)
   var at = 0
   while at < index.nodes.size {
-    invariant index.is_of(segments.size)
-
     index.split(at)
     at += 1
   }
 
-  for node in reverse 0..index.nodes.size {
-    invariant index.is_of(segments.size)
-
-    index.nodes[node].paths = index.paths_in(node)
-  }
+  for node in reverse 0..index.nodes.size { index.nodes[node].paths = index.paths_in(node) }
 
   index
 }
@@ -180,8 +174,6 @@ pub fn Index.is_busy(self, id: Size) -> Bool {
   middle = segment.middle()
   var seen = Set.of([segment.path]), pending: List<Size> = [0]
   while seen.size < @min_paths {
-    invariant every at in pending { at < @nodes.size }
-
     node = @nodes[pending.pop() else return false]
     if not @may_hold_neighbor(node, segment) or node.paths.all(path => seen.has(path)) { continue }
 
@@ -256,8 +248,6 @@ pub fn Pool.take_neighbors(
     }
 
     for other in index.order[node.from..node.to] {
-      invariant @is_of(index) and every earlier in taken { earlier < index.segments.size }
-
       if @has(other)
           and index.closeness.are_neighbors(index.segments[other], segment)
           and is_wanted(index.segments[other]) {
@@ -277,7 +267,6 @@ fn Pool.remove(edit self, index: Index, id: Size, leaf: Size) {
   @is_taken[id] = true
   var node: Size? = leaf
   while node is some(at) {
-    invariant @is_of(index)
     invariant if node is some(next) {
       next < @counts.size and every k in 0..next + 1 { @counts[k] > -@taken_count() }
     }

@@ -97,6 +97,7 @@ pub fn legs_of(pieces: [Piece], labels: [Size?], corridors: [Corridor]) -> List<
 
   var legs = List<Leg>()
   for at, piece in pieces {
+    // The legs so far retell the pieces so far.
     invariant share_out(legs, pieces, at) and are_distinct(legs) and are_measured(legs, pieces)
     invariant every leg in legs { is_true_to(leg, pieces, labels, corridors) }
 

@@ -42,13 +42,6 @@ pub fn divide(tracks: [Track], from: F64, to: F64, radius: F64) -> List<Lane> {
 
   var lanes = List<Lane>()
   for i, track in sorted {
-    invariant i == 0 or lanes.size > 0
-    invariant every count: Int, strands: Int {
-      if are_within(tracks, count, strands) {
-        every lane in lanes { are_within(lane.tracks, count, strands) }
-      }
-    }
-
     if i == 0 or gap(sorted[i - 1], track, x) > radius { lanes.push(Lane { from, to, tracks: [] }) }
     lanes[lanes.size - 1].tracks.push(track)
   }

@@ -182,12 +182,7 @@ fn users_of(labels: [Labels], count: Size) -> List<List<Size>> {
   claim every label, users in result { are_users(users, labels, label) }
 
   var users = List.filled(count, List<Size>())
-  for path, own in labels {
-    invariant users.size == count
-    invariant every label, so_far in users { are_users(so_far, labels[..path], label) }
-
-    add_user(edit users, path, own)
-  }
+  for path, own in labels { add_user(edit users, path, own) }
 
   users
 }

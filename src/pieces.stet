@@ -98,13 +98,11 @@ pub fn cut(path: [Point], tolerance: F64, longest: F64, room: Size) -> List<Piec
   kept = turns.find(path, tolerance)
   for i in 1..kept.size {
     invariant lead_to(pieces, path, kept[i - 1]) and pieces.size <= room
-    invariant every piece in pieces { stands_for(piece, path, tolerance) }
 
     length = plane.distance(path[kept[i - 1]], path[kept[i]])
     count = max(1, try (length / longest).ceil().to_int())
     if count > room - pieces.size { return none }
     divide(path, kept[i - 1], kept[i], count, edit pieces)
-    prove every k in pieces.size - count..pieces.size { stands_for(pieces[k], path, tolerance) }
   }
 
   pieces
@@ -125,18 +123,11 @@ fn divide(path: [Point], first: Size, last: Size, count: Size, edit pieces: List
 
   var from = F64(first), start = path[first], step = first
   var before = 0.0, after = if count > 1 { progress(path, first, last, first + 1) } else { 1.0 }
-  spec var done = 0.0
+  spec var done = 0.0  // The share of the run that has been cut off.
   for part in 1..count {
     invariant first <= step < last and names(from, start, path, first, last)
-    invariant pieces.size == (old pieces).size + part - 1
-    invariant every i, piece in pieces {
-      if i < (old pieces).size {
-        identical(piece, (old pieces)[i])
-      } else {
-        is_part_of(piece, path, first, last)
-      }
-    }
 
+    // `from` is the last cut's position, and a greater share never gives an earlier one.
     invariant identical(done, F64(part - 1) / F64(count)) or part == 1
     invariant count == 1 or spans(path, first, last, step, before, after)
     invariant if part == 1 {
@@ -154,7 +145,6 @@ fn divide(path: [Point], first: Size, last: Size, count: Size, edit pieces: List
     while step + 1 < last and after < share {
       invariant earlier_step <= step < last and before < share
       invariant count == 1 or spans(path, first, last, step, before, after)
-      invariant from <= F64(step + 1)
       invariant from <= F64(step)
         or (before < done <= share and identical(from, position_at(step, before, after, done)))
 
@@ -175,7 +165,6 @@ fn divide(path: [Point], first: Size, last: Size, count: Size, edit pieces: List
     spec done = share
   }
 
-  prove F64(step + 1) <= F64(last)
   pieces.push(Piece { from, to: F64(last), start, end: path[last] })
 }
 

@@ -39,16 +39,7 @@ pub proof fn one_axis_means_unopposed(a: Heading, b: Heading, axis: Heading) {
   require are_within_60(a, axis), are_within_60(b, axis)
   claim are_unopposed(a, b)
 
-  parts_are_small(a)
-  parts_are_small(b)
-  parts_are_small(axis)
-
   // Multiplying out this square gives the claim.
   spec rest = a + b - axis
   prove dot(rest, rest) >= 0.0
-}
-
-proof fn parts_are_small(a: Heading) {
-  require dot(a, a) <= 1.000001
-  claim a.x.abs() <= 2.0 and a.y.abs() <= 2.0
 }

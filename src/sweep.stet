@@ -48,19 +48,14 @@ pub fn strands(segments: [Segment], bundle: Bundle, radius: F64, min_paths: Int)
 
   var drafts = List<Draft>(), active = List<Track>(), slice = 0
   while not (waiting.is_empty() and active.is_empty()) {
-    invariant are_sound(drafts, segments.size)
     invariant are_within(waiting, segments.size, 0)
       and are_within(active, segments.size, drafts.size)
-    invariant active.is_empty() or slice <= farthest_slice
 
     if active.is_empty() {
       slice = slice_at(waiting[waiting.size - 1].start.x, thickness)
     }
 
     while waiting.last() is some(next) and slice_at(next.start.x, thickness) <= slice {
-      invariant are_within(waiting, segments.size, 0)
-        and are_within(active, segments.size, drafts.size)
-
       active.push(waiting.remove(waiting.size - 1))
     }
 
@@ -71,12 +66,7 @@ pub fn strands(segments: [Segment], bundle: Bundle, radius: F64, min_paths: Int)
     // dropped from one slice to the next.
     active = []
     for lane in found {
-      invariant are_sound(drafts, segments.size) and are_within(active, segments.size, drafts.size)
-
       for track in lane.tracks {
-        invariant are_sound(drafts, segments.size)
-          and are_within(active, segments.size, drafts.size)
-
         if track.strand is some(strand) and slice_at(track.middle_x(), thickness) == slice {
           drafts[strand].members.push(track.id)
         }
@@ -116,7 +106,6 @@ fn follow(edit found: [Lane], edit drafts: List<Draft>, min_paths: Int, count: P
   }
 
   for i, edit lane in found {
-    invariant are_sound(drafts, count) and drafts.size >= (old drafts).size
     invariant every other in found { are_within(other.tracks, count, drafts.size) }
 
     var strand: Size? = none

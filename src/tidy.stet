@@ -58,8 +58,6 @@ pub fn close_gaps(
   claim are_labels(labels, segments.size, strands.size)
 
   for (first, end) in gaps(labels, segments) {
-    invariant are_labels(labels, segments.size, strands.size)
-
     before = if is_joined(segments, first) { labels[first - 1] } else { none }
     after = if is_joined(segments, end) { labels[end] } else { none }
 

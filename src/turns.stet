@@ -22,7 +22,6 @@ pub fn find(path: [Point], tolerance: F64) -> List<Size> {
   var turns: List<Size> = [0], turn = 0
   while turn < path.size - 1 {
     invariant turns.size >= 1 and turns[turns.size - 1] == turn
-    invariant every i in 1..turns.size { is_straight(path, turns[i - 1], turns[i], tolerance) }
 
     turn = next_turn(path, turn, tolerance)
 
