@@ -55,3 +55,16 @@ test "no point is misplaced, and no turn is needless" (steps: List<(i8, i8)>, sl
     expect worst_misfit(path, turns[i - 2], turns[i], tolerance) is not none
   }
 }
+
+// The next two fail by running out of time, if the work grows faster than the path.
+test "a long path with a regular sway is simplified promptly" {
+  sway = [(-53, -26), (38, 21), (-15, 5), (35, 6), (57, 0), (27, -39)]
+  path = path_of(List.filled_by(30_000, i => (30 * i + sway[i % 6].0, sway[i % 6].1)))
+  expect find(path, 50.0).last() == path.size - 1
+}
+
+test "a long wait and then a widening search is simplified promptly" {
+  corners = [(1, 0), (0, 1), (-1, 0), (0, -1)]
+  search = List.filled_by(130_000, i => (corners[i % 4].0 * (i + 9), corners[i % 4].1 * (i + 9)))
+  expect find(path_of(List.filled(132_000, (0, 0)) + search), 1.0).size == search.size + 1
+}
