@@ -1,5 +1,6 @@
 // Simplifies a path to the turns that are worth describing.
 
+import cost
 import ./plane { Point }
 import ./ruler
 
@@ -18,6 +19,9 @@ pub fn find(path: [Point], tolerance: F64) -> List<Size> {
   claim result.size >= 1 and result[0] == 0 and result[result.size - 1] == path.size - 1
   claim every i in 1..result.size { result[i - 1] < result[i] < path.size }
   claim every i in 1..result.size { is_straight(path, result[i - 1], result[i], tolerance) }
+
+  // However the path winds, the work only grows in step with it.
+  claim cost.steps() <= 1000 * path.size
 
   var turns: List<Size> = [0], turn = 0
   while turn < path.size - 1 {
