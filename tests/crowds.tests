@@ -1,0 +1,29 @@
+// Crowds that come near each other without being neighbors. If a search compares each piece of one
+// crowd with each piece of the other, these fail by running out of steps.
+
+import corridors { Options, Point }
+import /src/plane { point }
+import /src/shapes { through }
+
+const usual = Options { radius: 10.0 }
+
+fn shuttle(a: Point, b: Point) -> List<Point> {
+  List.filled_by(40_000, i => if i % 2 == 0 { a } else { b })
+}
+
+test "two shuttles that meet end to end" {
+  paths = [shuttle(point(0.0, 0.0), point(20.0, 0.0)), shuttle(point(20.0, 0.0), point(40.0, 0.0))]
+  expect corridors.find(paths, usual).corridors.is_empty()
+}
+
+test "two robots that jitter where they're parked, while a third drives by" {
+  parked = [0.0, 12.0].map(x => shuttle(point(x, 0.0), point(x + 0.1, 0.0)))
+  options = Options { ..usual, tolerance: 0.0 }
+  expect corridors.find(parked + [through([(0, 50), (100, 50)])], options).corridors.is_empty()
+}
+
+test "a crowded road that bends too far for one corridor" {
+  road = through([(0, 0), (60, 0), (75, 13), (82, 31)])
+  found = corridors.find(List.filled(20_000, road), Options { ..usual, tolerance: 0.0 })
+  expect found.corridors.size >= 1 and found.corridors[0].paths.size == 20_000
+}
