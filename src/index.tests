@@ -46,3 +46,20 @@ test "take_neighbors agrees with comparing every pair" (seed: Int, ignore_direct
 
   for id, segment in segments { expect pool.has(id) == left.has(segment) }
 }
+
+// A search that opened a node which it could have ruled out would do so for every piece of a crowd.
+test "copies of a segment are looked at only if they're what the search is for" (
+  seed: Int,
+  ignore_direction: Bool,
+) {
+  segments = scatter(seed, 1).first_items(40).map(segment => segment)
+  closeness = closeness_for(ignore_direction)
+  for other in segments {
+    copies = List.filled(3, other)
+    index = Index(copies, closeness, 3)
+    for segment in segments {
+      expect index.may_hold_neighbor(index.nodes[0], segment)
+        == closeness.are_neighbors(other, segment)
+    }
+  }
+}
