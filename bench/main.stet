@@ -21,6 +21,11 @@ fn main() {
     })
   }))
 
+  time("a crowded road that bends", List.filled_by(50_000 * scale, _ => {
+    corners = [(0.0, 0.0), (200.0, 0.0), (231.0, 25.0), (245.0, 62.0)]
+    corners.map(((x, y)) => Point { x: x + rng.normal(), y: y + rng.normal() })
+  }))
+
   time("a street grid", List.filled_by(10_000 * scale, _ => {
     var spot = Point { x: 200.0 * F64(rng.below(30)), y: 200.0 * F64(rng.below(30)) }
     var step = Point { x: 20.0, y: 0.0 }

@@ -40,7 +40,7 @@ pub fn group(segments: [Segment], closeness: Closeness, min_paths: Int) -> Group
       invariant are_under(members, segments.size) and are_under(pending, segments.size)
 
       if replace(edit has_spread[id], true) { continue }
-      var reached = pool.take_neighbors(index, id, other => may_join(other, axis, closeness))
+      var reached = pool.take_neighbors(index, id, axis)
       members.extend(reached)
 
       // A bundle also follows its own paths. Simplifying turns a smooth bend into corners, which
@@ -58,10 +58,6 @@ pub fn group(segments: [Segment], closeness: Closeness, min_paths: Int) -> Group
   }
 
   Grouping { bundles, is_busy }
-}
-
-fn may_join(segment: Segment, axis: Heading, closeness: Closeness) -> Bool {
-  plane.may_join(segment.start, segment.end, axis, closeness.ignore_direction)
 }
 
 // Lists the busy segments, starting with those that are deepest inside a busy stretch of their

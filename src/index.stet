@@ -1,8 +1,10 @@
 // Finds a segment's neighbors without comparing it with every other segment.
 //
-// This is a k-d tree over where segments are and which way they head. A busy corridor has thousands
-// of neighbors for each segment, so no search lists them all: one stops as soon as it has seen
-// enough paths, and the other skips what has already been taken.
+// This is a k-d tree over where segments are, which way they head and how long they are. A busy
+// corridor has thousands of neighbors for each segment, so no search lists them all: one stops as
+// soon as it has seen enough paths, and the other skips what has already been taken. Each test that
+// a search makes of a segment, it makes of whole nodes first, or it would go through a crowd that
+// fails the test one by one.
 
 import ./plane { Heading, Point }
 import ./segments { Closeness, Segment }
@@ -12,22 +14,32 @@ const leaf_size = 16
 // An upright rectangle.
 data Bounds { low: Point, high: Point }
 
+fn Bounds.of(spot: Point) -> Bounds { Bounds { low: spot, high: spot } }
+
 fn Bounds.including(self, spot: Point) -> Bounds {
   Bounds { low: @low.min(spot), high: @high.max(spot) }
 }
 
 fn Bounds.distance_to(self, spot: Point) -> F64 { plane.distance(spot, spot.max(@low).min(@high)) }
 
-// The least and the greatest dot product of `direction` with a point in the rectangle.
-fn Bounds.span(self, direction: Heading) -> (F64, F64) {
-  (a, b) = (@low.times(direction), @high.times(direction))
-  (min(a.x, b.x) + min(a.y, b.y), max(a.x, b.x) + max(a.y, b.y))
+fn Bounds.seen_from(self, spot: Point) -> Bounds { Bounds { low: @low - spot, high: @high - spot } }
+
+fn Bounds.perpendicular(self) -> Bounds {
+  Bounds { low: plane.point(-@high.y, @low.x), high: plane.point(-@low.y, @high.x) }
 }
 
-// Whether any of the rectangle is within `reach` of the origin, measured along `direction`.
-fn Bounds.comes_within(self, reach: F64, direction: Heading) -> Bool {
-  (least, greatest) = @span(direction)
-  least <= reach and greatest >= -reach
+// The least and the greatest dot product of a point in the rectangle with one of `directions`.
+inline fn Bounds.span(self, directions: Bounds) -> (F64, F64) {
+  (a, b) = (@low.times(directions.low), @low.times(directions.high))
+  (c, d) = (@high.times(directions.low), @high.times(directions.high))
+  (least, greatest) = (a.min(b).min(c.min(d)), a.max(b).max(c.max(d)))
+  (least.x + least.y, greatest.x + greatest.y)
+}
+
+// How near the rectangle comes to the origin, measured along any of `directions`.
+inline fn Bounds.nearest_along(self, directions: Bounds) -> F64 {
+  (least, greatest) = @span(directions)
+  max(max(least, -greatest), 0.0)
 }
 
 // The segments that are named in `order[from..to]`.
@@ -38,6 +50,8 @@ data Node {
   children: (Size, Size)? = none,
   middles: Bounds,
   headings: Bounds,
+  shortest: F64,
+  longest: F64,
   // The different paths in this node, up to `min_paths` of them. These let a search skip the laps
   // of a path that it has already counted.
   paths: List<Size> = [],
@@ -95,14 +109,15 @@ fn Index.add_node(edit self, from: Size, to: Size, parent: Size?) -> Size {
   claim @is_sound() and result == (old @nodes).size and @nodes.size == result + 1
 
   first = @segments[@order[from]]
-  var middles = Bounds { low: first.middle(), high: first.middle() }
-  var headings = Bounds { low: first.heading, high: first.heading }
+  var middles = Bounds.of(first.middle()), headings = Bounds.of(first.heading)
+  var shortest = first.length, longest = first.length
   for id in @order[from..to] {
     middles = middles.including(@segments[id].middle())
     headings = headings.including(@segments[id].heading)
+    (shortest, longest) = (min(shortest, @segments[id].length), max(longest, @segments[id].length))
   }
 
-  @nodes.push(Node { from, to, parent, middles, headings })
+  @nodes.push(Node { from, to, parent, middles, headings, shortest, longest })
   @nodes.size - 1
 }
 
@@ -112,12 +127,14 @@ fn Index.split(edit self, at: Size) {
   proved require @is_sound(), at < @nodes.size
   claim @is_sound() and @nodes.size >= (old @nodes).size
 
-  Node { from, to, middles, headings, .. } = @nodes[at]
+  Node { from, to, middles, headings, shortest, longest, .. } = @nodes[at]
   if to - from <= leaf_size { return }
 
-  // A change of heading counts for as much as it would move the end of a segment.
-  is_by_heading = (headings.high - headings.low).max_abs_component() * @longest
-    > (middles.high - middles.low).max_abs_component()
+  // A change of heading or of length counts for as much as it would move the end of a segment.
+  by_place = (middles.high - middles.low).max_abs_component()
+  by_heading = (headings.high - headings.low).max_abs_component() * @longest
+  is_by_length = (longest - shortest) / 2.0 > max(by_place, by_heading)
+  is_by_heading = by_heading > by_place
   bounds = if is_by_heading { headings } else { middles }
   axis = (bounds.high - bounds.low).dominant_axis()
   halfway = bounds.low.mix(bounds.high, 0.5).component(axis)
@@ -125,7 +142,13 @@ fn Index.split(edit self, at: Size) {
   var cut = from
   for i in from..to {
     segment = @segments[@order[i]]
-    if (if is_by_heading { segment.heading } else { segment.middle() }).component(axis) < halfway {
+    is_low = if is_by_length {
+      segment.length < (shortest + longest) / 2.0
+    } else {
+      (if is_by_heading { segment.heading } else { segment.middle() }).component(axis) < halfway
+    }
+
+    if is_low {
       @order.swap(i, cut)
       cut += 1
     }
@@ -152,18 +175,44 @@ fn Index.paths_in(self, at: Size) -> List<Size> {
   paths
 }
 
-// Whether a neighbor of `segment` could be in the node.
-fn Index.may_hold_neighbor(self, node: Node, segment: Segment) -> Bool {
-  (least, greatest) = node.headings.span(segment.heading)
-  best_cosine = if @closeness.ignore_direction { max(greatest, -least) } else { greatest }
-  if best_cosine < @closeness.cosine { return false }
+// The greatest that `Closeness.alignment` could be, between `heading` and a segment in the node.
+fn Index.best_alignment(self, node: Node, heading: Heading) -> F64 {
+  (least, greatest) = node.headings.span(Bounds.of(heading))
+  if @closeness.ignore_direction { max(greatest, -least) } else { greatest }
+}
 
-  // The extra thousandth is for rounding, since Closeness adds these up in another order.
-  reach = ((segment.length + @longest) / 2.0 + @closeness.lengthwise) * 1.001
-  middle = segment.middle()
-  offsets = Bounds { low: node.middles.low - middle, high: node.middles.high - middle }
-  offsets.comes_within(@closeness.sideways, segment.heading.perpendicular())
-    and offsets.comes_within(reach, segment.heading)
+// Whether a neighbor of `segment` could be in the node. This and the next function do their sums in
+// the same order as Closeness, so that rounding can't make them miss one.
+fn Index.may_hold_neighbor(self, node: Node, segment: Segment) -> Bool {
+  cosine = @best_alignment(node, segment.heading)
+  offsets = node.middles.seen_from(segment.middle())
+  cosine >= @closeness.cosine
+    and @may_reach(Bounds.of(segment.heading), segment.length, offsets, cosine * node.longest)
+    and @may_reach(node.headings, node.longest, offsets, cosine * segment.length)
+}
+
+// Whether a segment that has one of `headings` could reach another, whose middle is at one of
+// `offsets` from its own, and which casts a shadow that's `shadow` long on its line.
+inline fn Index.may_reach(
+  self,
+  headings: Bounds,
+  length: F64,
+  offsets: Bounds,
+  shadow: F64,
+) -> Bool {
+  offsets.nearest_along(headings.perpendicular()) <= @closeness.sideways
+    and offsets.nearest_along(headings) - length / 2.0 - shadow / 2.0 <= @closeness.lengthwise
+}
+
+// Whether a segment that accompanies `segment` could be in the node.
+fn Index.may_hold_company(self, node: Node, segment: Segment) -> Bool {
+  offsets = node.middles.seen_from(segment.middle())
+  @may_hold_neighbor(node, segment) and @may_reach(node.headings, node.longest, offsets, 0.0)
+}
+
+// Whether a segment that may join a corridor along `axis` could be in the node.
+fn Index.may_hold_joiner(self, node: Node, axis: Heading) -> Bool {
+  @best_alignment(node, axis) >= plane.joining_cosine
 }
 
 // Whether at least `min_paths` different paths, counting its own, run beside the segment.
@@ -175,7 +224,7 @@ pub fn Index.is_busy(self, id: Size) -> Bool {
   var seen = Set.of([segment.path]), pending: List<Size> = [0]
   while seen.size < @min_paths {
     node = @nodes[pending.pop() else return false]
-    if not @may_hold_neighbor(node, segment) or node.paths.all(path => seen.has(path)) { continue }
+    if not @may_hold_company(node, segment) or node.paths.all(path => seen.has(path)) { continue }
 
     if node.children is some((left, right)) {
       // The nearer child goes on top, since the company is likeliest to be there.
@@ -222,14 +271,9 @@ pub fn Pool.has(self, id: Size) -> Bool {
   not @is_taken[id]
 }
 
-// Removes and returns the neighbors of segment `id` that `is_wanted` accepts. A segment that has a
-// length is its own neighbor.
-pub fn Pool.take_neighbors(
-  edit self,
-  index: Index,
-  id: Size,
-  is_wanted: fn(Segment) -> Bool,
-) -> List<Size> {
+// Removes and returns the neighbors of segment `id` that may join a corridor along `axis`. A
+// segment that has a length is its own neighbor.
+pub fn Pool.take_neighbors(edit self, index: Index, id: Size, axis: Heading) -> List<Size> {
   proved require index.has(id), @is_of(index)
   claim @is_of(index) and every other in result { index.has(other) }
 
@@ -240,7 +284,10 @@ pub fn Pool.take_neighbors(
     invariant every next in pending { next < index.nodes.size }
 
     node = index.nodes[at]
-    if @counts[at] == 0 or not index.may_hold_neighbor(node, segment) { continue }
+    if @counts[at] == 0 { continue }
+    if not (index.may_hold_neighbor(node, segment) and index.may_hold_joiner(node, axis)) {
+      continue
+    }
 
     if node.children is some((left, right)) {
       pending.extend([right, left])
@@ -250,7 +297,7 @@ pub fn Pool.take_neighbors(
     for other in index.order[node.from..node.to] {
       if @has(other)
           and index.closeness.are_neighbors(index.segments[other], segment)
-          and is_wanted(index.segments[other]) {
+          and index.closeness.may_join(index.segments[other], axis) {
         @remove(index, other, at)
         taken.push(other)
       }

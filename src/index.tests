@@ -36,11 +36,13 @@ test "take_neighbors agrees with comparing every pair" (seed: Int, ignore_direct
 
   var pool = Pool(index), left = copy segments
   for id, segment in segments {
-    expected =
-      left.filter(other => other.path != id % 4 and closeness.are_neighbors(other, segment))
+    axis = point(F64(id).cos(), F64(id).sin())
+    expected = left.filter(
+      other => closeness.may_join(other, axis) and closeness.are_neighbors(other, segment)
+    )
     left.retain(other => not expected.has(other))
 
-    taken = pool.take_neighbors(index, id, other => other.path != id % 4)
+    taken = pool.take_neighbors(index, id, axis)
     expect taken.sorted() == expected.map(other => other.index)
   }
 
@@ -57,9 +59,12 @@ test "copies of a segment are looked at only if they're what the search is for" 
   for other in segments {
     copies = List.filled(3, other)
     index = Index(copies, closeness, 3)
+    node = index.nodes[0]
     for segment in segments {
-      expect index.may_hold_neighbor(index.nodes[0], segment)
-        == closeness.are_neighbors(other, segment)
+      expect index.may_hold_neighbor(node, segment) == closeness.are_neighbors(other, segment)
+      expect index.may_hold_company(node, segment) == closeness.accompanies(other, segment)
+      expect index.may_hold_joiner(node, segment.heading)
+        == closeness.may_join(other, segment.heading)
     }
   }
 }

@@ -11,6 +11,9 @@ pub type Heading = vectors.Vec2<F64>
 // A shorter move counts as standing still. Its square would lose its digits, and its heading too.
 const shortest_move = 1e-150
 
+// The cosine of 60 degrees, which is as far as a piece may head from its corridor's direction.
+pub const joining_cosine = 0.5
+
 // For a distance that's far more radii than `options.check` lets in. The prover can't rule that
 // out, since it doesn't follow floats over 1e60.
 pub fn out_of_scale() -> never { panic("no coordinate is over 1e14 radii") }
@@ -62,7 +65,10 @@ pub fn runs_along(start: Point, end: Point, axis: Heading) -> Bool {
   claim if result { ruler.are_within_60(ruler.way(start, end), axis) }
 
   way = heading(start, end)
-  end.dot(axis) > start.dot(axis) and way.dot(axis) >= 0.5 and is_unit(way) and is_unit(axis)
+  end.dot(axis) > start.dot(axis)
+    and way.dot(axis) >= joining_cosine
+    and is_unit(way)
+    and is_unit(axis)
 }
 
 // A dot product is a cosine only if both vectors pass this.

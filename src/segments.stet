@@ -58,6 +58,11 @@ pub fn Closeness.alignment(self, a: Heading, b: Heading) -> F64 {
   if @ignore_direction { a.dot(b).abs() } else { a.dot(b) }
 }
 
+// Whether the segment may be part of a corridor that runs along `axis`.
+pub fn Closeness.may_join(self, segment: Segment, axis: Heading) -> Bool {
+  plane.may_join(segment.start, segment.end, axis, @ignore_direction)
+}
+
 // Each distance is measured from both segments, so the order of the two doesn't matter.
 pub fn Closeness.are_neighbors(self, a: Segment, b: Segment) -> Bool {
   cosine = @alignment(a.heading, b.heading)

@@ -72,11 +72,9 @@ pub fn close_gaps(
     if length > 6.0 * closeness.sideways or lonely_length > closeness.sideways { continue }
 
     for id in first..end {
-      Segment { start, end: stop, .. } = segments[id]
       nearer_first = if id - first < end - id { [before, after] } else { [after, before] }
       for choice in nearer_first {
-        if choice is some(number)
-            and plane.may_join(start, stop, strands[number].axis, closeness.ignore_direction) {
+        if choice is some(number) and closeness.may_join(segments[id], strands[number].axis) {
           labels[id] = number
           break
         }
