@@ -137,3 +137,25 @@ test "a center line doesn't overshoot the file that's left when a broad herd sto
   file = List.filled(100, through([(0, 0), (each(108..116), 0)]))
   expect find(herd + file, usual).corridors[0].center_line.all(spot => spot.y >= -1e-9)
 }
+
+test "a busy doorway is still a corridor when one path goes on from it to a longer one" {
+  doorway = List.filled(100, through([(0, 0), (15, 0)]))
+  road = three_abreast([(15, 0), (15, 200)])
+  found = find(doorway + road + [through([(0, 0), (15, 0), (15, 200)])], usual)
+  expect found.corridors.map(corridor => corridor.paths.size) == [101, 4]
+  expect stories(found)[103] == "corridor 0, corridor 1"
+}
+
+test "a busy road isn't lost among paths that wander over it" {
+  var rng = random.new(each(0..10))
+  road = List.filled(50, through([(0, 0), (300, 0)]))
+  wanderers = List.filled_by(100, _ => {
+    var spot = point(300.0 * rng.float(), 100.0 * rng.float() - 50.0)
+    List.filled_by(21, _ => {
+      spot += point(rng.normal(), rng.normal()) * 12.0
+      spot
+    })
+  })
+
+  expect find(road + wanderers, usual).journeys[0].legs.all(leg => leg.corridor is not none)
+}
