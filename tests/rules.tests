@@ -175,6 +175,22 @@ test "a straight shared road is found whole, wherever it is and whichever way it
   expect found.corridors[0].width.is_near(4.0 * F64(paths.size - 1), 1e-3)
 }
 
+test "enough paths that go together all the way are never solo, whatever else goes by" (
+  seed: Int,
+  kind: Kind,
+  others: Kind,
+) {
+  options = some_options(seed)
+  route = some_paths(~seed, kind).first() else return
+  convoy = List.filled(options.min_paths, route)
+  for journey in corridors.find(
+    convoy + some_paths(seed, others),
+    options,
+  ).journeys[..convoy.size] {
+    expect journey.legs.all(leg => leg.corridor is not none or leg.length == 0.0)
+  }
+}
+
 const awkward = [
   0.0, 5e-324, 1e-160, 1e-100, 3e-100, 1.0, 1.5, -7.0, 1e16, 1.0000000000000064e16, 1e100, -1e100,
 ]
