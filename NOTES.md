@@ -16,6 +16,7 @@
 5. Simplifying never moves my path by more than the tolerance.
 6. A center line runs where the paths do, and not through the empty ground between them.
 7. Input that can't be measured is refused with a reason, and never gives a wrong answer or a crash.
+8. If the minimum number of paths take just the same route, none of them is solo while it moves, whatever other paths there are.
 
 ## Other rules that a user would notice
 - A path of fewer than two points has no pieces and no legs. One that stands still has one piece of no length, which is solo. A move under 1e-150 long counts as standing still.
@@ -23,7 +24,7 @@
 - A piece is wholly in one corridor or solo, so a leg's ends can be off by up to a piece.
 - Each path counts once toward a center line, however many laps it makes. Two identical paths count as two.
 - Paths that are each within the radius of the next form one corridor, which can be much wider than the radius.
-- A corridor under two radii long is dropped if a path goes straight between it and a longer one. One that stands alone is kept.
+- A corridor under two radii long is dropped if a path goes straight between it and a longer one. It's kept if it stands alone, or if `min_paths` of its paths would be left solo there without it.
 - A solo stretch beside a corridor joins it if it's at most six radii long, and lacks company for at most one radius. A piece that heads the wrong way still stays solo. This doesn't lengthen the center line, so there can be a gap between the lines of two corridors in a row.
 - If direction is ignored, a center line may run either way.
 - The same input always gives the same answer. Reordering the paths can change the corridors' numbers, and where a bend is split.

@@ -3,7 +3,7 @@
 import ./bundles
 import ./network { Labels }
 import ./pieces { Piece }
-import ./segments { Closeness, Segment, are_labels, are_under }
+import ./segments { Closeness, Segment, path_count }
 import ./sweep { Strand }
 import ./tidy
 
@@ -25,11 +25,8 @@ pub fn propose(pieces: [List<Piece>], closeness: Closeness, min_paths: Int) -> P
   var strands = grouping.bundles.flat_map(
     bundle => sweep.strands(segments, bundle, closeness.sideways, min_paths)
   )
-  strands.retain(strand => path_count(strand, segments) >= min_paths)
-  tidy.drop_scraps(edit strands, segments, closeness.sideways)
-
-  var in_order = tidy.labels_of(segments, strands)
-  tidy.close_gaps(edit in_order, segments, grouping.is_busy, strands, closeness)
+  strands.retain(strand => path_count(strand.members, segments) >= min_paths)
+  in_order = tidy.label(segments, grouping.is_busy, strands, closeness, min_paths)
 
   var labels = List<Labels>(), first = 0
   for path, own in pieces {
@@ -41,10 +38,4 @@ pub fn propose(pieces: [List<Piece>], closeness: Closeness, min_paths: Int) -> P
   }
 
   Proposal { strands, labels }
-}
-
-fn path_count(strand: Strand, segments: [Segment]) -> Int {
-  proved require are_under(strand.members, segments.size)
-
-  Set.of(strand.members.map(id => segments[id].path)).size
 }

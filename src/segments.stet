@@ -40,6 +40,13 @@ pub spec fn are_labels(labels: [Size?], size: Int, count: Int) -> Bool {
   }
 }
 
+// How many different paths the segments `ids` are on.
+pub fn path_count(ids: [Size], segments: [Segment]) -> Int {
+  proved require are_under(ids, segments.size)
+
+  Set.of(ids.map(id => segments[id].path)).size
+}
+
 pub fn Segment.middle(self) -> Point { (@start + @end) * 0.5 }
 
 // How far `spot` is to either side of the segment's line.

@@ -2,12 +2,42 @@
 // or a fork leaves scraps of corridor, and short gaps in journeys that never left the crowd.
 
 import ./plane
-import ./segments { Closeness, Segment, are_labels, is_joined }
+import ./segments { Closeness, Segment, are_labels, is_joined, path_count }
 import ./sweep { Strand }
 
 // Returns the number of the strand that each segment is in. Here and below, the segments are listed
 // path by path, and in order within each.
-pub fn labels_of(segments: [Segment], strands: [Strand]) -> List<Size?> {
+pub fn label(
+  segments: [Segment],
+  is_busy: [Bool],
+  strands: [Strand],
+  closeness: Closeness,
+  min_paths: Int,
+) -> List<Size?> {
+  proved require sweep.are_of(strands, segments.size), is_busy.size == segments.size
+  claim are_labels(result, segments.size, strands.size)
+
+  swept = labels_of(segments, strands)
+  var is_scrap = scraps(swept, segments, strands, closeness.sideways)
+  loop {
+    var labels = swept.map(number => if is_scrap[try number] { none } else { number })
+    close_gaps(edit labels, segments, is_busy, strands, closeness)
+
+    // A scrap is needed after all, if without it enough paths to make a corridor are left solo.
+    var is_settled = true
+    for number, strand in strands {
+      if is_scrap[number]
+          and path_count(strand.members.filter(id => labels[id] is none), segments) >= min_paths {
+        (is_scrap[number], is_settled) = (false, false)
+      }
+    }
+
+    if is_settled { return labels }
+  }
+}
+
+// The labels as the sweep left them.
+fn labels_of(segments: [Segment], strands: [Strand]) -> List<Size?> {
   proved require sweep.are_of(strands, segments.size)
   claim are_labels(result, segments.size, strands.size)
 
@@ -19,13 +49,12 @@ pub fn labels_of(segments: [Segment], strands: [Strand]) -> List<Size?> {
   labels
 }
 
-// Removes each strand that's shorter than a full piece, if a path goes straight between it and one
-// that isn't. A short strand that stands alone is a real finding, and stays.
-pub fn drop_scraps(edit strands: List<Strand>, segments: [Segment], radius: F64) {
-  proved require sweep.are_of(strands, segments.size)
-  claim sweep.are_of(strands, segments.size)
+// Marks each strand that's shorter than a full piece, if a path goes straight between it and one
+// that isn't. A short strand that stands alone is a real finding.
+fn scraps(labels: [Size?], segments: [Segment], strands: [Strand], radius: F64) -> List<Bool> {
+  proved require are_labels(labels, segments.size, strands.size)
+  claim result.size == strands.size
 
-  labels = labels_of(segments, strands)
   is_short = strands.map(strand => plane.line_length(strand.center_line) < 2.0 * radius)
 
   var is_scrap = List.filled(strands.size, false)
@@ -38,16 +67,11 @@ pub fn drop_scraps(edit strands: List<Strand>, segments: [Segment], radius: F64)
     }
   }
 
-  var kept = List<Strand>()
-  for number, strand in replace(edit strands, []) {
-    if not is_scrap[number] { kept.push(strand) }
-  }
-
-  strands = kept
+  is_scrap
 }
 
 // Gives the segments of each short gap to the strands that its path is in just before and after.
-pub fn close_gaps(
+fn close_gaps(
   edit labels: [Size?],
   segments: [Segment],
   is_busy: [Bool],

@@ -33,9 +33,15 @@ fn closed(segments: [Segment], take labels: List<Size?>, is_busy: Bool) -> List<
 
 test "a short strand is dropped only if it adjoins a long one" {
   segments = walk([0.0, 20.0, 30.0]) + walk([0.0, 10.0], 1)
-  var strands: List<Strand> = [strand(20.0, [0]), strand(10.0, [1]), strand(10.0, [2])]
-  drop_scraps(edit strands, segments, 10.0)
-  expect strands.map(kept => kept.members) == [[0], [2]]
+  strands = [strand(20.0, [0]), strand(10.0, [1]), strand(10.0, [2])]
+  expect label(segments, [true, true, true], strands, close, 1) == [0, 0, 2]
+}
+
+test "a short strand stays if enough of its paths would be solo without it" {
+  segments = walk([0.0, 20.0, 30.0]) + walk([20.0, 30.0], 1) + walk([20.0, 30.0], 2)
+  (strands, is_busy) = ([strand(20.0, [0]), strand(10.0, [1, 2, 3])], [true; 4])
+  expect label(segments, is_busy, strands, close, 2) == [0, 1, 1, 1]
+  expect label(segments, is_busy, strands, close, 3) == [0, 0, none, none]
 }
 
 test "a busy gap is shared between its two sides, unless it's long" {
