@@ -159,3 +159,16 @@ test "a busy road isn't lost among paths that wander over it" {
 
   expect find(road + wanderers, usual).journeys[0].legs.all(leg => leg.corridor is not none)
 }
+
+test "a corridor is measured where its paths are, and not where they point" {
+  crossing = [[(0, 0), (10, 2)], [(0, 1), (10, 1)], [(0, 2), (10, 0)]].map(ends => through(ends))
+  expect find(crossing, Options { radius: 1000.0 }).corridors[0].max_width <= 2.0
+
+  zigzag = through(List.filled_by(100, i => (13 * i, 6 * (i % 2))))
+  for corridor in find(List.filled(3, zigzag), Options {
+    radius: 100.0,
+    tolerance: 0.0,
+  }).corridors {
+    expect corridor.max_width <= 6.0
+  }
+}
