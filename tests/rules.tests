@@ -191,6 +191,37 @@ test "enough paths that go together all the way are never solo, whatever else go
   }
 }
 
+// The greatest distance between two points of the paths.
+fn breadth(paths: [List<Point>]) -> F64 {
+  spots = paths.flat_map(path => copy path[..])
+  spots.map(a => spots.map(b => (a - b).length()).max() else 0.0).max() else 0.0
+}
+
+test "however large the radius, no corridor is wider than all the traffic" (seed: Int, kind: Kind) {
+  paths = some_paths(seed, kind)
+  options = Options { ..some_options(seed), radius: each(100.0, 1e4), tolerance: 1.0 }
+  limit = breadth(paths) + 1e-9
+  for corridor in corridors.find(paths, options).corridors {
+    expect corridor.max_width <= limit
+    expect corridor.center_line.all(
+      spot => paths.any(path => distance_to_line(spot, path) <= limit)
+    )
+  }
+}
+
+test "copies of a path that only goes forward have no width" (seed: Int) {
+  var rng = random.new(seed), spot = point(0.0, 0.0)
+  (stride, course) = (30.0 * rng.float(), 7.0 * rng.float())
+  route = List.filled_by(2 + rng.below(30), _ => {
+    angle = course + 0.5 * rng.float()
+    spot += point(angle.cos(), angle.sin()) * (0.1 + stride * rng.float())
+    spot
+  })
+
+  found = corridors.find(List.filled(3, route), Options { radius, tolerance: 0.0 })
+  expect found.corridors.size == 1 and found.corridors[0].max_width <= 1e-9
+}
+
 const awkward = [
   0.0, 5e-324, 1e-160, 1e-100, 3e-100, 1.0, 1.5, -7.0, 1e16, 1.0000000000000064e16, 1e100, -1e100,
 ]
