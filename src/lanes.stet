@@ -16,6 +16,10 @@ pub data Track {
 
 pub fn Track.middle_x(self) -> F64 { (@start.x + @end.x) / 2.0 }
 
+fn Track.nearest_x(self, x: F64) -> F64 { x.clamp(@start.x, @end.x) }
+
+fn Track.shortfall(self, x: F64) -> F64 { (x - @nearest_x(x)).abs() }
+
 // Whether the tracks name only the first `count` segments, and the first `strands` strands.
 pub spec fn are_within(tracks: [Track], count: Int, strands: Int) -> Bool {
   every track in tracks {
@@ -26,7 +30,7 @@ pub spec fn are_within(tracks: [Track], count: Int, strands: Int) -> Bool {
 // The y of the track's line at `x`, which may be past its ends.
 fn Track.offset_at(self, x: F64) -> F64 { @start.y + (x - @start.x) * @heading.y / @heading.x }
 
-// Tracks that run together between x = `from` and x = `to`, in order of their offsets.
+// Tracks that run together between x = `from` and x = `to`.
 pub data Lane { from: F64, to: F64, tracks: List<Track> }
 
 // Starts a new lane wherever two tracks are more than `radius` apart sideways.
@@ -59,38 +63,28 @@ pub data Section { entry: Point, exit: Point, width: F64, path_count: Size }
 
 pub fn Section.middle(self) -> Point { @entry.mix(@exit, 0.5) }
 
-// One path's part of a lane: the range of x that it covers, and its tracks' offsets.
-data Passage { from: F64, to: F64, total_offset: F64 = 0.0, count: Int = 0 }
-
 // Returns none if the lane has fewer than `min_paths` paths. Each of them counts once, so that one
 // with many laps can't drag the center toward itself.
 pub fn Lane.section(self, min_paths: Int) -> Section? {
   proved require min_paths >= 1
 
-  x = (@from + @to) / 2.0
-  var by_path = Map<Size, Passage>(), flow = Point.zero()
-  for i, track in @tracks {
-    invariant every _, so_far in by_path { so_far.count <= i }
-
-    edit passage = by_path.get_or_insert(track.path, Passage { from: @to, to: @from })
-    passage.from = min(passage.from, max(track.start.x, @from))
-    passage.to = max(passage.to, min(track.end.x, @to))
-    passage.total_offset += track.offset_at(x)
-    passage.count += 1
-    flow += track.heading
-  }
-
-  if by_path.size < min_paths { return none }
+  tracks = @tracks.sorted_by(track => track.path)
+  passages = tracks.chunks_by(track => track.path)
+  if passages.size < min_paths { return none }
 
   // The section starts once enough paths have arrived, and stops when too few are left.
-  passages = by_path.values()
-  from = passages.map(passage => passage.from).sorted_by(start => start)[min_paths - 1]
-  to = max(from, passages.map(passage => passage.to).sorted_by(end => -end)[min_paths - 1])
+  arrivals = passages.map(own => max(least(own, track => track.start.x), @from))
+  departures = passages.map(own => min(greatest(own, track => track.end.x), @to))
+  from = arrivals.sorted_by(start => start)[min_paths - 1]
+  to = max(from, departures.sorted_by(end => -end)[min_paths - 1])
 
-  y = math.sum_of(passages, passage => passage.total_offset / F64(passage.count))
-    / F64(passages.size)
-  slope = flow.y / flow.x
-  spread = @tracks[@tracks.size - 1].offset_at(x) - @tracks[0].offset_at(x)
+  var flow = Point.zero()
+  for track in @tracks { flow += track.heading }
+
+  (x, slope) = ((from + to) / 2.0, flow.y / flow.x)
+  crossings = passages.map(own => crossing(own, x, slope))
+  y = math.sum_of(crossings, own => own.mean) / F64(crossings.size)
+  spread = greatest(crossings, own => own.highest) - least(crossings, own => own.lowest)
   Section {
     entry: point(from, y + (from - x) * slope),
     exit: point(to, y + (to - x) * slope),
@@ -98,3 +92,37 @@ pub fn Lane.section(self, min_paths: Int) -> Section? {
     path_count: passages.size,
   }
 }
+
+// The offsets at which one path's laps cross a section.
+data Crossing { lowest: F64, mean: F64, highest: F64 }
+
+// Measures one path's tracks at `x`. If none of them gets there, the nearest is carried to it along
+// the flow's `slope`. Its own line could lead far from anywhere that a path has been.
+fn crossing(tracks: [Track], x: F64, slope: F64) -> Crossing {
+  proved require not tracks.is_empty()
+
+  var lowest = F64.infinity(), highest = -F64.infinity(), total = 0.0, count = 0.0
+  var nearest = tracks[0]
+  for track in tracks {
+    if track.shortfall(x) < nearest.shortfall(x) { nearest = track }
+    if track.shortfall(x) == 0.0 {
+      offset = track.offset_at(x)
+      (lowest, highest) = (min(lowest, offset), max(highest, offset))
+      (total, count) = (total + offset, count + 1.0)
+    }
+  }
+
+  if count > 0.0 { return Crossing { lowest, mean: total / count, highest } }
+
+  end = nearest.nearest_x(x)
+  offset = nearest.offset_at(end) + (x - end) * slope
+  Crossing { lowest: offset, mean: offset, highest: offset }
+}
+
+fn least<T>(items: [T], value_of: fn(T) -> F64) -> F64 {
+  var found = F64.infinity()
+  for item in items { found = min(found, value_of(item)) }
+  found
+}
+
+fn greatest<T>(items: [T], value_of: fn(T) -> F64) -> F64 { -least(items, item => -value_of(item)) }
