@@ -172,3 +172,13 @@ test "a corridor is measured where its paths are, and not where they point" {
     expect corridor.max_width <= 6.0
   }
 }
+
+test "a herd that sets out from a corridor's very end doesn't bend it or widen it" {
+  file = List.filled(3, through([(0, 0), (100, 0)]))
+  herd = List.filled_by(40, i => through([(96, 6 + 4 * i), (196, 6 + 4 * i)]))
+  few = List.filled(3, through([(96, -6), (196, -6)]))
+
+  narrow = find(file + herd + few, usual).corridors[1]
+  expect narrow.paths == [0, 1, 2] and narrow.max_width == 0.0
+  expect rounded(narrow.center_line) == [(0.0, 0.0), (100.0, 0.0)]
+}
