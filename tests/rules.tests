@@ -4,7 +4,7 @@ import corridors { Findings, Options, Point }
 import random
 import /src/plane { point }
 import /src/shapes { distance_to_line, spot_at }
-import ./traffic { Kind, some_options, some_paths }
+import ./traffic { Kind, eastbound_herds, some_options, some_paths }
 
 const radius = 10.0
 
@@ -82,12 +82,13 @@ test "each path that a corridor lists goes through it, and strays little" (seed:
   }
 }
 
-test "enough different paths pass every part of a center line" (seed: Int, kind: Kind) {
+test "enough of a corridor's own paths pass every part of a center line" (seed: Int, kind: Kind) {
   (paths, options) = (some_paths(seed, kind), some_options(seed))
   for corridor in corridors.find(paths, options).corridors {
     reach = corridor.max_width + 1.5 * radius
     for spot in spots_along(corridor.center_line) {
-      expect paths.count(path => distance_to_line(spot, path) <= reach) >= options.min_paths
+      near = corridor.paths.count(path => distance_to_line(spot, paths[path]) <= reach)
+      expect near >= options.min_paths
     }
   }
 }
@@ -220,6 +221,16 @@ test "copies of a path that only goes forward have no width" (seed: Int) {
 
   found = corridors.find(List.filled(3, route), Options { radius, tolerance: 0.0 })
   expect found.corridors.size == 1 and found.corridors[0].max_width <= 1e-9
+}
+
+test "a corridor lies between the outermost paths that it lists" (seed: Int) {
+  paths = eastbound_herds(seed)
+  for corridor in corridors.find(paths, some_options(seed)).corridors {
+    lanes = corridor.paths.map(path => paths[path][0].y).sorted_by(y => y)
+    (lowest, highest) = (lanes[0] - 1e-9, lanes[lanes.size - 1] + 1e-9)
+    expect corridor.max_width <= highest - lowest
+    expect corridor.center_line.all(spot => lowest <= spot.y <= highest)
+  }
 }
 
 const awkward = [

@@ -90,4 +90,19 @@ fn crowd(edit rng: Rng) -> List<List<Point>> {
   paths
 }
 
+// A few herds that all go east, each with its own breadth, start and stop.
+pub fn eastbound_herds(seed: Int) -> List<List<Point>> {
+  var rng = random.new(seed), paths = List<List<Point>>()
+  for _ in 0..rng.between(2, 6) {
+    (edge, spacing) = (20.0 * rng.float() - 10.0, rng.float() * [-9.0, 0.0, 9.0][rng.below(3)])
+    from = 40.0 * rng.float()
+    to = from + rng.float() * [3.0, 40.0][rng.below(2)]
+    for lane in 0..rng.below(12) {
+      paths.push([from, to].map(x => point(x, edge + spacing * F64(lane))))
+    }
+  }
+
+  paths
+}
+
 fn toward(angle: F64) -> Point { point(angle.cos(), angle.sin()) }
