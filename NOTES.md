@@ -6,7 +6,6 @@
 - **Is a route that forks one corridor?** Here two busy branches are never one corridor, since its center line would run through the empty ground between them. At a shallow fork the trunk ends and both branches are new. If one branch turns off sharply, the trunk may carry on into the other.
 - **Are points on a plane or on the globe?** Here they're on a plane, so longitudes and latitudes have to be projected first.
 - **Should a radius that's too fine for the coordinates be refused?** Here it is, by rule 7, once a coordinate is over 1e14 radii. Near 1e16 radii, rounding turns one straight road into dozens of corridors.
-- **Should a corridor be measured only on the paths that it lists?** Here its center line and widths come from all the pieces that run together there, even one that's told as solo or in the next corridor because its middle is elsewhere. So a broad herd that arrives in a narrow corridor's last radius can pull the line's end far into the herd, and raise `max_width` to match, without being listed.
 
 ## Rules that must always hold
 1. A path's pieces cover it in order, without gaps.
@@ -22,6 +21,7 @@
 - A path of fewer than two points has no pieces and no legs. One that stands still has one piece of no length, which is solo. A move under 1e-150 long counts as standing still.
 - Doubling back along the same line is a turn if it goes back by more than twice the tolerance.
 - A piece is wholly in one corridor or solo, so a leg's ends can be off by up to a piece.
+- A corridor is measured only on paths that it lists, and not on one that just brushes its end.
 - Each path counts once toward a center line, however many laps it makes. Two identical paths count as two.
 - Paths that are each within the radius of the next form one corridor, which can be much wider than the radius.
 - A corridor under two radii long is dropped if a path goes straight between it and a longer one. It's kept if it stands alone, or if `min_paths` of its paths would be left solo there without it.

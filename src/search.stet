@@ -3,7 +3,7 @@
 import ./bundles
 import ./network { Labels }
 import ./pieces { Piece }
-import ./segments { Closeness, Segment, path_count }
+import ./segments { Closeness, Segment }
 import ./sweep { Strand }
 import ./tidy
 
@@ -22,10 +22,9 @@ pub fn propose(pieces: [List<Piece>], closeness: Closeness, min_paths: Int) -> P
   }
 
   grouping = bundles.group(segments, closeness, min_paths)
-  var strands = grouping.bundles.flat_map(
+  strands = grouping.bundles.flat_map(
     bundle => sweep.strands(segments, bundle, closeness.sideways, min_paths)
   )
-  strands.retain(strand => path_count(strand.members, segments) >= min_paths)
   in_order = tidy.label(segments, grouping.is_busy, strands, closeness, min_paths)
 
   var labels = List<Labels>(), first = 0

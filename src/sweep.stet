@@ -6,15 +6,16 @@
 
 import ./bundles { Bundle }
 import ./center
-import ./lanes { Lane, Section, Track, are_within }
+import ./lanes { Lane, Track, are_within }
 import ./plane { Heading, Point }
-import ./segments { Segment, are_under }
+import ./segments { Segment, are_under, path_count }
 import ./turns
 
 // No bundle is anywhere near this many slices long.
 const farthest_slice = 1 << 62
 
-// A candidate for a corridor. `members` are the segments whose middles are in it.
+// A candidate for a corridor. `members` are the segments whose middles are in it, and it's measured
+// on their paths alone.
 pub data Strand {
   axis: Heading,
   members: List<Size>,
@@ -28,12 +29,19 @@ pub spec fn are_of(strands: [Strand], count: Int) -> Bool {
   every strand in strands { are_under(strand.members, count) }
 }
 
-// A strand that the sweep is still adding to, with a section for each slice.
-data Draft { members: List<Size> = [], sections: List<Section> = [] }
+// A strand that the sweep is still adding to, with a visit for each slice.
+data Draft { members: List<Size> = [], visits: List<Visit> = [] }
 
-// Whether each draft has a section, and names only the first `count` segments.
+// A lane, kept as just the numbers of its segments until it's known which paths to measure.
+data Visit { from: F64, to: F64, ids: List<Size> }
+
+// Whether the drafts name only the first `count` segments.
 spec fn are_sound(drafts: [Draft], count: Int) -> Bool {
-  every draft in drafts { draft.sections.size > 0 and are_under(draft.members, count) }
+  every draft in drafts { draft.is_of(count) }
+}
+
+spec fn Draft.is_of(self, count: Int) -> Bool {
+  are_under(@members, count) and every visit in @visits { are_under(visit.ids, count) }
 }
 
 pub fn strands(segments: [Segment], bundle: Bundle, radius: F64, min_paths: Int) -> List<Strand> {
@@ -78,7 +86,8 @@ pub fn strands(segments: [Segment], bundle: Bundle, radius: F64, min_paths: Int)
     slice += 1
   }
 
-  drafts.map(draft => draft.finish(frame, radius))
+  for edit draft in drafts { draft.trim(segments, min_paths) }
+  drafts.filter_map(draft => draft.finish(segments, frame, radius, min_paths))
 }
 
 fn slice_at(x: F64, thickness: F64) -> Int {
@@ -90,17 +99,17 @@ fn slice_at(x: F64, thickness: F64) -> Int {
 // Adds each busy lane to a strand, and marks every track with the strand that it's now in, if any.
 // `count` is the number of segments.
 fn follow(edit found: [Lane], edit drafts: List<Draft>, min_paths: Int, count: ProofOnly<Int>) {
-  proved require min_paths >= 1, are_sound(drafts, count)
+  proved require are_sound(drafts, count)
   proved require every lane in found { are_within(lane.tracks, count, drafts.size) }
   claim are_sound(drafts, count)
   claim every lane in found { are_within(lane.tracks, count, drafts.size) }
 
-  sections = found.map(lane => lane.section(min_paths))
+  is_busy = found.map(lane => Set.of(lane.tracks.map(track => track.path)).size >= min_paths)
   sources = found.map(lane => Set.of(lane.tracks.filter_map(track => track.strand)).keys())
 
   var branch_counts = Map<Size, Int>()
   for i, strands in sources {
-    if sections[i] is not none {
+    if is_busy[i] {
       for strand in strands { branch_counts.increment(strand) }
     }
   }
@@ -109,10 +118,11 @@ fn follow(edit found: [Lane], edit drafts: List<Draft>, min_paths: Int, count: P
     invariant every other in found { are_within(other.tracks, count, drafts.size) }
 
     var strand: Size? = none
-    if sections[i] is some(section) {
+    if is_busy[i] {
       at = if sources[i] is [only] and branch_counts.get(only) == 1 { only } else { drafts.size }
       if at == drafts.size { drafts.push(Draft {}) }
-      drafts[at].sections.push(section)
+      ids = lane.tracks.map(track => track.id)
+      drafts[at].visits.push(Visit { from: lane.from, to: lane.to, ids })
       strand = at
     }
 
@@ -120,11 +130,41 @@ fn follow(edit found: [Lane], edit drafts: List<Draft>, min_paths: Int, count: P
   }
 }
 
-fn Draft.finish(self, frame: Frame, radius: F64) -> Strand {
-  require not @sections.is_empty()
+// Leaves out the paths that only brush the strand, and have no member in it. A slice that needed
+// them to make up its numbers goes too, and so does a member that's then in no slice.
+fn Draft.trim(edit self, segments: [Segment], min_paths: Int) {
+  proved require @is_of(segments.size)
+  claim @is_of(segments.size)
 
-  line = center.line_through(@sections)
-  widths = @sections.map(section => section.width).sorted_by(width => width)
+  loop {
+    invariant @is_of(segments.size)
+
+    paths = Set.of(@members.map(id => segments[id].path))
+    for edit visit in @visits { visit.ids.retain(id => paths.has(segments[id].path)) }
+
+    count = @visits.size
+    @visits.retain(visit => path_count(visit.ids, segments) >= min_paths)
+    if @visits.size == count { return }
+
+    left = Set.of(@visits.flat_map(visit => copy visit.ids))
+    @members.retain(id => left.has(id))
+  }
+}
+
+// Returns none if trimming left nothing.
+fn Draft.finish(self, segments: [Segment], frame: Frame, radius: F64, min_paths: Int) -> Strand? {
+  proved require @is_of(segments.size), min_paths >= 1
+  claim if result is some(strand) { are_under(strand.members, segments.size) }
+
+  sections = @visits.filter_map(visit => {
+    tracks = visit.ids.map(id => frame.track(id, segments[id]))
+    Lane { from: visit.from, to: visit.to, tracks }.section(min_paths)
+  })
+
+  if sections.is_empty() { return none }
+
+  line = center.line_through(sections)
+  widths = sections.map(section => section.width).sorted_by(width => width)
   Strand {
     axis: frame.axis,
     members: @members,

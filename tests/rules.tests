@@ -67,6 +67,14 @@ test "a center line never runs through empty ground" (seed: Int, kind: Kind) {
 }
 
 test "each path that a corridor lists goes through it, and strays little" (seed: Int, kind: Kind) {
+  expect_paths_go_through(seed, kind)
+}
+
+test "a path isn't listed on the strength of a slice that was trimmed away" {
+  expect_paths_go_through(10889, :commuters)
+}
+
+fn expect_paths_go_through(seed: Int, kind: Kind) {
   found = corridors.find(some_paths(seed, kind), some_options(seed))
   for number, corridor in found.corridors {
     for path in corridor.paths {
