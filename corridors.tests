@@ -182,3 +182,8 @@ test "a herd that sets out from a corridor's very end doesn't bend it or widen i
   expect narrow.paths == [0, 1, 2] and narrow.max_width == 0.0
   expect rounded(narrow.center_line) == [(0.0, 0.0), (100.0, 0.0)]
 }
+
+test "short paths in a row, which share no ground, are no corridor" {
+  in_a_row = [[(0, 0), (1, 0)], [(2, 0), (3, 0)], [(3, 0), (4, 0)]].map(ends => through(ends))
+  expect find(in_a_row, usual).corridors.is_empty()
+}
