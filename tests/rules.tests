@@ -30,7 +30,7 @@ test "no two moves in a corridor are over 120 degrees apart" (seed: Int, kind: K
     expect corridor.direction.length().is_near(1.0, 1e-9)
 
     line = corridor.center_line
-    expect (line[line.size - 1] - line[0]).dot(corridor.direction) >= -1e-9
+    expect (line[line.size - 1] - line[0]).dot(corridor.direction) > 0.0
   }
 }
 
