@@ -151,7 +151,8 @@ fn Draft.trim(edit self, segments: [Segment], min_paths: Int) {
   }
 }
 
-// Returns none if trimming left nothing.
+// Returns none if trimming left nothing, or if the paths only follow or touch each other, so that
+// the strand has no length.
 fn Draft.finish(self, segments: [Segment], frame: Frame, radius: F64, min_paths: Int) -> Strand? {
   proved require @is_of(segments.size), min_paths >= 1
   claim if result is some(strand) { are_under(strand.members, segments.size) }
@@ -164,11 +165,14 @@ fn Draft.finish(self, segments: [Segment], frame: Frame, radius: F64, min_paths:
   if sections.is_empty() { return none }
 
   line = center.line_through(sections)
+  center_line = turns.find(line, radius / 20.0).map(at => frame.to_plane(line[at]))
+  if (center_line[center_line.size - 1] - center_line[0]).dot(frame.axis) <= 0.0 { return none }
+
   widths = sections.map(section => section.width).sorted_by(width => width)
   Strand {
     axis: frame.axis,
     members: @members,
-    center_line: turns.find(line, radius / 20.0).map(at => frame.to_plane(line[at])),
+    center_line,
     width: widths[widths.size / 2],
     max_width: widths[widths.size - 1],
   }
