@@ -187,3 +187,28 @@ test "short paths in a row, which share no ground, are no corridor" {
   in_a_row = [[(0, 0), (1, 0)], [(2, 0), (3, 0)], [(3, 0), (4, 0)]].map(ends => through(ends))
   expect find(in_a_row, usual).corridors.is_empty()
 }
+
+// Two paths that cross at their middles, each a single piece.
+fn crossing_at(degrees: F64) -> List<List<Point>> {
+  half = point(degrees.to_radians().cos(), degrees.to_radians().sin()) * 9.0
+  [through([(-9, 0), (9, 0)]), [-half, half]]
+}
+
+test "paths share a corridor up to max_angle, and no further" {
+  options = Options { ..usual, min_paths: 2, max_angle: each(5.0, 30.0, 55.0) }
+  expect find(crossing_at(options.max_angle - 0.1), options).corridors.size == 1
+  expect find(crossing_at(options.max_angle + 0.1), options).corridors.is_empty()
+}
+
+test "paths share a corridor up to the radius apart, and no further" {
+  (apart, count) = each((100, 1), (101, 0))
+  paths = [0, apart].map(y => through([(0, y), (900, y)]))
+  expect find(paths, Options { radius: 100.0, min_paths: 2 }).corridors.size == count
+}
+
+test "width is the median, and max_width is the greatest" {
+  (wide, narrow) = (three_abreast([(0, 0), (300, 0)]), List.filled(3, through([(0, 2), (400, 2)])))
+  [road] = find(wide + narrow + [through([(100, -6), (140, -6)])], usual).corridors
+    else panic("expected one corridor")
+  expect road.width == 4.0 and road.max_width == 10.0
+}

@@ -53,3 +53,13 @@ test "a path with many laps has no more pull than any other" {
     else panic("expected one strand")
   expect rounded(strand.center_line) == [(0.0, 3.0), (100.0, 3.0)]
 }
+
+test "a path's laps count as their average" {
+  laps = through([(0, 3), (100, 3), (100, 9), (0, 9)])
+  segments = segments_of([through([(0, 0), (100, 0)]), through([(0, 3), (100, 3)]), laps])
+  var level: List<Size> = List.filled_by(segments.size, id => id)
+  level.retain(id => segments[id].heading.y == 0.0)
+  [strand] = strands(segments, Bundle { axis: point(1.0, 0.0), members: level }, 10.0, 3)
+    else panic("expected one strand")
+  expect rounded(strand.center_line) == [(0.0, 3.0), (100.0, 3.0)] and strand.width == 9.0
+}
