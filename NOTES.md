@@ -6,6 +6,9 @@
 - **Is a route that forks one corridor?** Here two busy branches are never one corridor, since its center line would run through the empty ground between them. At a shallow fork the trunk ends and both branches are new. If one branch turns off sharply, the trunk may carry on into the other.
 - **Are points on a plane or on the globe?** Here they're on a plane, so longitudes and latitudes have to be projected first.
 - **Should a radius that's too fine for the coordinates be refused?** Here it is, by rule 7, once a coordinate is over 1e14 radii. Near 1e16 radii, rounding turns one straight road into dozens of corridors.
+- **Should a corridor end where its breadth changes all at once?** Here it doesn't, and its center line steps sideways to the new middle, which counts toward `length()`. A file that's 30 radii long, with a herd 35 radii broad along its first third, is one corridor that's 44 radii long. Ending it at the step would give truer lines and lengths, but more corridors.
+- **Should one path that changes lanes cut two roads?** Here it does. While it's within the radius of both, they're one lane, so each road becomes a corridor before that place and another after it.
+- **Should a `max_angle` over 60 be refused?** Here it's accepted, but pieces still have to head within 60 degrees of their corridor's direction, which is one piece's heading. So with a `max_angle` of 85, two paths that cross at 65 degrees make no corridor, and three that fan out over 70 degrees make one only if the middle one is listed first.
 
 ## Rules that must always hold
 1. A path's pieces cover it in order, without gaps.
@@ -19,12 +22,14 @@
 
 ## Other rules that a user would notice
 - A path of fewer than two points has no pieces and no legs. One that stands still has one piece of no length, which is solo. A move under 1e-150 long counts as standing still.
+- Simplifying limits its work, so a path that sways regularly by about the tolerance can keep some turns that it doesn't need.
 - Doubling back along the same line is a turn if it goes back by more than twice the tolerance.
 - A piece is wholly in one corridor or solo, so a leg's ends can be off by up to a piece.
 - A corridor is measured only on paths that it lists, and not on one that just brushes its end.
+- Paths that only follow each other, and would make a corridor of no length, are solo.
 - Each path counts once toward a center line, however many laps it makes. Two identical paths count as two.
-- Paths that are each within the radius of the next form one corridor, which can be much wider than the radius.
+- Paths that are each within the radius of the next form one corridor, which can be much wider than the radius, so long as the inner ones each have `min_paths` paths within the radius, counting themselves. A herd that's spread thinner than that is solo, however many paths it has.
 - A corridor under two radii long is dropped if a path goes straight between it and a longer one. It's kept if it stands alone, or if `min_paths` of its paths would be left solo there without it.
 - A solo stretch beside a corridor joins it if it's at most six radii long, and lacks company for at most one radius. A piece that heads the wrong way still stays solo. This doesn't lengthen the center line, so there can be a gap between the lines of two corridors in a row.
 - If direction is ignored, a center line may run either way.
-- The same input always gives the same answer. Reordering the paths can change the corridors' numbers, and where a bend is split.
+- The same input always gives the same answer. Reordering the paths can change the corridors' numbers, where a bend is split, and whether paths that barely agree in direction make a corridor.

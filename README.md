@@ -61,7 +61,7 @@ The method follows TRACLUS (Lee, Han and Whang, 2007).
 
 A corridor keeps to one general direction, so a U-turn or a ring becomes several corridors in a row. NOTES.md has the finer rules.
 
-On one core, a million points take 1 to 4 seconds, even with 10,000 paths on one road. Eight million pieces took 43 seconds and 2 GB. bench/ has those inputs.
+On one core, a million pieces take about 5 seconds, even with 50,000 paths on one road. Eight million took a minute and 2 GB. bench/ has those inputs. The time also grows with `min_paths`, once that's in the hundreds: 10,000 paths on a short road took 0.3 seconds with 100, and 31 seconds with 5,000.
 
 ## What's proved
 These hold whenever `find` returns an answer. Distances and angles are as floats work them out, by the formulas in src/ruler.stet, which the code doesn't share.
@@ -74,12 +74,13 @@ These hold whenever `find` returns an answer. Distances and angles are as floats
 | A journey's legs share out its pieces in order, with none left out or repeated. A leg's `length` is the sum of theirs. | |
 | Every corridor is used by at least `min_paths` different paths, and lists exactly those whose journeys go through it. Those with the most paths come first. | That enough paths pass each part of a corridor is only tested. |
 | A piece in a corridor has its middle within `max_width` plus eight radii of the center line. | That's a loose limit, and it takes `max_width` and the center line on trust. Tests ask that each listed path also comes within `max_width` plus one radius. |
-| A piece in a corridor heads within 60 degrees of its `direction`. Only `ignore_direction` lets it go backward, and then its leg says so. With those legs turned around, no two moves anywhere in a corridor are over 121 degrees apart. | That `max_angle` is kept, and that the center line runs the way of `direction`, are only tested. |
+| A piece in a corridor heads within 60 degrees of its `direction`. Only `ignore_direction` lets it go backward, and then its leg says so. With those legs turned around, no two moves anywhere in a corridor are over 121 degrees apart. | That neighbors are within `max_angle`, and that the center line runs the way of `direction`, are only tested. |
 
-Two more things are proved of every call.
+Three more things are proved of every call.
 - **Refusals.** An option or a coordinate that's outside the limits under Options is refused. Other input can only be refused for too many pieces. That there really are too many, and which reason a refusal gives, are only tested.
+- **Simplifying's time.** The steps that it takes to find a path's turns are at most in proportion to its points, however it winds. The speed of everything else is only tested.
 - **Crashes.** No index, integer overflow or contract in the package can fail. One thing is checked at run time, and would panic: that cutting and sweeping never meet a distance that's thousands of times the limit of 1e14 radii. The check on input should rule that out, but the prover doesn't follow floats as large as 1e100. It isn't proved that a call ends, or that it has enough memory.
 
 The proofs assume that Stet's own libraries keep their claims.
 
-The search only proposes corridors, and a proved step leaves out any piece or corridor that would break a rule. So a search that found nothing would pass the proofs. That the corridors which exist are found is only tested, and so are their widths, and that center lines keep off empty ground. The tests use drawn scenes, five kinds of random traffic with random options, and numbers at the limits of a float, and compare the neighbor search with trying every pair.
+The search only proposes corridors, and a proved step leaves out any piece or corridor that would break a rule. So a search that found nothing would pass the proofs. That the corridors which exist are found is only tested, and so are their widths, that they're measured only on the paths that they list, and that center lines keep off empty ground. The tests use drawn scenes, five kinds of random traffic with random options, and numbers at the limits of a float, and compare the neighbor search with trying every pair.
