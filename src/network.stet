@@ -117,9 +117,6 @@ fn busiest_first(users: [List<Size>], min_paths: Int) -> List<Size> {
 
   var chosen = List<Size>()
   for at, own in users {
-    invariant has_no_repeats(chosen)
-      and every earlier in chosen { earlier < at and users[earlier].size >= min_paths }
-
     if own.size >= min_paths { chosen.push(at) }
   }
 

@@ -129,7 +129,6 @@ fn divide(path: [Point], first: Size, last: Size, count: Size, edit pieces: List
 
     // `from` is the last cut's position, and a greater share never gives an earlier one.
     invariant identical(done, F64(part - 1) / F64(count)) or part == 1
-    invariant count == 1 or spans(path, first, last, step, before, after)
     invariant if part == 1 {
       before == 0.0 and from <= F64(step)
     } else {

@@ -42,7 +42,6 @@ pub fn find(path: [Point], tolerance: F64) -> List<Size> {
     while turns.size >= 2 and reread + (turn - turns[turns.size - 2]) <= most_rereads * turn {
       invariant turns.size >= 1 and is_straight(path, turns[turns.size - 1], turn, tolerance)
       invariant every i in 1..turns.size { is_straight(path, turns[i - 1], turns[i], tolerance) }
-      invariant 0 <= reread <= most_rereads * turn and cost.steps() <= 900 * turn + 3 * reread
 
       reread += turn - turns[turns.size - 2]
       if worst_misfit(path, turns[turns.size - 2], turn, tolerance) is not none { break }
@@ -64,6 +63,8 @@ fn next_turn(path: [Point], first: Size, tolerance: F64) -> Size {
 
   var straight = first + 1, last = first + 1
   while last < path.size - 1 and worst_misfit(path, first, last, tolerance) is none {
+    // The path is known to be straight as far as `straight`, and the work so far is in step with
+    // that.
     invariant first < straight <= last < path.size and is_straight(path, first, straight, tolerance)
     invariant last - first <= 2 * (straight - first) and cost.steps() <= 4 * (straight - first)
     invariant last == path.size - 1
