@@ -1,6 +1,7 @@
 // Roads whose paths wobble.
 
 import corridors { Options, Point }
+import random
 import /src/plane { point }
 import /src/shapes { through }
 
@@ -32,5 +33,52 @@ test "paths that take just the same step across a road aren't solo" {
   convoy = List.filled(3, through([(0, 0), (500, 0), (500, 8), (1000, 8)]))
   for journey in corridors.find(road + convoy, Options { ..usual, tolerance: 1.0 }).journeys {
     expect journey.legs.all(leg => leg.corridor is not none)
+  }
+}
+
+test "jitter makes no short corridor with other draws either" {
+  for corridor in corridors.find(jittery_road(each(1..=30), 20, 5), usual).corridors {
+    expect corridor.length() >= 20.0
+  }
+}
+
+test "paths that step aside alike, and stay on their road, make no other corridor" (
+  seed: Int,
+  ignore_direction: Bool,
+) {
+  var rng = random.new(seed)
+  var paths = List.filled_by(rng.between(3, 8), lane => through([(0, lane), (400, lane)]))
+  for _ in 0..rng.between(1, 4) {
+    (x, y) = (F64(rng.between(40, 360)), F64(rng.between(0, 2)))
+    step = if rng.chance(0.5) { 3.0 } else { -3.0 }
+    for _ in 0..rng.between(3, 8) {
+      corners = [point(0.0, y + step), point(x, y + step), point(x, y), point(400.0, y)]
+      paths.push(corners.map(spot => spot + point(rng.float(), rng.float()) * 0.2))
+    }
+  }
+
+  angle = 7.0 * rng.float()
+  turned = paths.map(path => path.map(spot => spot.rotate(point(angle.cos(), angle.sin()))))
+  found = corridors.find(turned, Options { ..usual, tolerance: 0.0, ignore_direction })
+  expect found.corridors.map(corridor => corridor.paths.size) == [paths.size]
+}
+
+test "a short stretch that leaves the road is a corridor, though no two paths are quite alike" {
+  (corners, count) = each(
+    ([(0, 0), (15, 0), (15, 200)].map(corner => corner), 2),
+    ([(0, 0), (200, 0), (200, 16), (216, 16), (216, 0), (400, 0)].map(corner => corner), 4),
+    ([(0, 0), (40, 0), (0, 0), (39, 0)].map(corner => corner), 2),
+  )
+  paths = List.filled_by(10, i => through(corners).map(spot => spot + point(0.1, 0.1) * F64(i)))
+  found = corridors.find(paths, usual)
+  expect found.corridors.size >= count
+  expect found.journeys.all(journey => journey.legs.all(leg => leg.corridor is not none))
+}
+
+test "a side road isn't lost with the wobbles that lead into it" {
+  side_road = List.filled_by(5, i => through([(0, i), (500, i), (530, 80 + i)]))
+  found = corridors.find(jittery_road(each(1..=5), 50, 5) + side_road, usual)
+  for journey in found.journeys[50..] {
+    expect journey.legs[journey.legs.size - 1].corridor is not none
   }
 }

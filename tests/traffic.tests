@@ -4,7 +4,7 @@ import corridors { Options, Point }
 import random { Rng }
 import /src/plane { point }
 
-pub type Kind = commuters | wanderers | streets | rings | crowd
+pub type Kind = commuters | wanderers | streets | rings | crowd | jitter
 
 pub fn some_paths(seed: Int, kind: Kind) -> List<List<Point>> {
   var rng = random.new(seed)
@@ -14,6 +14,7 @@ pub fn some_paths(seed: Int, kind: Kind) -> List<List<Point>> {
     :streets => streets(edit rng)
     :rings => rings(edit rng)
     :crowd => crowd(edit rng)
+    :jitter => jitter(edit rng)
   }
 }
 
@@ -88,6 +89,14 @@ fn crowd(edit rng: Rng) -> List<List<Point>> {
   }
 
   paths
+}
+
+// One straight road, with each point off by up to half a radius or so.
+fn jitter(edit rng: Rng) -> List<List<Point>> {
+  (stride, noise) = (4.0 + 8.0 * rng.float(), 8.0 + 4.0 * rng.float())
+  List.filled_by(rng.below(20), _ => {
+    List.filled_by(15, i => point(stride * F64(i) + noise * rng.float(), noise * rng.float()))
+  })
 }
 
 // A few herds that all go east, each with its own breadth, start and stop.
