@@ -29,7 +29,7 @@
 - Paths that only follow each other, and would make a corridor of no length, are solo.
 - Each path counts once toward a center line, however many laps it makes. Two identical paths count as two.
 - Paths that are each within the radius of the next form one corridor, which can be much wider than the radius, so long as the inner ones each have `min_paths` paths within the radius, counting themselves. A herd that's spread thinner than that is solo, however many paths it has.
-- A corridor under two radii long is dropped if a path goes straight between it and a longer one. It's kept if it stands alone, or if `min_paths` of its paths would be left solo there without it.
+- A corridor under two radii long is dropped if a path goes straight between it and a longer one. It's kept if it stands alone, or if `min_paths` of its paths would be left solo there without it, and it isn't made of wobbles, as README.md describes them.
 - A solo stretch beside a corridor joins it if it's at most six radii long, and lacks company for at most one radius. A piece that heads the wrong way still stays solo. This doesn't lengthen the center line, so there can be a gap between the lines of two corridors in a row.
 - If direction is ignored, a center line may run either way.
 - The same input always gives the same answer. Reordering the paths can change the corridors' numbers, where a bend is split, and whether paths that barely agree in direction make a corridor.

@@ -1,5 +1,6 @@
 fn level(at: Int, y: F64, path_count: Size = 3) -> Section {
-  Section { entry: point(F64(at), y), exit: point(F64(at + 1), y), width: 1.0, path_count }
+  (entry, exit) = (point(F64(at), y), point(F64(at + 1), y))
+  Section { entry, exit, lowest: y - 0.5, highest: y + 0.5, width: 1.0, path_count }
 }
 
 test "a straight, slanted strand keeps its line and its ends" {

@@ -58,10 +58,23 @@ fn gap(a: Track, b: Track, x: F64) -> F64 {
   (b.offset_at(x) - a.offset_at(x)) * (a.heading.x + b.heading.x) / 2.0
 }
 
-// The part of a center line that's in one slice.
-pub data Section { entry: Point, exit: Point, width: F64, path_count: Size }
+// The part of a center line that's in one slice. Its outermost paths cross its middle at y =
+// `lowest` and y = `highest`.
+pub data Section {
+  entry: Point,
+  exit: Point,
+  lowest: F64,
+  highest: F64,
+  width: F64,
+  path_count: Size,
+}
 
 pub fn Section.middle(self) -> Point { @entry.mix(@exit, 0.5) }
+
+pub fn Section.covers(self, spot: Point, margin: F64) -> Bool {
+  @entry.x - margin <= spot.x <= @exit.x + margin
+    and @lowest - margin <= spot.y <= @highest + margin
+}
 
 // Returns none if the lane has fewer than `min_paths` paths. Each of them counts once, so that one
 // with many laps can't drag the center toward itself.
@@ -84,11 +97,13 @@ pub fn Lane.section(self, min_paths: Int) -> Section? {
   (x, slope) = ((from + to) / 2.0, flow.y / flow.x)
   crossings = passages.map(own => crossing(own, x, slope))
   y = math.sum_of(crossings, own => own.mean) / F64(crossings.size)
-  spread = greatest(crossings, own => own.highest) - least(crossings, own => own.lowest)
+  (lowest, highest) = (least(crossings, own => own.lowest), greatest(crossings, own => own.highest))
   Section {
     entry: point(from, y + (from - x) * slope),
     exit: point(to, y + (to - x) * slope),
-    width: spread * flow.x / flow.length(),
+    lowest,
+    highest,
+    width: (highest - lowest) * flow.x / flow.length(),
     path_count: passages.size,
   }
 }

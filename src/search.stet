@@ -6,6 +6,7 @@ import ./pieces { Piece }
 import ./segments { Closeness, Segment }
 import ./sweep { Strand }
 import ./tidy
+import ./wobbles
 
 // `labels` has a list for each path.
 pub data Proposal { strands: List<Strand>, labels: List<Labels> }
@@ -22,9 +23,10 @@ pub fn propose(pieces: [List<Piece>], closeness: Closeness, min_paths: Int) -> P
   }
 
   grouping = bundles.group(segments, closeness, min_paths)
-  strands = grouping.bundles.flat_map(
+  swept = grouping.bundles.flat_map(
     bundle => sweep.strands(segments, bundle, closeness.sideways, min_paths)
   )
+  strands = wobbles.take_out(segments, swept, closeness.sideways, min_paths)
   in_order = tidy.label(segments, grouping.is_busy, strands, closeness, min_paths)
 
   var labels = List<Labels>(), first = 0

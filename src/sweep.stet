@@ -6,9 +6,9 @@
 
 import ./bundles { Bundle }
 import ./center
-import ./lanes { Lane, Track, are_within }
+import ./lanes { Lane, Section, Track, are_within }
 import ./plane { Heading, Point }
-import ./segments { Segment, are_under, path_count }
+import ./segments { Segment, are_labels, are_under, path_count }
 import ./turns
 
 // No bundle is anywhere near this many slices long.
@@ -22,11 +22,42 @@ pub data Strand {
   center_line: List<Point>,
   width: F64,
   max_width: F64,
+  // The ground that it covers, in order along `axis`, and measured from `origin`.
+  sections: List<Section> = [],
+  origin: Point = Point.zero(),
+}
+
+// Whether it's shorter than a full piece.
+pub fn Strand.is_short(self, radius: F64) -> Bool { plane.line_length(@center_line) < 2.0 * radius }
+
+// Whether both ends of the segment are among the strand's paths, give or take `margin`.
+pub fn Strand.covers(self, segment: Segment, margin: F64) -> Bool {
+  if @sections.is_empty() { return false }
+
+  frame = Frame { origin: @origin, axis: @axis }
+  [segment.start, segment.end].all(end => {
+    spot = frame.turn(end - @origin)
+    abreast = @sections.partition_point(section => section.exit.x < spot.x)
+    @sections[min(abreast, @sections.size - 1)].covers(spot, margin)
+  })
 }
 
 // Whether the strands name only the first `count` segments.
 pub spec fn are_of(strands: [Strand], count: Int) -> Bool {
   every strand in strands { are_under(strand.members, count) }
+}
+
+// The number of the strand that each segment is a member of, if any.
+pub fn labels_of(segments: [Segment], strands: [Strand]) -> List<Size?> {
+  proved require are_of(strands, segments.size)
+  claim are_labels(result, segments.size, strands.size)
+
+  var labels = List<Size?>.filled(segments.size, none)
+  for number, strand in strands {
+    for id in strand.members { labels[id] = number }
+  }
+
+  labels
 }
 
 // A strand that the sweep is still adding to, with a visit for each slice.
@@ -175,6 +206,8 @@ fn Draft.finish(self, segments: [Segment], frame: Frame, radius: F64, min_paths:
     center_line,
     width: widths[widths.size / 2],
     max_width: widths[widths.size - 1],
+    sections,
+    origin: frame.origin,
   }
 }
 

@@ -1,7 +1,6 @@
 // Tidies the places where corridors meet. Paths don't all turn or part at the same spot, so a bend
 // or a fork leaves scraps of corridor, and short gaps in journeys that never left the crowd.
 
-import ./plane
 import ./segments { Closeness, Segment, are_labels, is_joined, path_count }
 import ./sweep { Strand }
 
@@ -17,7 +16,7 @@ pub fn label(
   proved require sweep.are_of(strands, segments.size), is_busy.size == segments.size
   claim are_labels(result, segments.size, strands.size)
 
-  swept = labels_of(segments, strands)
+  swept = sweep.labels_of(segments, strands)
   var is_scrap = scraps(swept, segments, strands, closeness.sideways)
   loop {
     var labels = swept.map(number => if is_scrap[try number] { none } else { number })
@@ -36,26 +35,13 @@ pub fn label(
   }
 }
 
-// The labels as the sweep left them.
-fn labels_of(segments: [Segment], strands: [Strand]) -> List<Size?> {
-  proved require sweep.are_of(strands, segments.size)
-  claim are_labels(result, segments.size, strands.size)
-
-  var labels = List<Size?>.filled(segments.size, none)
-  for number, strand in strands {
-    for id in strand.members { labels[id] = number }
-  }
-
-  labels
-}
-
-// Marks each strand that's shorter than a full piece, if a path goes straight between it and one
-// that isn't. A short strand that stands alone is a real finding.
+// Marks each short strand, if a path goes straight between it and one that isn't short. A short
+// strand that stands alone is a real finding.
 fn scraps(labels: [Size?], segments: [Segment], strands: [Strand], radius: F64) -> List<Bool> {
   proved require are_labels(labels, segments.size, strands.size)
   claim result.size == strands.size
 
-  is_short = strands.map(strand => plane.line_length(strand.center_line) < 2.0 * radius)
+  is_short = strands.map(strand => strand.is_short(radius))
 
   var is_scrap = List.filled(strands.size, false)
   for id in 1..segments.size {

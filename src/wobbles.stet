@@ -1,0 +1,122 @@
+// Takes out the strands that jitter makes on top of a real one. A piece that heads too far off its
+// road falls into another bundle, and enough such pieces in one place look like a corridor.
+
+import math
+import ./bundles { Bundle }
+import ./plane
+import ./segments { Segment, are_under, is_joined, path_count }
+import ./sweep { Strand }
+
+// How many radii a wobble may stick out past a strand's other paths. With less, a road of a few
+// paths has false corridors. With more, a short way in from the side is taken for a wobble.
+const leeway = 0.75
+
+// The segments `first..end`, which follow each other on one path and are all in one strand.
+data Stay { strand: Size, first: Size, end: Size }
+
+// A stay is on another's ground if it never leaves a busier strand that its path is in just before
+// or after. It's a wobble if it also ends within two radii of where it began.
+type Footing = own_ground | others_ground | wobble
+
+// Sweeps each strand that's mostly wobbles again, without the stays that are on another's ground.
+// That leaves any real branch that the wobbles led into. The segments have to be listed path by
+// path, and in order within each.
+pub fn take_out(
+  segments: [Segment],
+  strands: [Strand],
+  radius: F64,
+  min_paths: Int,
+) -> List<Strand> {
+  proved require sweep.are_of(strands, segments.size), min_paths >= 1
+  claim sweep.are_of(result, segments.size)
+
+  footings = footings_of(segments, strands, radius)
+
+  var kept = List<Strand>()
+  for strand in strands {
+    if 2 * strand.members.count(id => footings[id] is :wobble) <= strand.members.size {
+      kept.push(strand)
+      continue
+    }
+
+    var members = strand.members.filter(id => footings[id] is :own_ground)
+    doubtful = strand.members.filter(id => footings[id] is not :own_ground)
+    members.extend(in_convoy(doubtful, segments, min_paths))
+    if not members.is_empty() {
+      kept.append(sweep.strands(segments, Bundle { axis: strand.axis, members }, radius, min_paths))
+    }
+  }
+
+  kept
+}
+
+fn footings_of(segments: [Segment], strands: [Strand], radius: F64) -> List<Footing> {
+  proved require sweep.are_of(strands, segments.size)
+  claim result.size == segments.size
+
+  stays = stays_in(segments, strands)
+  travel = strands.map(strand => math.sum_of(strand.members, id => segments[id].length))
+  is_short = strands.map(strand => strand.is_short(radius))
+
+  var footings = List.filled(segments.size, Footing.own_ground)
+  for at, stay in stays {
+    (first, last) = (segments[stay.first], segments[stay.end - 1])
+    is_on_others_ground = stays[max(at - 1, 0)..min(at + 2, stays.size)].any(other => {
+      segments[other.first].path == first.path
+        and travel[other.strand] > travel[stay.strand]
+        and not is_short[other.strand]
+        and segments[stay.first..stay.end].all(
+          own => strands[other.strand].covers(own, leeway * radius)
+        )
+    })
+
+    if is_on_others_ground {
+      is_brief = plane.distance(first.start, last.end) < 2.0 * radius
+      for id in stay.first..stay.end {
+        footings[id] = if is_brief { :wobble } else { :others_ground }
+      }
+    }
+  }
+
+  footings
+}
+
+fn stays_in(segments: [Segment], strands: [Strand]) -> List<Stay> {
+  proved require sweep.are_of(strands, segments.size)
+  claim every stay in result {
+    stay.strand < strands.size and stay.first < stay.end <= segments.size
+  }
+
+  labels = sweep.labels_of(segments, strands)
+  var stays = List<Stay>()
+  for id, label in labels {
+    strand = label else continue
+    if edit stays.last() is some(stay) and is_joined(segments, id) and labels[id - 1] == label {
+      stay.end = id + 1
+    } else {
+      stays.push(Stay { strand, first: id, end: id + 1 })
+    }
+  }
+
+  stays
+}
+
+// Those of the segments `ids` that `min_paths` paths have in common, to the last digit. That's no
+// accident, and paths that take just the same route mustn't be solo.
+fn in_convoy(ids: [Size], segments: [Segment], min_paths: Int) -> List<Size> {
+  proved require are_under(ids, segments.size)
+  claim are_under(result, segments.size)
+
+  sorted = ids.sorted_by(id => ends(segments[id]))
+  sorted
+    .chunks_by(id => ends(segments[id]))
+    .filter(copies => path_count(copies, segments) >= min_paths)
+    .flat_map(copies => copy copies[..])
+}
+
+// The same for a segment and its reverse, which share a strand if direction is ignored.
+fn ends(segment: Segment) -> ((F64, F64), (F64, F64)) {
+  start = (segment.start.x, segment.start.y)
+  end = (segment.end.x, segment.end.y)
+  if start < end { (start, end) } else { (end, start) }
+}
