@@ -1,6 +1,8 @@
 // Lanes side by side, and the paths that go between them.
 
 import corridors { Findings, Options, Point }
+import random
+import /src/plane { point }
 import /src/shapes { through }
 
 const usual = Options { radius: 10.0 }
@@ -43,7 +45,92 @@ test "four paths that change lanes at different places cut neither" {
 }
 
 test "a path that runs between two lanes all the way makes them one corridor" {
-  between = through([(0, 0), (1000, 0)]).map(spot => Point { x: spot.x, y: 7.5 })
+  between = through([(0, 0), (1000, 0)]).map(spot => spot + point(0.0, 7.5))
   found = corridors.find(two_lanes(5, 1000) + [between], usual)
   expect found.corridors.map(corridor => corridor.paths.size) == [11]
+}
+
+test "lanes stay whole, however a few paths at a time cross between them" (
+  seed: Int,
+  ignore_direction: Bool,
+) {
+  var rng = random.new(seed)
+  (min_paths, lane_count) = (rng.between(2, 4), rng.between(2, 3))
+  (size, spacing) = (min_paths + rng.below(3), 2.0 * rng.float())
+  breadth = spacing * F64(size - 1)
+  pitch = breadth + 10.5 + 15.0 * rng.float()
+
+  var paths = List.filled_by(lane_count * size, i => {
+    y = pitch * F64(i / size) + spacing * F64(i % size)
+    [0.0, 900.0].map(x => point(x, y))
+  })
+
+  for place in [150.0, 400.0, 650.0] {
+    lower = pitch * F64(rng.below(lane_count - 1))
+    for _ in 0..rng.below(min_paths) {
+      var (a, b) = (lower + breadth * rng.float(), lower + pitch + breadth * rng.float())
+      if rng.chance(0.5) { (a, b) = (b, a) }
+      from = place + 30.0 * rng.float()
+      to = from + 120.0 * rng.float()
+      paths.push([point(0.0, a), point(from, a), point(to, b), point(900.0, b)])
+    }
+  }
+
+  angle = 7.0 * rng.float()
+  for edit path in paths {
+    path = path.map(spot => spot.rotate(point(angle.cos(), angle.sin())))
+    if ignore_direction and rng.chance(0.5) { path.reverse() }
+  }
+
+  found = corridors.find(paths, Options { ..usual, min_paths, ignore_direction, tolerance: 1.0 })
+  expect found.corridors.size == lane_count
+  for i, journey in found.journeys[..lane_count * size] {
+    expect journey.legs.size == 1
+    lane = found.corridors[corridors_of(found, i)[0]]
+    expect lane.paths.all(path => path / size == i / size or path >= lane_count * size)
+  }
+}
+
+test "a path that wavers on its way across cuts neither lane" {
+  changer =
+    through([(0, 0), (300, 0), (350, 7), (400, 2), (500, 13), (550, 8), (600, 15), (999, 15)])
+  found = corridors.find(two_lanes(5, 1000) + [changer], Options { ..usual, tolerance: 1.0 })
+  expect found.corridors.map(corridor => corridor.paths.size) == [6, 6]
+}
+
+test "lanes stay whole when every path changes lanes somewhere" {
+  paths = List.filled_by(12, i => {
+    (x, y) = (200 + 200 * i, 15 * (i % 2))
+    through([(0, y), (x, y), (x + 100, 15 - y), (2800, 15 - y)])
+  })
+
+  expect corridors.find(paths, usual).corridors.map(corridor => corridor.paths.size) == [12, 12]
+}
+
+test "min_paths paths that cross at one place do join the lanes" {
+  changers =
+    List.filled_by(3, i => through([(0, 0), (450 + 9 * i, 0), (550 + 9 * i, 15), (1000, 15)]))
+  found = corridors.find(two_lanes(5, 1000) + changers, usual)
+  expect found.corridors.map(corridor => corridor.paths.size) == [13, 8, 8, 5, 5]
+}
+
+// A path that comes in on one side of y = 0, runs `offset` from it, and goes out on either side.
+fn through_trunk(offset: Int, way_in: Int, way_out: Int) -> List<Point> {
+  (far, near) = (offset + 60, offset * way_in)
+  through([(0, far * way_in), (200, near), (500, near), (700, far * way_out)])
+}
+
+test "herds that come together and part again share a trunk, whoever changes sides" {
+  spacing = each(0, 1, 4, 8)
+  herds =
+    [-1, 1].flat_map(side => List.filled_by(5, i => through_trunk(4 + spacing * i, side, side)))
+  paths = herds + List.filled(each(0, 1, 2), through_trunk(4, -1, 1))
+  found = corridors.find(paths, usual)
+  expect found.corridors.size == 5 and found.corridors[0].paths.size == paths.size
+  expect found.corridors[0].length() >= 300.0
+}
+
+test "a path that starts and ends between two lanes joins them, since it changes none" {
+  found = corridors.find(two_lanes(5, 1000) + [through([(50, 7), (950, 7)])], usual)
+  expect found.corridors[0].paths.size == 11 and found.corridors[0].length() >= 900.0
 }

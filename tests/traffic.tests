@@ -4,7 +4,7 @@ import corridors { Options, Point }
 import random { Rng }
 import /src/plane { point }
 
-pub type Kind = commuters | wanderers | streets | rings | crowd | jitter
+pub type Kind = commuters | wanderers | streets | rings | crowd | jitter | lanes
 
 pub fn some_paths(seed: Int, kind: Kind) -> List<List<Point>> {
   var rng = random.new(seed)
@@ -15,6 +15,7 @@ pub fn some_paths(seed: Int, kind: Kind) -> List<List<Point>> {
     :rings => rings(edit rng)
     :crowd => crowd(edit rng)
     :jitter => jitter(edit rng)
+    :lanes => lanes(edit rng)
   }
 }
 
@@ -96,6 +97,19 @@ fn jitter(edit rng: Rng) -> List<List<Point>> {
   (stride, noise) = (4.0 + 8.0 * rng.float(), 8.0 + 4.0 * rng.float())
   List.filled_by(rng.below(20), _ => {
     List.filled_by(15, i => point(stride * F64(i) + noise * rng.float(), noise * rng.float()))
+  })
+}
+
+// Three lanes side by side, whose paths now and then change to any of them.
+fn lanes(edit rng: Rng) -> List<List<Point>> {
+  (pitch, breadth) = (10.0 + 15.0 * rng.float(), 5.0 * rng.float())
+  List.filled_by(rng.below(18), _ => {
+    var lane = rng.below(3)
+    offset = breadth * rng.float()
+    List.filled_by(6, i => {
+      if rng.chance(0.1) { lane = rng.below(3) }
+      point(40.0 * F64(i), pitch * F64(lane) + offset)
+    })
   })
 }
 
