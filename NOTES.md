@@ -7,7 +7,7 @@
 - **Are points on a plane or on the globe?** Here they're on a plane, so longitudes and latitudes have to be projected first.
 - **Should a radius that's too fine for the coordinates be refused?** Here it is, by rule 7, once a coordinate is over 1e14 radii. Near 1e16 radii, rounding turns one straight road into dozens of corridors.
 - **Should a corridor end where its breadth changes all at once?** Here it doesn't, and its center line steps sideways to the new middle, which counts toward `length()`. A file that's 30 radii long, with a herd 35 radii broad along its first third, is one corridor that's 44 radii long. Ending it at the step would give truer lines and lengths, but more corridors.
-- **Should one path that changes lanes cut two roads?** Here it does. While it's within the radius of both, they're one lane, so each road becomes a corridor before that place and another after it.
+- **Should a path that only swerves toward the next lane cut the two?** Here it does, unless it changes lanes somewhere along that road. While it's within the radius of both, it looks just like the edge of a herd that really meets another, and real merges have to stay.
 - **Should a `max_angle` over 60 be refused?** Here it's accepted, but pieces still have to head within 60 degrees of their corridor's direction, which is one piece's heading. So with a `max_angle` of 85, two paths that cross at 65 degrees make no corridor, and three that fan out over 70 degrees make one only if the middle one is listed first.
 
 ## Rules that must always hold
@@ -29,6 +29,7 @@
 - Paths that only follow each other, and would make a corridor of no length, are solo.
 - Each path counts once toward a center line, however many laps it makes. Two identical paths count as two.
 - Paths that are each within the radius of the next form one corridor, which can be much wider than the radius, so long as the inner ones each have `min_paths` paths within the radius, counting themselves. A herd that's spread thinner than that is solo, however many paths it has.
+- Fewer than `min_paths` paths that cross from one lane to the next at one place neither cut nor join the lanes, within README.md's limits. A path that runs between them all the way makes them one corridor.
 - A corridor under two radii long is dropped if a path goes straight between it and a longer one. It's kept if it stands alone, or if `min_paths` of its paths would be left solo there without it, and it isn't made of wobbles, as README.md describes them.
 - A solo stretch beside a corridor joins it if it's at most six radii long, and lacks company for at most one radius. A piece that heads the wrong way still stays solo. This doesn't lengthen the center line, so there can be a gap between the lines of two corridors in a row.
 - If direction is ignored, a center line may run either way.

@@ -63,6 +63,12 @@ The method follows TRACLUS (Lee, Han and Whang, 2007).
 - A real sidestep that small is dropped too, unless `min_paths` paths have exactly the same piece there. If they have, it's kept, even if that's by chance.
 - Jitter that's well over the tolerance can still give a second corridor on top of the road, or break a road of few paths in two. With 20 paths that are off by up to half a radius, about one road in ten has more than one corridor. Raise `tolerance` to the radius for such paths.
 
+**Lane changes.** A path changes lanes if it goes from one lane to another, and fewer than `min_paths` paths do that at the same place. Two lanes stay apart wherever it takes only such paths to join them, and fewer than `min_paths` at a time. On the way across, a path counts toward the nearer lane and its `max_width`. The rule has limits:
+- A place is the whole stretch over which the lanes would be joined, so crossings that overlap count together.
+- Each lane needs `min_paths` paths of its own, and two radii clear of the other before and after.
+- A path that goes between the lanes and never gets across changes none. It joins them for as long as it's within the radius of both.
+- With three lanes or more, crossings of different gaps at one place can now and then still join two.
+
 A corridor keeps to one general direction, so a U-turn or a ring becomes several corridors in a row. NOTES.md has the finer rules.
 
 On one core, a million pieces take about 5 seconds, even with 50,000 paths on one road. Eight million took a minute and 2 GB. bench/ has those inputs. The time also grows with `min_paths`, once that's in the hundreds: 10,000 paths on a short road took 0.3 seconds with 100, and 31 seconds with 5,000.
@@ -87,4 +93,4 @@ Three more things are proved of every call.
 
 The proofs assume that Stet's own libraries keep their claims.
 
-The search only proposes corridors, and a proved step leaves out any piece or corridor that would break a rule. So a search that found nothing would pass the proofs. That the corridors which exist are found is only tested, and so are their widths, that they're measured only on the paths that they list, and that center lines keep off empty ground. The tests use drawn scenes, six kinds of random traffic with random options, and numbers at the limits of a float, and compare the neighbor search with trying every pair.
+The search only proposes corridors, and a proved step leaves out any piece or corridor that would break a rule. So a search that found nothing would pass the proofs. That the corridors which exist are found is only tested, and so are their widths, that they're measured only on the paths that they list, and that center lines keep off empty ground. The tests use drawn scenes, seven kinds of random traffic with random options, and numbers at the limits of a float, and compare the neighbor search with trying every pair.

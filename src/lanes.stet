@@ -33,8 +33,18 @@ fn Track.offset_at(self, x: F64) -> F64 { @start.y + (x - @start.x) * @heading.y
 // Tracks that run together between x = `from` and x = `to`.
 pub data Lane { from: F64, to: F64, tracks: List<Track> }
 
-// Starts a new lane wherever two tracks are more than `radius` apart sideways.
-pub fn divide(tracks: [Track], from: F64, to: F64, radius: F64) -> List<Lane> {
+// How many different paths the tracks are on.
+pub fn path_count(tracks: [Track]) -> Int { Set.of(tracks.map(track => track.path)).size }
+
+// Starts a new lane wherever two tracks are more than `radius` apart sideways, and at the track of
+// each segment that `is_edge`.
+pub fn divide(
+  tracks: [Track],
+  from: F64,
+  to: F64,
+  radius: F64,
+  is_edge: fn(Size) -> Bool,
+) -> List<Lane> {
   claim every count: Int, strands: Int {
     if are_within(tracks, count, strands) {
       every lane in result { are_within(lane.tracks, count, strands) }
@@ -46,7 +56,10 @@ pub fn divide(tracks: [Track], from: F64, to: F64, radius: F64) -> List<Lane> {
 
   var lanes = List<Lane>()
   for i, track in sorted {
-    if i == 0 or gap(sorted[i - 1], track, x) > radius { lanes.push(Lane { from, to, tracks: [] }) }
+    if i == 0 or gap(sorted[i - 1], track, x) > radius or is_edge(track.id) {
+      lanes.push(Lane { from, to, tracks: [] })
+    }
+
     lanes[lanes.size - 1].tracks.push(track)
   }
 
@@ -56,6 +69,54 @@ pub fn divide(tracks: [Track], from: F64, to: F64, radius: F64) -> List<Lane> {
 // The slice cuts slanted tracks at a slant, which makes them look farther apart than they are.
 fn gap(a: Track, b: Track, x: F64) -> F64 {
   (b.offset_at(x) - a.offset_at(x)) * (a.heading.x + b.heading.x) / 2.0
+}
+
+// Finds the busy lanes that this one would fall into, if it weren't for a few `changers` between
+// them. Returns the segment at the lower edge of each but the lowest. The changers go to the side
+// that they're nearer.
+pub fn Lane.inner_edges(self, changers: Set<Size>, radius: F64, min_paths: Int) -> List<Size> {
+  x = (@from + @to) / 2.0
+
+  // The tracks between `low` and `high` are all changers'. `between` has each path's highest.
+  var edges = List<Size>(), low = 0, between = Map<Size, Size>()
+  for high in 1..@tracks.size {
+    while between.size >= min_paths and low + 1 < high {
+      low += 1
+      path = @tracks[low].path
+      if between.get(path) == low { _ = between.swap_remove(path) }
+    }
+
+    is_apart = gap(@tracks[low], @tracks[high], x) > radius
+    if is_apart {
+      edge = low + widest_gap(@tracks[low..=high], x)
+      if path_count(@tracks[(edges.last() else 0)..edge]) >= min_paths { edges.push(edge) }
+    }
+
+    if is_apart or not changers.has(@tracks[high].path) {
+      low = high
+      between.clear()
+    } else {
+      between[@tracks[high].path] = high
+    }
+  }
+
+  if edges.last() is some(edge) and path_count(@tracks[edge..]) < min_paths { _ = edges.pop() }
+  edges.map(at => @tracks[at].id)
+}
+
+// The position of the track that's farthest from the one before it.
+fn widest_gap(tracks: [Track], x: F64) -> Size {
+  proved require tracks.size >= 2
+  claim 0 < result < tracks.size
+
+  var widest = 1
+  for at in 2..tracks.size {
+    if gap(tracks[at - 1], tracks[at], x) > gap(tracks[widest - 1], tracks[widest], x) {
+      widest = at
+    }
+  }
+
+  widest
 }
 
 // The part of a center line that's in one slice. Its outermost paths cross its middle at y =

@@ -2,7 +2,8 @@
 //
 // In each slice, the segments fall into lanes, with gaps between them. A lane that has enough
 // different paths continues a strand from the slice before. A strand ends where it thins out, forks
-// or meets another, so that no center line averages two branches.
+// or meets another, so that no center line averages two branches. But a few paths that change lanes
+// make no meeting or fork. That only shows once they've got across, so it takes a second sweep.
 
 import ./bundles { Bundle }
 import ./center
@@ -10,6 +11,8 @@ import ./lanes { Lane, Section, Track, are_within }
 import ./plane { Heading, Point }
 import ./segments { Segment, are_labels, are_under, path_count }
 import ./turns
+
+part changers
 
 // No bundle is anywhere near this many slices long.
 const farthest_slice = 1 << 62
@@ -61,10 +64,16 @@ pub fn labels_of(segments: [Segment], strands: [Strand]) -> List<Size?> {
 }
 
 // A strand that the sweep is still adding to, with a visit for each slice.
-data Draft { members: List<Size> = [], visits: List<Visit> = [] }
+data Draft { members: List<Size> = [], visits: List<Visit> = [], start: End, end: End = :open }
+
+// What happens at one end of a draft. If it's open, no other draft leads into it or out of it.
+type End = open | fork | meeting
 
 // A lane, kept as just the numbers of its segments until it's known which paths to measure.
-data Visit { from: F64, to: F64, ids: List<Size> }
+data Visit { slice: Int, from: F64, to: F64, ids: List<Size> }
+
+// Pairs of a slice and a segment that starts a new lane in it, though there's no gap below.
+type Edges = Set<(Int, Size)>
 
 // Whether the drafts name only the first `count` segments.
 spec fn are_sound(drafts: [Draft], count: Int) -> Bool {
@@ -80,6 +89,27 @@ pub fn strands(segments: [Segment], bundle: Bundle, radius: F64, min_paths: Int)
   claim are_of(result, segments.size)
 
   frame = Frame { origin: segments[bundle.members[0]].start, axis: bundle.axis }
+  var drafts = sweep(segments, bundle, frame, radius, min_paths, Edges())
+  edges = false_joins(drafts, segments, frame, radius, min_paths)
+  if not edges.is_empty() {
+    drafts = sweep(segments, bundle, frame, radius, min_paths, edges)
+  }
+
+  for edit draft in drafts { draft.trim(segments, min_paths) }
+  drafts.filter_map(draft => draft.finish(segments, frame, radius, min_paths))
+}
+
+fn sweep(
+  segments: [Segment],
+  bundle: Bundle,
+  frame: Frame,
+  radius: F64,
+  min_paths: Int,
+  edges: Edges,
+) -> List<Draft> {
+  proved require bundle.is_of(segments.size)
+  claim are_sound(result, segments.size)
+
   thickness = radius / 2.0
 
   var waiting = bundle.members.map(id => frame.track(id, segments[id]))
@@ -98,8 +128,9 @@ pub fn strands(segments: [Segment], bundle: Bundle, radius: F64, min_paths: Int)
       active.push(waiting.remove(waiting.size - 1))
     }
 
-    var found = lanes.divide(active, F64(slice) * thickness, F64(slice + 1) * thickness, radius)
-    follow(edit found, edit drafts, min_paths, proof_only(segments.size))
+    (from, to) = (F64(slice) * thickness, F64(slice + 1) * thickness)
+    var found = lanes.divide(active, from, to, radius, id => edges.has((slice, id)))
+    follow(edit found, edit drafts, slice, min_paths, proof_only(segments.size))
 
     // A track that ends where the next one starts shares a slice with it, so a path is never
     // dropped from one slice to the next.
@@ -117,8 +148,7 @@ pub fn strands(segments: [Segment], bundle: Bundle, radius: F64, min_paths: Int)
     slice += 1
   }
 
-  for edit draft in drafts { draft.trim(segments, min_paths) }
-  drafts.filter_map(draft => draft.finish(segments, frame, radius, min_paths))
+  drafts
 }
 
 fn slice_at(x: F64, thickness: F64) -> Int {
@@ -129,14 +159,20 @@ fn slice_at(x: F64, thickness: F64) -> Int {
 
 // Adds each busy lane to a strand, and marks every track with the strand that it's now in, if any.
 // `count` is the number of segments.
-fn follow(edit found: [Lane], edit drafts: List<Draft>, min_paths: Int, count: ProofOnly<Int>) {
+fn follow(
+  edit found: [Lane],
+  edit drafts: List<Draft>,
+  slice: Int,
+  min_paths: Int,
+  count: ProofOnly<Int>,
+) {
   proved require are_sound(drafts, count)
   proved require every lane in found { are_within(lane.tracks, count, drafts.size) }
   claim are_sound(drafts, count)
   claim every lane in found { are_within(lane.tracks, count, drafts.size) }
 
-  is_busy = found.map(lane => Set.of(lane.tracks.map(track => track.path)).size >= min_paths)
-  sources = found.map(lane => Set.of(lane.tracks.filter_map(track => track.strand)).keys())
+  is_busy = found.map(lane => lanes.path_count(lane.tracks) >= min_paths)
+  sources = found.map(lane => sources_of(lane, min_paths))
 
   var branch_counts = Map<Size, Int>()
   for i, strands in sources {
@@ -151,14 +187,47 @@ fn follow(edit found: [Lane], edit drafts: List<Draft>, min_paths: Int, count: P
     var strand: Size? = none
     if is_busy[i] {
       at = if sources[i] is [only] and branch_counts.get(only) == 1 { only } else { drafts.size }
-      if at == drafts.size { drafts.push(Draft {}) }
+      if at == drafts.size {
+        for source in sources[i] {
+          drafts[source].end = if branch_counts.get(source) == 1 { :meeting } else { :fork }
+        }
+
+        start: End = if sources[i].size > 1 {
+          :meeting
+        } else if sources[i].size == 1 {
+          :fork
+        } else {
+          :open
+        }
+
+        drafts.push(Draft { start })
+      }
+
       ids = lane.tracks.map(track => track.id)
-      drafts[at].visits.push(Visit { from: lane.from, to: lane.to, ids })
+      drafts[at].visits.push(Visit { slice, from: lane.from, to: lane.to, ids })
       strand = at
     }
 
     for edit track in lane.tracks { track.strand = strand }
   }
+}
+
+// The strands that lead into a lane. A path can get from one lane to the next between two slices,
+// so one that sends too few paths doesn't count, if another sends enough.
+fn sources_of(lane: Lane, min_paths: Int) -> List<Size> {
+  sources = Set.of(lane.tracks.filter_map(track => track.strand)).keys()
+  if sources.size < 2 { return sources }
+
+  busy = sources.filter(
+    strand => lanes.path_count(lane.tracks.filter(track => track.strand == strand)) >= min_paths
+  )
+  if busy.is_empty() { sources } else { busy }
+}
+
+fn Visit.lane(self, segments: [Segment], frame: Frame) -> Lane {
+  proved require are_under(@ids, segments.size)
+
+  Lane { from: @from, to: @to, tracks: @ids.map(id => frame.track(id, segments[id])) }
 }
 
 // Leaves out the paths that only brush the strand, and have no member in it. A slice that needed
@@ -188,10 +257,7 @@ fn Draft.finish(self, segments: [Segment], frame: Frame, radius: F64, min_paths:
   proved require @is_of(segments.size), min_paths >= 1
   claim if result is some(strand) { are_under(strand.members, segments.size) }
 
-  sections = @visits.filter_map(visit => {
-    tracks = visit.ids.map(id => frame.track(id, segments[id]))
-    Lane { from: visit.from, to: visit.to, tracks }.section(min_paths)
-  })
+  sections = @visits.filter_map(visit => visit.lane(segments, frame).section(min_paths))
 
   if sections.is_empty() { return none }
 
