@@ -212,3 +212,26 @@ test "width is the median, and max_width is the greatest" {
     else panic("expected one corridor")
   expect road.width == 4.0 and road.max_width == 10.0
 }
+
+// Straight paths, 200 long, with their middles at the origin.
+fn fan(headings: [F64]) -> List<List<Point>> {
+  headings.map(degrees => {
+    half = point(degrees.to_radians().cos(), degrees.to_radians().sin()) * 100.0
+    [-half, half].map(spot => spot)
+  })
+}
+
+test "a max_angle of 60 is honored in any order, and a wider one is refused" {
+  var headings = [0.0, 35.0, 70.0]
+  headings.swap(0, each(0..3))
+  headings.swap(1, each(1..3))
+
+  options = Options { radius: 100.0, max_angle: 60.0 }
+  expect find(fan(headings), options).corridors.map(corridor => corridor.paths) == [[0, 1, 2]]
+  expect find(fan(headings), Options {
+    ..options,
+    max_angle: each(60.5, 70.0, 85.0),
+  }) fails :bad_max_angle
+
+  expect "{Problem.bad_max_angle}" == "max_angle has to be over 0 and at most 60 degrees"
+}
