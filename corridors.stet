@@ -129,7 +129,7 @@ fn cut_all(paths: [List<Point>], options: Options) -> List<List<Piece>> fails Pr
 spec fn is_measurable(paths: [List<Point>], options: Options) -> Bool {
   1e-100 <= options.radius <= 1e100
     and options.min_paths >= 2
-    and 0.0 < options.max_angle < 90.0
+    and 0.0 < options.max_angle <= 60.0
     and 0.0 <= (options.tolerance else (options.radius / 2.0)) <= 1e100
     and every path in paths {
       every spot in path {

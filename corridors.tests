@@ -235,3 +235,9 @@ test "a max_angle of 60 is honored in any order, and a wider one is refused" {
 
   expect "{Problem.bad_max_angle}" == "max_angle has to be over 0 and at most 60 degrees"
 }
+
+test "any max_angle is either honored or refused" {
+  options = Options { ..usual, min_paths: 2, max_angle: F64(each(1..=180)) }
+  found = find(crossing_at(options.max_angle - 0.1), options) catch :bad_max_angle { return }
+  expect found.corridors.size == 1
+}
