@@ -8,7 +8,6 @@
 - **Should a radius that's too fine for the coordinates be refused?** Here it is, by rule 7, once a coordinate is over 1e14 radii. Near 1e16 radii, rounding turns one straight road into dozens of corridors.
 - **Should a corridor end where its breadth changes all at once?** Here it doesn't, and its center line steps sideways to the new middle, which counts toward `length()`. A file that's 30 radii long, with a herd 35 radii broad along its first third, is one corridor that's 44 radii long. Ending it at the step would give truer lines and lengths, but more corridors.
 - **Should a path that only swerves toward the next lane cut the two?** Here it does, unless it changes lanes somewhere along that road. While it's within the radius of both, it looks just like the edge of a herd that really meets another, and real merges have to stay.
-- **Should a `max_angle` over 60 be refused?** Here it's accepted, but pieces still have to head within 60 degrees of their corridor's direction, which is one piece's heading. So with a `max_angle` of 85, two paths that cross at 65 degrees make no corridor, and three that fan out over 70 degrees make one only if the middle one is listed first.
 
 ## Rules that must always hold
 1. A path's pieces cover it in order, without gaps.
@@ -19,6 +18,7 @@
 6. A center line runs where the paths do, and not through the empty ground between them.
 7. Input that can't be measured is refused with a reason, and never gives a wrong answer or a crash.
 8. If the minimum number of paths take just the same route, none of them is solo while it moves, whatever other paths there are.
+9. An option that can't be honored is refused with a reason.
 
 ## Other rules that a user would notice
 - A path of fewer than two points has no pieces and no legs. One that stands still has one piece of no length, which is solo. A move under 1e-150 long counts as standing still.

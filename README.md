@@ -40,7 +40,7 @@ demo/ is a larger example, which also draws its corridors: `stet build demo/main
 |-|-|-|
 | `radius` | | How far apart two paths may be sideways and still be traveling together, in the points' units, from 1e-100 to 1e100 |
 | `min_paths` | 3 | How many different paths a corridor needs, at least 2 |
-| `max_angle` | 30 | How far apart two neighboring pieces' headings may be, in degrees, over 0 and under 90 |
+| `max_angle` | 30 | How far apart two neighboring pieces' headings may be, in degrees, over 0 and at most 60 |
 | `tolerance` | `radius / 2` | How far simplifying may move a path, from 0 to 1e100. Raise it if noise breaks journeys into many short legs, and lower it to follow tight curves |
 | `ignore_direction` | false | Whether opposite directions can share a corridor |
 | `max_pieces` | 10,000,000 | Keeps a stray point, or a radius in the wrong units, from filling the memory |

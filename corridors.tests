@@ -195,7 +195,7 @@ fn crossing_at(degrees: F64) -> List<List<Point>> {
 }
 
 test "paths share a corridor up to max_angle, and no further" {
-  options = Options { ..usual, min_paths: 2, max_angle: each(5.0, 30.0, 55.0) }
+  options = Options { ..usual, min_paths: 2, max_angle: each(5.0, 30.0, 55.0, 60.0) }
   expect find(crossing_at(options.max_angle - 0.1), options).corridors.size == 1
   expect find(crossing_at(options.max_angle + 0.1), options).corridors.is_empty()
 }

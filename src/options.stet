@@ -11,6 +11,10 @@ const smallest_radius = 1e-100
 // straight run gives a staircase, whose steps head every which way.
 const most_radii = 1e14
 
+// In degrees. A corridor's direction is one piece's heading, and `plane.joining_cosine` keeps out
+// any piece that's farther than this from it, so a wider angle couldn't be honored.
+const widest_angle = 60.0
+
 // Rounding can leave the cosine between a heading and itself this far under 1.
 const greatest_cosine = 1.0 - 1e-15
 
@@ -20,7 +24,7 @@ pub data Options {
   radius: F64,
   // How many different paths a corridor needs.
   min_paths: Int = 3,
-  // How far apart two pieces' headings may be, in degrees.
+  // How far apart two pieces' headings may be, in degrees, up to 60.
   max_angle: F64 = 30.0,
   // How far simplifying may move a path. If it's none, that's half the radius.
   tolerance: F64? = none,
@@ -46,7 +50,7 @@ pub Problem is Shown {
     match self {
       :bad_radius => "radius has to be from 1e-100 to 1e100"
       :bad_min_paths => "min_paths has to be at least 2"
-      :bad_max_angle => "max_angle has to be over 0 and under 90 degrees"
+      :bad_max_angle => "max_angle has to be over 0 and at most 60 degrees"
       :bad_tolerance => "tolerance has to be from 0 to 1e100"
       :bad_point(at) => "point {at.index} of path {at.path} needs coordinates from -1e100 to 1e100"
       :too_many_pieces(path) => "path {path} takes the number of pieces over max_pieces: look for a stray point, or raise radius or max_pieces"
@@ -59,7 +63,7 @@ pub Problem is Shown {
 pub fn check(options: Options, paths: [List<Point>]) fails Problem {
   if not (smallest_radius <= options.radius <= largest_distance) { fail :bad_radius }
   if options.min_paths < 2 { fail :bad_min_paths }
-  if not (0.0 < options.max_angle < 90.0) { fail :bad_max_angle }
+  if not (0.0 < options.max_angle <= widest_angle) { fail :bad_max_angle }
   if not (0.0 <= turn_tolerance(options) <= largest_distance) { fail :bad_tolerance }
 
   for path, points in paths {

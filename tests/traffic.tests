@@ -23,7 +23,7 @@ pub fn some_paths(seed: Int, kind: Kind) -> List<List<Point>> {
 pub fn some_options(seed: Int) -> Options {
   var rng = random.new(~seed), options = Options { radius: 10.0 }
   if rng.chance(0.5) { options.min_paths = rng.between(2, 5) }
-  if rng.chance(0.5) { options.max_angle = F64(rng.between(1, 89)) }
+  if rng.chance(0.5) { options.max_angle = F64(rng.between(1, 60)) }
   if rng.chance(0.5) { options.tolerance = F64(rng.between(0, 10)) }
   options.ignore_direction = rng.chance(0.5)
   options
