@@ -27,3 +27,14 @@ test "a crowded road that bends too far for one corridor" {
   found = corridors.find(List.filled(20_000, road), Options { ..usual, tolerance: 0.0 })
   expect found.corridors.size >= 1 and found.corridors[0].paths.size == 20_000
 }
+
+// Paths a thousandth apart, which are all each other's neighbors.
+fn fleet(length: F64) -> List<List<Point>> {
+  List.filled_by(10_000, k => [0.0, length].map(x => point(x, F64(k) / 1000.0)))
+}
+
+test "a twentieth or a half of a large fleet as the minimum" {
+  (length, min_paths) = each((1000.0, 500), (100.0, 5000))
+  found = corridors.find(fleet(length), Options { ..usual, min_paths })
+  expect found.corridors.map(corridor => corridor.paths.size) == [10_000]
+}
