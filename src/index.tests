@@ -29,6 +29,38 @@ test "is_busy agrees with comparing every pair" (seed: Int, ignore_direction: Bo
   }
 }
 
+// Segments that are nearly alike, so that whole nodes are in reach or only just out of it. Eighths
+// make many exact ties.
+fn crowd(seed: Int, path_count: Int) -> List<Segment> {
+  var rng = random.new(seed)
+  (side, sway) = (1 + rng.below(32), 1 + rng.below(12))
+  step = point(F64(rng.below(7) - 3), F64(rng.below(7) - 3))
+  List.filled_by(rng.below(200), index => {
+    start = point(F64(rng.below(side)), F64(rng.below(side))) / 8.0
+    end = start + step + point(F64(rng.below(sway)), F64(rng.below(sway))) / 8.0
+    path = rng.below(path_count)
+    if rng.chance(0.8) {
+      Segment(path, index, start, end)
+    } else {
+      Segment(path, index, end, start)
+    }
+  })
+}
+
+test "a crowd is counted exactly, however large the minimum" (seed: Int, ignore_direction: Bool) {
+  segments = crowd(seed, 150)
+  closeness = closeness_for(ignore_direction)
+  counts = segments.map(segment => {
+    company = segments.filter(other => closeness.accompanies(other, segment))
+    Set.of(company.map(other => other.path) + [segment.path]).size
+  })
+
+  for min_paths in counts.first_items(3).flat_map(count => [count, count + 1].map(n => n)) {
+    index = Index(segments, closeness, min_paths)
+    for id, count in counts { expect index.is_busy(id) == (count >= min_paths) }
+  }
+}
+
 test "take_neighbors agrees with comparing every pair" (seed: Int, ignore_direction: Bool) {
   segments = scatter(seed, 4)
   closeness = closeness_for(ignore_direction)

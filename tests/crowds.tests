@@ -1,7 +1,8 @@
-// Crowds that come near each other without being neighbors. If a search compares each piece of one
-// crowd with each piece of the other, these fail by running out of steps.
+// Crowds that come near each other without being neighbors, and crowds with a large minimum. If a
+// search compares each piece with each of a crowd, these fail by running out of steps.
 
 import corridors { Options, Point }
+import random
 import /src/plane { point }
 import /src/shapes { through }
 
@@ -37,4 +38,18 @@ test "a twentieth or a half of a large fleet as the minimum" {
   (length, min_paths) = each((1000.0, 500), (100.0, 5000))
   found = corridors.find(fleet(length), Options { ..usual, min_paths })
   expect found.corridors.map(corridor => corridor.paths.size) == [10_000]
+}
+
+test "a large minimum, met or not, in a scattered fleet that goes both ways" {
+  var rng = random.new(1)
+  (degrees, min_paths, ignore_direction, count) =
+    each((20.0, 2000, false, 2), (135.0, 4000, true, 1), (270.0, 20_001, true, 0))
+  ahead = point(degrees.to_radians().cos(), degrees.to_radians().sin())
+  paths = List.filled_by(20_000, k => {
+    ends = if k % 2 == 0 { [0.0, 110.0] } else { [110.0, 0.0] }
+    ends.map(x => point(x + 3.0 * rng.float(), 5.0 * rng.float()).rotate(ahead))
+  })
+
+  found = corridors.find(paths, Options { ..usual, min_paths, ignore_direction })
+  expect found.corridors.size == count
 }
