@@ -71,7 +71,7 @@ The method follows TRACLUS (Lee, Han and Whang, 2007).
 
 A corridor keeps to one general direction, so a U-turn or a ring becomes several corridors in a row. NOTES.md has the finer rules.
 
-On one core, a million pieces take about 5 seconds, even with 50,000 paths on one road. Eight million took a minute and 2 GB. bench/ has those inputs. The time also grows with `min_paths`, once that's in the hundreds: 10,000 paths on a short road took 0.3 seconds with 100, and 31 seconds with 5,000.
+On one core, a million pieces take 2 to 5 seconds, even with 50,000 paths on one road. Eight million took under a minute and 2 GB. A large `min_paths` costs nothing more where the traffic is well over it: 10,000 paths on one road take under a second with 3 or with 500. bench/ has those inputs. Where the traffic is close to a minimum in the hundreds or more, the time still grows with it, and 10,000 scattered paths on a short road took 3 seconds.
 
 ## What's proved
 These hold whenever `find` returns an answer. Distances and angles are as floats work them out, by the formulas in src/ruler.stet, which the code doesn't share.

@@ -54,11 +54,22 @@ fn main() {
   time("one long, noisy line", [
     List.filled_by(1_000_000 * scale, k => Point { x: F64(k), y: 9.0 * rng.float() }),
   ])
+
+  time("a twentieth of a fleet as the minimum", fleet(1000.0, scale), 500 * scale)
+  time("half of a fleet as the minimum", fleet(100.0, scale), 5000 * scale)
 }
 
-fn time(name: Str, paths: [List<Point>]) {
+// Straight paths that are all within the radius of each other.
+fn fleet(length: F64, scale: Int) -> List<List<Point>> {
+  List.filled_by(10_000 * scale, k => [0.0, length].map(x => Point {
+    x,
+    y: F64(k) / F64(1000 * scale),
+  }))
+}
+
+fn time(name: Str, paths: [List<Point>], min_paths: Int = 3) {
   start = Clock.monotonic()
-  found = corridors.find(paths, Options { radius: 10.0 })
+  found = corridors.find(paths, Options { radius: 10.0, min_paths })
   pieces = found.journeys.sum(journey => journey.pieces.size)
   Log.line("{name}: {pieces} pieces, {found.corridors.size} corridors, {Clock.monotonic() - start}")
 }

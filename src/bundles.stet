@@ -27,7 +27,7 @@ pub fn group(segments: [Segment], closeness: Closeness, min_paths: Int) -> Group
   claim every bundle in result.bundles { bundle.is_of(segments.size) }
 
   index = Index(segments, closeness, min_paths)
-  is_busy = List.filled_by(segments.size, id => index.is_busy(id))
+  is_busy = index.find_busy()
 
   var pool = Pool(index), bundles = List<Bundle>()
   var has_spread = List.filled(segments.size, false)

@@ -4,8 +4,9 @@
 // corridor has thousands of neighbors for each segment, so no search lists them all: one stops as
 // soon as it has seen enough paths, and the other skips what has already been taken. Each test that
 // a search makes of a segment, it makes of whole nodes first, or it would go through a crowd that
-// fails the test one by one.
+// fails the test one by one. A crowd that passes them all is counted whole too.
 
+import ./path_set { PathSet }
 import ./plane { Heading, Point }
 import ./segments { Closeness, Segment }
 
@@ -42,6 +43,12 @@ inline fn Bounds.nearest_along(self, directions: Bounds) -> F64 {
   max(max(least, -greatest), 0.0)
 }
 
+// How far the rectangle gets from the origin, measured along any of `directions`.
+inline fn Bounds.farthest_along(self, directions: Bounds) -> F64 {
+  (least, greatest) = @span(directions)
+  max(greatest, -least)
+}
+
 // The segments that are named in `order[from..to]`.
 data Node {
   from: Size,
@@ -53,7 +60,7 @@ data Node {
   shortest: F64,
   longest: F64,
   // The different paths in this node, up to `min_paths` of them. These let a search skip the laps
-  // of a path that it has already counted.
+  // of a path that it has already counted, and count a crowd without comparing its segments.
   paths: List<Size> = [],
 }
 
@@ -210,21 +217,71 @@ fn Index.may_hold_company(self, node: Node, segment: Segment) -> Bool {
   @may_hold_neighbor(node, segment) and @may_reach(node.headings, node.longest, offsets, 0.0)
 }
 
+// Whether every segment in the node is sure to accompany `segment`. This too does its sums in
+// Closeness's order, so that rounding can't make it count one that doesn't.
+fn Index.is_all_company(self, node: Node, segment: Segment) -> Bool {
+  heading = Bounds.of(segment.heading)
+  cosine = if @closeness.ignore_direction {
+    node.headings.nearest_along(heading)
+  } else {
+    node.headings.span(heading).0
+  }
+
+  offsets = node.middles.seen_from(segment.middle())
+  cosine >= @closeness.cosine
+    and @must_reach(heading, segment.length, offsets, cosine * node.shortest)
+    and @must_reach(node.headings, node.shortest, offsets, 0.0)
+}
+
+// As `may_reach`, but for all of the headings and offsets.
+inline fn Index.must_reach(
+  self,
+  headings: Bounds,
+  length: F64,
+  offsets: Bounds,
+  shadow: F64,
+) -> Bool {
+  offsets.farthest_along(headings.perpendicular()) <= @closeness.sideways
+    and offsets.farthest_along(headings) - length / 2.0 - shadow / 2.0 <= @closeness.lengthwise
+}
+
 // Whether a segment that may join a corridor along `axis` could be in the node.
 fn Index.may_hold_joiner(self, node: Node, axis: Heading) -> Bool {
   @best_alignment(node, axis) >= plane.joining_cosine
 }
 
-// Whether at least `min_paths` different paths, counting its own, run beside the segment.
-pub fn Index.is_busy(self, id: Size) -> Bool {
+// For each segment, whether at least `min_paths` different paths, counting its own, run beside it.
+pub fn Index.find_busy(self) -> List<Bool> {
+  proved require @is_of(@segments.size)
+  claim result.size == @segments.size
+
+  // In the tree's order, each search goes through nodes that the last one left in the cache.
+  var is_busy = List.filled(@segments.size, false), seen = PathSet()
+  for id in @order { is_busy[id] = @is_busy(id, edit seen) }
+  is_busy
+}
+
+// `seen` is only passed in to save making one for each search.
+fn Index.is_busy(self, id: Size, edit seen: PathSet) -> Bool {
   proved require @has(id)
+
+  // Without this, each search would count all of its company before it gave up.
+  if @nodes[0].paths.size < @min_paths { return false }
 
   segment = @segments[id]
   middle = segment.middle()
-  var seen = Set.of([segment.path]), pending: List<Size> = [0]
-  while seen.size < @min_paths {
+  seen.clear()
+  seen.add(segment.path)
+  var pending: List<Size> = [0]
+  while seen.size() < @min_paths {
     node = @nodes[pending.pop() else return false]
     if not @may_hold_company(node, segment) or node.paths.all(path => seen.has(path)) { continue }
+
+    if @is_all_company(node, segment) {
+      if node.paths.size >= @min_paths { return true }
+      for path in node.paths { seen.add(path) }
+      continue
+    }
 
     if node.children is some((left, right)) {
       // The nearer child goes on top, since the company is likeliest to be there.

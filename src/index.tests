@@ -22,10 +22,11 @@ test "is_busy agrees with comparing every pair" (seed: Int, ignore_direction: Bo
   min_paths = 1 + Int(extra) % 6
   index = Index(segments, closeness, min_paths)
 
+  is_busy = index.find_busy()
   for id, segment in segments {
     company = segments.filter(other => closeness.accompanies(other, segment))
     paths = Set.of(company.map(other => other.path) + [segment.path])
-    expect index.is_busy(id) == (paths.size >= min_paths)
+    expect is_busy[id] == (paths.size >= min_paths)
   }
 }
 
@@ -56,8 +57,8 @@ test "a crowd is counted exactly, however large the minimum" (seed: Int, ignore_
   })
 
   for min_paths in counts.first_items(3).flat_map(count => [count, count + 1].map(n => n)) {
-    index = Index(segments, closeness, min_paths)
-    for id, count in counts { expect index.is_busy(id) == (count >= min_paths) }
+    expect Index(segments, closeness, min_paths).find_busy()
+      == counts.map(count => count >= min_paths)
   }
 }
 
@@ -95,6 +96,7 @@ test "copies of a segment are looked at only if they're what the search is for" 
     for segment in segments {
       expect index.may_hold_neighbor(node, segment) == closeness.are_neighbors(other, segment)
       expect index.may_hold_company(node, segment) == closeness.accompanies(other, segment)
+      expect index.is_all_company(node, segment) == closeness.accompanies(other, segment)
       expect index.may_hold_joiner(node, segment.heading)
         == closeness.may_join(other, segment.heading)
     }
