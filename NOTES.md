@@ -1,12 +1,6 @@
 # Notes
 
 ## Open questions about the spec
-- **What makes a turn "worth describing"?** Here it's a distance that the user can set: a turn is kept if leaving it out would misplace the path by more than `tolerance`. Counting bits, as the TRACLUS paper does, would make the answer depend on the units and on how often a path was sampled.
-- **Is a U-shaped route one corridor?** Here it isn't, since its two arms run in opposite directions. A route that bends far becomes several corridors in a row.
-- **Is a route that forks one corridor?** Here two busy branches are never one corridor, since its center line would run through the empty ground between them. At a shallow fork the trunk ends and both branches are new. If one branch turns off sharply, the trunk may carry on into the other.
-- **Are points on a plane or on the globe?** Here they're on a plane, so longitudes and latitudes have to be projected first.
-- **Should a radius that's too fine for the coordinates be refused?** Here it is, by rule 7, once a coordinate is over 1e14 radii. Near 1e16 radii, rounding turns one straight road into dozens of corridors.
-- **Should a corridor end where its breadth changes all at once?** Here it doesn't, and its center line steps sideways to the new middle, which counts toward `length()`. A file that's 30 radii long, with a herd 35 radii broad along its first third, is one corridor that's 44 radii long. Ending it at the step would give truer lines and lengths, but more corridors.
 - **Should a path that only swerves toward the next lane cut the two?** Here it does, unless it changes lanes somewhere along that road. While it's within the radius of both, it looks just like the edge of a herd that really meets another, and real merges have to stay.
 
 ## Rules that must always hold
@@ -21,6 +15,11 @@
 9. An option that can't be honored is refused with a reason.
 
 ## Other rules that a user would notice
+- Points are on a plane, and a coordinate over 1e14 radii is refused.
+- A turn is worth describing if leaving it out would misplace the path by more than `tolerance`, which is a distance.
+- A U-turn, or any route that bends far, is several corridors in a row.
+- A fork is split, so two busy branches are never one corridor. At a shallow fork the trunk ends and both branches are new. If one branch turns off sharply, the trunk may carry on into the other.
+- A corridor carries on where its breadth changes all at once. Its center line steps sideways to the new middle.
 - A path of fewer than two points has no pieces and no legs. One that stands still has one piece of no length, which is solo. A move under 1e-150 long counts as standing still.
 - Simplifying limits its work, so a path that sways regularly by about the tolerance can keep some turns that it doesn't need.
 - Doubling back along the same line is a turn if it goes back by more than twice the tolerance.

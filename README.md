@@ -49,6 +49,7 @@ demo/ is a larger example, which also draws its corridors: `stet build demo/main
 
 ## What you get
 - **`corridors`**, those with the most paths first. Each has a `center_line`, a `length()`, a median `width` and a `max_width` between its outermost pieces, a general `direction`, and the `paths` that use it.
+  Where a corridor's breadth changes all at once, as when a herd joins it, its center line steps sideways to the new middle. That step counts toward `length()`.
 - **`journeys`**, one for each path, with its straight `pieces` and its `legs`. A leg has a `corridor` (none if it's solo), a `length`, and `is_reversed` if it runs against the center line.
 - Legs and pieces have `from` and `to`, which are positions in your path, as for looking up times. 2.5 is halfway from point 2 to point 3.
 

@@ -138,6 +138,13 @@ test "a center line doesn't overshoot the file that's left when a broad herd sto
   expect find(herd + file, usual).corridors[0].center_line.all(spot => spot.y >= -1e-9)
 }
 
+test "a corridor carries on where a broad herd stops, and the step counts toward its length" {
+  herd = List.filled_by(40, i => through([(0, 9 * i), (100, 9 * i)]))
+  [road] = find(herd + List.filled(3, through([(0, 0), (300, 0)])), usual).corridors
+    else panic("expected one corridor")
+  expect 420.0 < road.length() < 460.0
+}
+
 test "a busy doorway is still a corridor when one path goes on from it to a longer one" {
   doorway = List.filled(100, through([(0, 0), (15, 0)]))
   road = three_abreast([(15, 0), (15, 200)])
