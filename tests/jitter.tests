@@ -36,6 +36,25 @@ test "paths that take just the same step across a road aren't solo" {
   }
 }
 
+test "paths that take the same step in different strides, or the other way, aren't solo" (
+  seed: Int,
+  ignore_direction: Bool,
+) {
+  var rng = random.new(seed), paths = List.filled(10, through([(0, 4), (200, 4)]))
+  for _ in 0..3 {
+    strides = rng.between(1, 5)
+    step = List.filled_by(strides + 1, i => point(100.0, 8.0 * F64(i) / F64(strides)))
+    var path = through([(0, 0)]) + step + through([(200, 8)])
+    if ignore_direction and rng.chance(0.5) { path.reverse() }
+    paths.push(path)
+  }
+
+  angle = 7.0 * rng.float()
+  turned = paths.map(path => path.map(spot => spot.rotate(point(angle.cos(), angle.sin()))))
+  found = corridors.find(turned, Options { ..usual, tolerance: 0.0, ignore_direction })
+  expect found.journeys.all(journey => journey.legs.all(leg => leg.corridor is not none))
+}
+
 test "jitter makes no short corridor with other draws either" {
   for corridor in corridors.find(jittery_road(each(1..=30), 20, 5), usual).corridors {
     expect corridor.length() >= 20.0
