@@ -2,6 +2,7 @@
 
 ## Open questions about the spec
 - **Should a path that only swerves toward the next lane cut the two?** Here it does, unless it changes lanes somewhere along that road. While it's within the radius of both, it looks just like the edge of a herd that really meets another, and real merges have to stay.
+- **In rule 8, is a route that's sampled at different points "just the same"?** Here the rule is only sure to hold for paths with the same points. Simplifying can cut the corners of others differently, and a sharp step that's under twice the tolerance can then be solo.
 
 ## Rules that must always hold
 1. A path's pieces cover it in order, without gaps.
@@ -29,7 +30,8 @@
 - Each path counts once toward a center line, however many laps it makes. Two identical paths count as two.
 - Paths that are each within the radius of the next form one corridor, which can be much wider than the radius, so long as the inner ones each have `min_paths` paths within the radius, counting themselves. A herd that's spread thinner than that is solo, however many paths it has.
 - Fewer than `min_paths` paths that cross from one lane to the next at one place neither cut nor join the lanes, within README.md's limits. A path that runs between them all the way makes them one corridor.
-- A corridor under two radii long is dropped if a path goes straight between it and a longer one. It's kept if it stands alone, or if `min_paths` of its paths would be left solo there without it, and it isn't made of wobbles, as README.md describes them.
+- Paths that wobble alike inside a corridor make no corridor of their own, within README.md's limits.
+- Any other corridor under two radii long is dropped if a path goes straight between it and a longer one. It's kept if it stands alone, or if `min_paths` of its paths would be left solo there without it.
 - A solo stretch beside a corridor joins it if it's at most six radii long, and lacks company for at most one radius. A piece that heads the wrong way still stays solo. This doesn't lengthen the center line, so there can be a gap between the lines of two corridors in a row.
 - If direction is ignored, a center line may run either way.
 - The same input always gives the same answer. Reordering the paths can change the corridors' numbers, where a bend is split, and whether paths that barely agree in direction make a corridor.

@@ -61,7 +61,7 @@ The method follows TRACLUS (Lee, Han and Whang, 2007).
 4. A sweep along each bundle finds its center line and width, and ends the corridor where it thins out or forks.
 
 **Jitter.** A path wobbles when it steps out of a corridor that's at least two radii long, ends up less than two radii from where it stepped out, and stays within three quarters of a radius of that corridor's paths. A less traveled corridor that would be mostly such wobbles is dropped where it lies on the other, and they may be solo. The rule has limits:
-- A real sidestep that small is dropped too, unless `min_paths` paths have exactly the same piece there. If they have, it's kept, even if that's by chance.
+- A real sidestep that small is dropped too, unless `min_paths` paths make it between exactly the same two points. If they do, it's kept, even if that's by chance.
 - Jitter that's well over the tolerance can still give a second corridor on top of the road, or break a road of few paths in two. With 20 paths that are off by up to half a radius, about one road in ten has more than one corridor. Raise `tolerance` to the radius for such paths.
 
 **Lane changes.** A path changes lanes if it goes from one lane to another, and fewer than `min_paths` paths do that at the same place. Two lanes stay apart wherever it takes only such paths to join them, and fewer than `min_paths` at a time. On the way across, a path counts toward the nearer lane and its `max_width`. The rule has limits:
@@ -94,4 +94,4 @@ Three more things are proved of every call.
 
 The proofs assume that Stet's own libraries keep their claims.
 
-The search only proposes corridors, and a proved step leaves out any piece or corridor that would break a rule. So a search that found nothing would pass the proofs. That the corridors which exist are found is only tested, and so are their widths, that they're measured only on the paths that they list, and that center lines keep off empty ground. The tests use drawn scenes, seven kinds of random traffic with random options, and numbers at the limits of a float, and compare the neighbor search with trying every pair.
+The search only proposes corridors, and a proved step leaves out any piece or corridor that would break a rule. So a search that found nothing would pass the proofs. That the corridors which exist are found is only tested, and so are the rules on jitter and lane changes, that paths with just the same route aren't solo, the corridors' widths, that they're measured only on the paths that they list, and that center lines keep off empty ground. The tests use drawn scenes, seven kinds of random traffic with random options, and numbers at the limits of a float, and compare the neighbor search with trying every pair.

@@ -4,7 +4,7 @@
 import math
 import ./bundles { Bundle }
 import ./plane
-import ./segments { Segment, are_under, is_joined, path_count }
+import ./segments { Segment, is_joined, path_count }
 import ./sweep { Strand }
 
 // How many radii a wobble may stick out past a strand's other paths. With less, a road of a few
@@ -15,7 +15,9 @@ const leeway = 0.75
 data Stay { strand: Size, first: Size, end: Size }
 
 // A stay is on another's ground if it never leaves a busier strand that its path is in just before
-// or after. It's a wobble if it also ends within two radii of where it began.
+// or after. It's a wobble if it also ends within two radii of where it began. But one that
+// `min_paths` paths make between exactly the same two points is no accident, and is on its own
+// ground.
 type Footing = own_ground | others_ground | wobble
 
 // Sweeps each strand that's mostly wobbles again, without the stays that are on another's ground.
@@ -30,7 +32,7 @@ pub fn take_out(
   proved require sweep.are_of(strands, segments.size), min_paths >= 1
   claim sweep.are_of(result, segments.size)
 
-  footings = footings_of(segments, strands, radius)
+  footings = footings_of(segments, strands, radius, min_paths)
 
   var kept = List<Strand>()
   for strand in strands {
@@ -39,9 +41,7 @@ pub fn take_out(
       continue
     }
 
-    var members = strand.members.filter(id => footings[id] is :own_ground)
-    doubtful = strand.members.filter(id => footings[id] is not :own_ground)
-    members.extend(in_convoy(doubtful, segments, min_paths))
+    members = strand.members.filter(id => footings[id] is :own_ground)
     if not members.is_empty() {
       kept.append(sweep.strands(segments, Bundle { axis: strand.axis, members }, radius, min_paths))
     }
@@ -50,28 +50,26 @@ pub fn take_out(
   kept
 }
 
-fn footings_of(segments: [Segment], strands: [Strand], radius: F64) -> List<Footing> {
+fn footings_of(
+  segments: [Segment],
+  strands: [Strand],
+  radius: F64,
+  min_paths: Int,
+) -> List<Footing> {
   proved require sweep.are_of(strands, segments.size)
   claim result.size == segments.size
 
-  stays = stays_in(segments, strands)
-  travel = strands.map(strand => math.sum_of(strand.members, id => segments[id].length))
-  is_short = strands.map(strand => strand.is_short(radius))
+  var guests = guests_in(segments, strands, radius)
+  guests.sort_by(stay => ends(stay, segments))
 
   var footings = List.filled(segments.size, Footing.own_ground)
-  for at, stay in stays {
-    (first, last) = (segments[stay.first], segments[stay.end - 1])
-    is_on_others_ground = stays[max(at - 1, 0)..min(at + 2, stays.size)].any(other => {
-      segments[other.first].path == first.path
-        and travel[other.strand] > travel[stay.strand]
-        and not is_short[other.strand]
-        and segments[stay.first..stay.end].all(
-          own => strands[other.strand].covers(own, leeway * radius)
-        )
-    })
+  for alike in guests.chunks_by(stay => ends(stay, segments)) {
+    // Paths that take just the same route mustn't be solo.
+    if path_count(alike.map(stay => stay.first), segments) >= min_paths { continue }
 
-    if is_on_others_ground {
-      is_brief = plane.distance(first.start, last.end) < 2.0 * radius
+    for stay in alike {
+      is_brief =
+        plane.distance(segments[stay.first].start, segments[stay.end - 1].end) < 2.0 * radius
       for id in stay.first..stay.end {
         footings[id] = if is_brief { :wobble } else { :others_ground }
       }
@@ -79,6 +77,32 @@ fn footings_of(segments: [Segment], strands: [Strand], radius: F64) -> List<Foot
   }
 
   footings
+}
+
+// The stays that never leave a busier strand that their path is in just before or after.
+fn guests_in(segments: [Segment], strands: [Strand], radius: F64) -> List<Stay> {
+  proved require sweep.are_of(strands, segments.size)
+  claim every stay in result { stay.first < stay.end <= segments.size }
+
+  stays = stays_in(segments, strands)
+  travel = strands.map(strand => math.sum_of(strand.members, id => segments[id].length))
+  is_short = strands.map(strand => strand.is_short(radius))
+
+  var guests = List<Stay>()
+  for at, stay in stays {
+    has_host = stays[max(at - 1, 0)..min(at + 2, stays.size)].any(other => {
+      segments[other.first].path == segments[stay.first].path
+        and travel[other.strand] > travel[stay.strand]
+        and not is_short[other.strand]
+        and segments[stay.first..stay.end].all(
+          own => strands[other.strand].covers(own, leeway * radius)
+        )
+    })
+
+    if has_host { guests.push(stay) }
+  }
+
+  guests
 }
 
 fn stays_in(segments: [Segment], strands: [Strand]) -> List<Stay> {
@@ -101,22 +125,11 @@ fn stays_in(segments: [Segment], strands: [Strand]) -> List<Stay> {
   stays
 }
 
-// Those of the segments `ids` that `min_paths` paths have in common, to the last digit. That's no
-// accident, and paths that take just the same route mustn't be solo.
-fn in_convoy(ids: [Size], segments: [Segment], min_paths: Int) -> List<Size> {
-  proved require are_under(ids, segments.size)
-  claim are_under(result, segments.size)
+// The same for a stay and its reverse, which share a strand if direction is ignored.
+fn ends(stay: Stay, segments: [Segment]) -> ((F64, F64), (F64, F64)) {
+  proved require stay.first < stay.end <= segments.size
 
-  sorted = ids.sorted_by(id => ends(segments[id]))
-  sorted
-    .chunks_by(id => ends(segments[id]))
-    .filter(copies => path_count(copies, segments) >= min_paths)
-    .flat_map(copies => copy copies[..])
-}
-
-// The same for a segment and its reverse, which share a strand if direction is ignored.
-fn ends(segment: Segment) -> ((F64, F64), (F64, F64)) {
-  start = (segment.start.x, segment.start.y)
-  end = (segment.end.x, segment.end.y)
+  start = (segments[stay.first].start.x, segments[stay.first].start.y)
+  end = (segments[stay.end - 1].end.x, segments[stay.end - 1].end.y)
   if start < end { (start, end) } else { (end, start) }
 }
