@@ -99,6 +99,8 @@ pub fn legs_of(pieces: [Piece], labels: [Size?], corridors: [Corridor]) -> List<
   for at, piece in pieces {
     // The legs so far retell the pieces so far.
     invariant share_out(legs, pieces, at) and are_distinct(legs) and are_measured(legs, pieces)
+
+    // Each has its pieces' label and direction.
     invariant every leg in legs { is_true_to(leg, pieces, labels, corridors) }
 
     invariant every number in 0..corridors.size {
