@@ -1,8 +1,7 @@
 # Notes
 
 ## Open questions about the spec
-- **Should a path that only swerves toward the next lane cut the two?** Here it does, unless it changes lanes somewhere along that road. While it's within the radius of both, it looks just like the edge of a herd that really meets another, and real merges have to stay.
-- **In rule 8, is a route that's sampled at different points "just the same"?** Here the rule is only sure to hold for paths with the same points. Simplifying can cut the corners of others differently, and a sharp step that's under twice the tolerance can then be solo.
+None.
 
 ## Rules that must always hold
 1. A path's pieces cover it in order, without gaps.
@@ -12,13 +11,16 @@
 5. Simplifying never moves my path by more than the tolerance.
 6. A center line runs where the paths do, and not through the empty ground between them.
 7. Input that can't be measured is refused with a reason, and never gives a wrong answer or a crash.
-8. If the minimum number of paths take just the same route, none of them is solo while it moves, whatever other paths there are.
+8. If the minimum number of paths have just the same points, none of them is solo while it moves, whatever other paths there are.
 9. An option that can't be honored is refused with a reason.
+10. Every corridor is in exactly one route, once. Wherever a route goes on to its next corridor, at least the minimum number of different paths make that trip.
+11. My journey's stages share out its legs in order, and a stage in a route holds only that route's corridors and pauses.
+12. The links count exactly the trips that the journeys make.
 
 ## Other rules that a user would notice
 - Points are on a plane, and a coordinate over 1e14 radii is refused.
 - A turn is worth describing if leaving it out would misplace the path by more than `tolerance`, which is a distance.
-- A U-turn, or any route that bends far, is several corridors in a row.
+- A U-turn, or any road that bends far, is several corridors in a row.
 - A fork is split, so two busy branches are never one corridor. At a shallow fork the trunk ends and both branches are new. If one branch turns off sharply, the trunk may carry on into the other.
 - A corridor carries on where its breadth changes all at once. Its center line steps sideways to the new middle.
 - A path of fewer than two points has no pieces and no legs. One that stands still has one piece of no length, which is solo. A move under 1e-150 long counts as standing still.
@@ -30,8 +32,15 @@
 - Each path counts once toward a center line, however many laps it makes. Two identical paths count as two.
 - Paths that are each within the radius of the next form one corridor, which can be much wider than the radius, so long as the inner ones each have `min_paths` paths within the radius, counting themselves. A herd that's spread thinner than that is solo, however many paths it has.
 - Fewer than `min_paths` paths that cross from one lane to the next at one place neither cut nor join the lanes, within README.md's limits. A path that runs between them all the way makes them one corridor.
+- A path that only swerves toward the next lane cuts the two, unless it changes lanes somewhere along that road.
+- Paths that go the same way but are sampled at different points can have their corners cut differently, and a sharp step that's under twice the tolerance can then be solo.
 - Paths that wobble alike inside a corridor make no corridor of their own, within README.md's limits.
 - Any other corridor under two radii long is dropped if a path goes straight between it and a longer one. It's kept if it stands alone, or if `min_paths` of its paths would be left solo there without it.
 - A solo stretch beside a corridor joins it if it's at most six radii long, and lacks company for at most one radius. A piece that heads the wrong way still stays solo. This doesn't lengthen the center line, so there can be a gap between the lines of two corridors in a row.
 - If direction is ignored, a center line may run either way.
+- A pause is judged on the simplified path, so the original can stray a little farther than `slack`.
+- If direction is ignored, the paths that make a trip either way count together toward a joint. Of ends that are equally close, the lower-numbered corridor's last point is chosen before its first, and then the other's first before its last.
+- A link that's no joint doesn't stop a route, so it carries on past a branch that too few paths take, or that leaves from the middle of a corridor.
+- A loop that has a fork or a merge at one of its joints is no ring.
+- Directions that are 150 degrees apart, give or take rounding, can be joined.
 - The same input always gives the same answer. Reordering the paths can change the corridors' numbers, where a bend is split, and whether paths that barely agree in direction make a corridor.
