@@ -68,6 +68,7 @@ The method follows TRACLUS (Lee, Han and Whang, 2007).
 - A place is the whole stretch over which the lanes would be joined, so crossings that overlap count together.
 - Each lane needs `min_paths` paths of its own, and two radii clear of the other before and after.
 - A path that goes between the lanes and never gets across changes none. It joins them for as long as it's within the radius of both.
+- Noise does that too, and cuts lanes that are close. Lanes 1.5 radii apart, with noise of 0.15 radii, have given over twenty corridors.
 - With three lanes or more, crossings of different gaps at one place can now and then still join two.
 
 A corridor keeps to one general direction, so a U-turn or a ring becomes several corridors in a row. NOTES.md has the finer rules.
@@ -94,4 +95,4 @@ Three more things are proved of every call.
 
 The proofs assume that Stet's own libraries keep their claims.
 
-The search only proposes corridors, and a proved step leaves out any piece or corridor that would break a rule. So a search that found nothing would pass the proofs. That the corridors which exist are found is only tested, and so are the rules on jitter and lane changes, that paths with just the same route aren't solo, the corridors' widths, that they're measured only on the paths that they list, and that center lines keep off empty ground. The tests use drawn scenes, seven kinds of random traffic with random options, and numbers at the limits of a float, and compare the neighbor search with trying every pair.
+The search only proposes corridors, and a proved step leaves out any piece or corridor that would break a rule. So a search that found nothing would pass the proofs. That the corridors which exist are found is only tested, and so are the rules on jitter and lane changes, that paths with just the same points aren't solo, the corridors' widths, that they're measured only on the paths that they list, and that center lines keep off empty ground. The tests use drawn scenes, seven kinds of random traffic with random options, and numbers at the limits of a float, and compare the neighbor search with trying every pair.
