@@ -43,6 +43,7 @@ demo/ is a larger example, which also draws its corridors: `stet build demo/main
 | `max_angle` | 30 | How far apart two neighboring pieces' headings may be, in degrees, over 0 and at most 60 |
 | `tolerance` | `radius / 2` | How far simplifying may move a path, from 0 to 1e100. Raise it if noise breaks journeys into many short legs, and lower it to follow tight curves |
 | `ignore_direction` | false | Whether opposite directions can share a corridor |
+| `slack` | `4 * radius` | How far a pause may stray, and how far apart two corridors' ends may be joined. One that you give has to be from 0 to 1e100 |
 | `max_pieces` | 10,000,000 | Keeps a stray point, or a radius in the wrong units, from filling the memory |
 
 `find` fails with a `Problem` for a bad option, a coordinate that's NaN or beyond ±1e100, one that's over 1e14 times the radius, or too many pieces.

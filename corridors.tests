@@ -79,6 +79,15 @@ test "options that make no sense are refused" {
   expect find([], Options { ..usual, tolerance: each(-1.0, F64.nan()) }) fails :bad_tolerance
 }
 
+test "a slack that's given has to be from 0 to 1e100, and the default may be more" {
+  bad = each(-1.0, F64.nan(), 1e101, F64.infinity())
+  expect find([], Options { ..usual, slack: bad }) fails :bad_slack
+  expect "{Problem.bad_slack}" == "slack has to be from 0 to 1e100"
+
+  expect find([], Options { ..usual, slack: each(0.0, 1e100) }).journeys.is_empty()
+  expect find([], Options { radius: 1e100 }).journeys.is_empty()
+}
+
 test "a min_paths that no input could meet leaves every path solo" {
   options = Options { ..usual, min_paths: each(4, (1 << 56) + 1, Int.max_value()) }
   expect stories(find(three_abreast([(0, 0), (400, 0)]), options)) == ["solo", "solo", "solo"]

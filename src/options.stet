@@ -30,6 +30,9 @@ pub data Options {
   tolerance: F64? = none,
   // Whether paths that go opposite ways can share a corridor.
   ignore_direction: Bool = false,
+  // How far a pause may stray, and how far apart two corridors' ends may be joined. If it's none,
+  // that's four radii.
+  slack: F64? = none,
   // Keeps a stray point, or a radius in the wrong units, from filling the memory.
   max_pieces: Size = 10_000_000,
 }
@@ -39,6 +42,7 @@ pub type Problem =
   | bad_min_paths
   | bad_max_angle
   | bad_tolerance
+  | bad_slack
   | bad_point(Location)
   | too_many_pieces(Size)
   | too_far_out(Location)
@@ -52,6 +56,7 @@ pub Problem is Shown {
       :bad_min_paths => "min_paths has to be at least 2"
       :bad_max_angle => "max_angle has to be over 0 and at most 60 degrees"
       :bad_tolerance => "tolerance has to be from 0 to 1e100"
+      :bad_slack => "slack has to be from 0 to 1e100"
       :bad_point(at) => "point {at.index} of path {at.path} needs coordinates from -1e100 to 1e100"
       :too_many_pieces(path) => "path {path} takes the number of pieces over max_pieces: look for a stray point, or raise radius or max_pieces"
       :too_far_out(at) => "point {at.index} of path {at.path} has a coordinate over 1e14 times the radius, where floats are too coarse: look for a stray point, raise radius or move the origin"
@@ -65,6 +70,9 @@ pub fn check(options: Options, paths: [List<Point>]) fails Problem {
   if options.min_paths < 2 { fail :bad_min_paths }
   if not (0.0 < options.max_angle <= widest_angle) { fail :bad_max_angle }
   if not (0.0 <= turn_tolerance(options) <= largest_distance) { fail :bad_tolerance }
+
+  // The default isn't tested, since the largest radius takes it over the limit.
+  if options.slack is some(given) and not (0.0 <= given <= largest_distance) { fail :bad_slack }
 
   for path, points in paths {
     if points.find_where(spot => not is_within(spot, largest_distance)) is some(index) {
@@ -81,6 +89,8 @@ pub fn check(options: Options, paths: [List<Point>]) fails Problem {
 fn is_within(spot: Point, limit: F64) -> Bool { spot.x.abs() <= limit and spot.y.abs() <= limit }
 
 pub fn turn_tolerance(options: Options) -> F64 { options.tolerance else (options.radius / 2.0) }
+
+pub fn slack(options: Options) -> F64 { options.slack else (4.0 * options.radius) }
 
 // This is also how finely a journey is told, since a piece is never partly in a corridor.
 pub fn longest_piece(options: Options) -> F64 { 2.0 * options.radius }
