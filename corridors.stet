@@ -8,6 +8,7 @@ pub module
 must only panic explicitly
 
 import ./src/journeys
+import ./src/links
 import ./src/network
 import ./src/options as choices
 import ./src/pieces as cutting
@@ -21,13 +22,19 @@ pub type Options = choices.Options
 pub type Problem = choices.Problem
 pub type Location = choices.Location
 pub type Corridor = network.Corridor
+pub type Link = links.Link
 pub type Journey = journeys.Journey
 pub type Leg = journeys.Leg
 pub type Piece = cutting.Piece
 
-// The corridors that have the most paths come first. There's a journey for each path, in their
-// order.
-pub data Findings { corridors: List<Corridor>, journeys: List<Journey> }
+pub data Findings {
+  // Those that have the most paths come first.
+  corridors: List<Corridor>,
+  // Sorted by their first corridors, and then by their second.
+  links: List<Link>,
+  // There's one for each path, in their order.
+  journeys: List<Journey>,
+}
 
 // Each path lists its points in the order that they were visited.
 pub fn find(paths: [List<Point>], options: Options) -> Findings fails Problem {
@@ -93,14 +100,14 @@ pub fn find(paths: [List<Point>], options: Options) -> Findings fails Problem {
   proposal = search.propose(pieces, choices.closeness(options), options.min_paths)
   found = network.admit(pieces, proposal.labels, proposal.strands, options)
 
-  retold = List.filled_by(paths.size, path => {
-    Journey {
-      pieces: pieces[path],
-      legs: journeys.legs_of(pieces[path], found.labels[path], found.corridors),
-    }
-  })
+  legs = List.filled_by(
+    paths.size,
+    path => journeys.legs_of(pieces[path], found.labels[path], found.corridors),
+  )
+  linked = links.links_of(legs, pieces, options)
 
-  Findings { corridors: found.corridors, journeys: retold }
+  retold = List.filled_by(paths.size, path => Journey { pieces: pieces[path], legs: legs[path] })
+  Findings { corridors: found.corridors, links: linked, journeys: retold }
 }
 
 fn cut_all(paths: [List<Point>], options: Options) -> List<List<Piece>> fails Problem {
