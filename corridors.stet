@@ -13,6 +13,7 @@ import ./src/network
 import ./src/options as choices
 import ./src/pieces as cutting
 import ./src/plane
+import ./src/routes
 import ./src/ruler
 import ./src/search
 
@@ -23,6 +24,8 @@ pub type Problem = choices.Problem
 pub type Location = choices.Location
 pub type Corridor = network.Corridor
 pub type Link = links.Link
+pub type Route = routes.Route
+pub type Section = routes.Section
 pub type Journey = journeys.Journey
 pub type Leg = journeys.Leg
 pub type Piece = cutting.Piece
@@ -32,6 +35,8 @@ pub data Findings {
   corridors: List<Corridor>,
   // Sorted by their first corridors, and then by their second.
   links: List<Link>,
+  // In the order of their lowest-numbered corridors.
+  routes: List<Route>,
   // There's one for each path, in their order.
   journeys: List<Journey>,
 }
@@ -105,9 +110,10 @@ pub fn find(paths: [List<Point>], options: Options) -> Findings fails Problem {
     path => journeys.legs_of(pieces[path], found.labels[path], found.corridors),
   )
   linked = links.links_of(legs, pieces, options)
+  chained = routes.routes_of(found.corridors, linked, options)
 
   retold = List.filled_by(paths.size, path => Journey { pieces: pieces[path], legs: legs[path] })
-  Findings { corridors: found.corridors, links: linked, journeys: retold }
+  Findings { corridors: found.corridors, links: linked, routes: chained, journeys: retold }
 }
 
 fn cut_all(paths: [List<Point>], options: Options) -> List<List<Piece>> fails Problem {

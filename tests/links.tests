@@ -1,16 +1,7 @@
 // Which corridor leads to which.
 
-import corridors { Findings, Options }
-import ./scenes { Paths, copies, either_way, usual }
-
-fn compass(found: Findings, corridor: Size) -> Str {
-  way = found.corridors[corridor].direction
-  if way.x.abs() > way.y.abs() {
-    if way.x > 0.0 { "east" } else { "west" }
-  } else {
-    if way.y > 0.0 { "north" } else { "south" }
-  }
-}
+import corridors { Options }
+import ./scenes { Paths, compass, copies, either_way, usual }
 
 // Names each link's corridors by their directions, and sorts by those.
 fn links_in(paths: Paths, options: Options = usual) -> List<Text> {

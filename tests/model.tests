@@ -1,7 +1,7 @@
-// Works out links in the slowest, plainest way, from the corridors and legs that a user sees, and
-// compares them with the answer on random traffic. It shares no code with the package.
+// Works out links and routes in the slowest, plainest way, from the corridors and legs that a user
+// sees, and compares them with the answer on random traffic. It shares no code with the package.
 
-import corridors { Findings, Journey, Link, Options }
+import corridors { Findings, Journey, Link, Options, Point, Section }
 import random
 import ./traffic { Kind, some_options, some_paths }
 
@@ -57,4 +57,89 @@ test "the links are those that trying every pair of corridors gives" (seed: Int,
   options = options_with_slack(seed)
   found = corridors.find(some_paths(seed, kind), options)
   expect found.links == plain_links(found, options)
+}
+
+// A corridor's first point is the end 2n, and its last point is 2n + 1.
+fn spot(found: Findings, end: Int) -> Point {
+  line = found.corridors[end / 2].center_line
+  line[if end % 2 == 0 { 0 } else { line.size - 1 }]
+}
+
+fn gap(found: Findings, ends: (Int, Int)) -> F64 {
+  (spot(found, ends.0) - spot(found, ends.1)).length()
+}
+
+// Each joint is listed from both of its ends.
+fn plain_joints(found: Findings, options: Options) -> List<(Int, Int)> {
+  var joints = List<(Int, Int)>()
+  for link in found.links.filter(link => link.paths.size >= options.min_paths) {
+    (a, b) = (2 * link.first, 2 * link.second)
+    var choices: List<(Int, Int)> = [(a + 1, b), (a + 1, b + 1), (a, b), (a, b + 1)]
+    if not options.ignore_direction {
+      (u, v) = (found.corridors[link.first].direction, found.corridors[link.second].direction)
+      choices.truncate(Int(u.cross(v).atan2(u.dot(v)).abs().to_degrees() <= 150.0 + 1e-10))
+    }
+
+    ends = choices.min_by(choice => gap(found, choice)) else continue
+    if gap(found, ends) <= slack(options) { joints.extend([ends, (ends.1, ends.0)]) }
+  }
+
+  joints
+}
+
+fn entry(section: Section) -> Int { 2 * section.corridor + Int(section.is_reversed) }
+
+fn exit(section: Section) -> Int { entry(section) ^ 1 }
+
+// The end that a route has to carry on to from this one, if any.
+fn onward(joints: [(Int, Int)], end: Int) -> Int? {
+  [(_, other)] = joints.filter(joint => joint.0 == end) else return none
+  if joints.count(joint => joint.0 == other) == 1 { other } else { none }
+}
+
+// Only one list of routes can pass all of these.
+fn expect_plain_routes(found: Findings, options: Options) {
+  members = found.routes.map(route => route.sections.map(section => section.corridor))
+  expect members.flat_map(own => copy own[..]).sorted()
+    == List<Size>.filled_by(found.corridors.size, number => number)
+  expect members.map(own => own.sorted()[0]).is_sorted()
+
+  joints = plain_joints(found, options)
+  for route in found.routes {
+    sections = route.sections
+    lowest = sections.find_min_by(section => section.corridor) else panic("no route is empty")
+    expect not sections[lowest].is_reversed and (lowest == 0 or not route.is_ring)
+    expect options.ignore_direction or sections.all(section => not section.is_reversed)
+
+    var crossed =
+      List.filled_by(sections.size - 1, i => (exit(sections[i]), entry(sections[i + 1])))
+    (start, finish) = (entry(sections[0]), exit(sections[sections.size - 1]))
+    if route.is_ring {
+      crossed.push((finish, start))
+    } else {
+      expect onward(joints, start) is none and onward(joints, finish) is none
+    }
+
+    expect crossed.all(ends => onward(joints, ends.0) == ends.1)
+
+    var length = 0.0
+    for section in sections { length += found.corridors[section.corridor].length() }
+    for ends in crossed { length += gap(found, ends) }
+    expect route.length.is_near(length, 1e-9)
+
+    everyone = List<Size>.filled_by(found.journeys.size, path => path)
+    expect route.paths
+      == everyone.filter(path => sections.any(section => visits(found.journeys[path], section)))
+    expect route.paths_using_all
+      == everyone.filter(path => sections.all(section => visits(found.journeys[path], section)))
+  }
+}
+
+fn visits(journey: Journey, section: Section) -> Bool {
+  journey.legs.any(leg => leg.corridor == section.corridor)
+}
+
+test "each route is a whole chain of lone joints, and is measured right" (seed: Int, kind: Kind) {
+  options = options_with_slack(seed)
+  expect_plain_routes(corridors.find(some_paths(seed, kind), options), options)
 }

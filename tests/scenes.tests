@@ -1,12 +1,21 @@
 // Drawn traffic for the tests of links, routes and stages, which suits a radius of 10.
 
-import corridors { Options, Point }
+import corridors { Findings, Options, Point }
 import /src/shapes { through }
 
 pub const usual = Options { radius: 10.0 }
 pub const either_way = Options { radius: 10.0, ignore_direction: true }
 
 pub type Paths = List<List<Point>>
+
+pub fn compass(found: Findings, corridor: Size) -> Str {
+  way = found.corridors[corridor].direction
+  if way.x.abs() > way.y.abs() {
+    if way.x > 0.0 { "east" } else { "west" }
+  } else {
+    if way.y > 0.0 { "north" } else { "south" }
+  }
+}
 
 pub fn copies(count: Size, corners: [(Int, Int)]) -> Paths { List.filled(count, through(corners)) }
 

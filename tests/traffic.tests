@@ -128,4 +128,4 @@ pub fn eastbound_herds(seed: Int) -> List<List<Point>> {
   paths
 }
 
-fn toward(angle: F64) -> Point { point(angle.cos(), angle.sin()) }
+pub fn toward(angle: F64) -> Point { point(angle.cos(), angle.sin()) }

@@ -1,0 +1,85 @@
+// Decides which ends of corridors are joined, and which of those joints a route may go through.
+
+import ./links { Link }
+import ./network { Corridor }
+import ./options as choices { Options }
+import ./plane { Point }
+
+// The cosine of 150 degrees, less enough that rounding can't put just that angle over the limit.
+const sharpest_cosine = -0.8660254037844386 - 1e-12
+
+// The first or the last point of a corridor's center line.
+pub data End { corridor: Size, is_last: Bool }
+
+pub fn End.opposite(self) -> End { End { ..self, is_last: not @is_last } }
+
+// An end of a link's first corridor, and an end of its second.
+type Joint = (End, End)
+
+pub spec fn have_lines(corridors: [Corridor]) -> Bool {
+  every corridor in corridors { corridor.center_line.size > 0 }
+}
+
+// The straight distance between two ends.
+pub fn gap(a: End, b: End, corridors: [Corridor]) -> F64 {
+  proved require a.corridor < corridors.size, b.corridor < corridors.size, have_lines(corridors)
+
+  plane.distance(a.spot(corridors), b.spot(corridors))
+}
+
+fn End.spot(self, corridors: [Corridor]) -> Point {
+  proved require @corridor < corridors.size, have_lines(corridors)
+
+  line = corridors[@corridor].center_line
+  line[if @is_last { line.size - 1 } else { 0 }]
+}
+
+// Maps each end to the one that it's joined to, if neither has another joint.
+pub fn mates_of(corridors: [Corridor], links: [Link], options: Options) -> Map<End, End> {
+  proved require have_lines(corridors)
+  proved require every link in links {
+    link.first < corridors.size and link.second < corridors.size
+  }
+
+  joints = links.filter_map(link => joint_of(link, corridors, options))
+  var counts = Map<End, Int>()
+  for (a, b) in joints {
+    counts.increment(a)
+    counts.increment(b)
+  }
+
+  var mates = Map<End, End>()
+  for (a, b) in joints {
+    if counts.get(a) == 1 and counts.get(b) == 1 {
+      mates[a] = b
+      mates[b] = a
+    }
+  }
+
+  mates
+}
+
+fn joint_of(link: Link, corridors: [Corridor], options: Options) -> Joint? {
+  proved require link.first < corridors.size, link.second < corridors.size, have_lines(corridors)
+
+  if link.paths.size < options.min_paths { return none }
+  cosine = corridors[link.first].direction.dot(corridors[link.second].direction)
+  if cosine < sharpest_cosine and not options.ignore_direction { return none }
+
+  out = End { corridor: link.first, is_last: true }
+  into = End { corridor: link.second, is_last: false }
+  (a, b) = if options.ignore_direction { closest(out, into, corridors) } else { (out, into) }
+  if gap(a, b, corridors) <= choices.slack(options) { (a, b) } else { none }
+}
+
+// The closest ends of the two corridors. The given ones win a tie.
+fn closest(a: End, b: End, corridors: [Corridor]) -> Joint {
+  proved require a.corridor < corridors.size, b.corridor < corridors.size, have_lines(corridors)
+
+  var best = (a, b)
+  for other in [(a, b.opposite()), (a.opposite(), b), (a.opposite(), b.opposite())] {
+    if gap(other.0, other.1, corridors) < gap(best.0, best.1, corridors) { best = other }
+  }
+
+  best
+}
