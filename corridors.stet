@@ -16,6 +16,7 @@ import ./src/plane
 import ./src/routes
 import ./src/ruler
 import ./src/search
+import ./src/stages
 
 // A point on a plane, with fields `x` and `y`. It's a `vectors.Vec2<F64>`.
 pub type Point = plane.Point
@@ -27,6 +28,7 @@ pub type Link = links.Link
 pub type Route = routes.Route
 pub type Section = routes.Section
 pub type Journey = journeys.Journey
+pub type Stage = journeys.Stage
 pub type Leg = journeys.Leg
 pub type Piece = cutting.Piece
 
@@ -111,8 +113,16 @@ pub fn find(paths: [List<Point>], options: Options) -> Findings fails Problem {
   )
   linked = links.links_of(legs, pieces, options)
   chained = routes.routes_of(found.corridors, linked, options)
+  route_numbers = routes.numbers_of(chained, found.corridors.size)
 
-  retold = List.filled_by(paths.size, path => Journey { pieces: pieces[path], legs: legs[path] })
+  retold = List.filled_by(paths.size, path => {
+    Journey {
+      pieces: pieces[path],
+      legs: legs[path],
+      stages: stages.stages_of(legs[path], pieces[path], route_numbers, choices.slack(options)),
+    }
+  })
+
   Findings { corridors: found.corridors, links: linked, routes: chained, journeys: retold }
 }
 

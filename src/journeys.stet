@@ -28,7 +28,27 @@ pub Leg is Shown {
   }
 }
 
-pub data Journey { pieces: List<Piece>, legs: List<Leg> }
+// A longest run of legs that's in one route, with its pauses. If `route` is none, it's a solo leg
+// that's no pause.
+pub data Stage {
+  route: Size?,
+  // The stage is made of the journey's `legs[first_leg..end_leg]`.
+  first_leg: Size,
+  end_leg: Size,
+  // Positions in the original path, as in a Piece.
+  from: F64,
+  to: F64,
+  // The sum of its legs' lengths.
+  length: F64,
+}
+
+pub Stage is Shown {
+  fn text(self) -> Text {
+    if @route is some(number) { "route {number}" } else { "solo" }
+  }
+}
+
+pub data Journey { pieces: List<Piece>, legs: List<Leg>, stages: List<Stage> }
 
 pub Journey is Shown {
   fn text(self) -> Text { @legs.map(leg => leg.text()).join(", ") }

@@ -19,7 +19,7 @@ fn journey_of(stops: [F64], labels: [Size?]) -> Journey {
     }
   })
 
-  Journey { pieces, legs: legs_of(pieces, labels, [corridor, corridor]) }
+  Journey { pieces, legs: legs_of(pieces, labels, [corridor, corridor]), stages: [] }
 }
 
 test "pieces in a row with one label make one leg" {

@@ -52,6 +52,16 @@ pub fn routes_of(corridors: [Corridor], links: [Link], options: Options) -> List
   routes
 }
 
+// The number of the route that each of `count` corridors is in.
+pub fn numbers_of(routes: [Route], count: Size) -> List<Size> {
+  var numbers = List<Size>.filled(count, 0)
+  for number, route in routes {
+    for section in route.sections { numbers[section.corridor] = number }
+  }
+
+  numbers
+}
+
 // The whole chain that a corridor is in, running the way that it does. Going forward first makes a
 // ring start there, since nothing is then left behind it.
 fn chain_through(

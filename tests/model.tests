@@ -1,7 +1,7 @@
-// Works out links and routes in the slowest, plainest way, from the corridors and legs that a user
-// sees, and compares them with the answer on random traffic. It shares no code with the package.
+// Works out links, routes and stages in the slowest, plainest way, from the corridors and legs that
+// a user sees, and compares them with the answer on random traffic.
 
-import corridors { Findings, Journey, Link, Options, Point, Section }
+import corridors { Findings, Journey, Link, Options, Point, Section, Stage }
 import random
 import ./traffic { Kind, some_options, some_paths }
 
@@ -142,4 +142,35 @@ fn visits(journey: Journey, section: Section) -> Bool {
 test "each route is a whole chain of lone joints, and is measured right" (seed: Int, kind: Kind) {
   options = options_with_slack(seed)
   expect_plain_routes(corridors.find(some_paths(seed, kind), options), options)
+}
+
+fn plain_stages(journey: Journey, found: Findings, options: Options) -> List<Stage> {
+  var stages = List<Stage>()
+  for at, leg in journey.legs {
+    if is_pause(journey, at, options) { continue }
+    route =
+      found.routes.find_where(route => route.sections.any(own => own.corridor == leg.corridor))
+    if stages.last() is some(last) and route is not none and last.route == route { continue }
+    first_leg = if stages.is_empty() { 0 } else { at }
+    stages.push(Stage { route, first_leg, end_leg: 0, from: 0.0, to: 0.0, length: 0.0 })
+  }
+
+  // Each stage goes on until the next one starts.
+  var end_leg = journey.legs.size
+  for edit stage in reverse stages {
+    legs = journey.legs[stage.first_leg..end_leg]
+    (stage.end_leg, stage.from, stage.to) = (end_leg, legs[0].from, legs[legs.size - 1].to)
+    for leg in legs { stage.length += leg.length }
+    end_leg = stage.first_leg
+  }
+
+  stages
+}
+
+test "a stage starts at each change of route, with pauses left aside" (seed: Int, kind: Kind) {
+  options = options_with_slack(seed)
+  found = corridors.find(some_paths(seed, kind), options)
+  for journey in found.journeys {
+    expect journey.stages == plain_stages(journey, found, options)
+  }
 }

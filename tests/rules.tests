@@ -268,4 +268,7 @@ test "numbers at the limits of a float give a finite answer or a refusal" (seed:
   for corridor in found.corridors {
     expect corridor.max_width.is_finite() and corridor.center_line.all(spot => spot.is_finite())
   }
+
+  expect found.routes.all(chain => chain.length.is_finite())
+  expect found.journeys.all(journey => journey.stages.all(stage => stage.length.is_finite()))
 }
