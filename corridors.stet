@@ -107,21 +107,19 @@ pub fn find(paths: [List<Point>], options: Options) -> Findings fails Problem {
   proposal = search.propose(pieces, choices.closeness(options), options.min_paths)
   found = network.admit(pieces, proposal.labels, proposal.strands, options)
 
-  legs = List.filled_by(
-    paths.size,
-    path => journeys.legs_of(pieces[path], found.labels[path], found.corridors),
-  )
-  linked = links.links_of(legs, pieces, options)
+  var retold = List<Journey>()
+  for path, own in take pieces {
+    legs = journeys.legs_of(own, found.labels[path], found.corridors)
+    retold.push(Journey { pieces: own, legs, stages: [] })
+  }
+
+  linked = links.links_of(retold, options)
   chained = routes.routes_of(found.corridors, linked, options)
   route_numbers = routes.numbers_of(chained, found.corridors.size)
-
-  retold = List.filled_by(paths.size, path => {
-    Journey {
-      pieces: pieces[path],
-      legs: legs[path],
-      stages: stages.stages_of(legs[path], pieces[path], route_numbers, choices.slack(options)),
-    }
-  })
+  for edit journey in retold {
+    journey.stages =
+      stages.stages_of(journey.legs, journey.pieces, route_numbers, choices.slack(options))
+  }
 
   Findings { corridors: found.corridors, links: linked, routes: chained, journeys: retold }
 }

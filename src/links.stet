@@ -1,6 +1,6 @@
 // Counts the trips that paths make from one corridor to another.
 
-import ./journeys { Leg }
+import ./journeys { Journey, Leg }
 import ./options as choices { Options }
 import ./pauses
 import ./pieces { Piece }
@@ -18,16 +18,15 @@ pub data Link {
 // A link's first and second corridors.
 type Pair = (Size, Size)
 
-// `legs` and `pieces` have a list for each path. The links are sorted by their pairs.
-pub fn links_of(legs: [List<Leg>], pieces: [List<Piece>], options: Options) -> List<Link> {
-  proved require legs.size == pieces.size
-  proved require every path, own in legs {
-    journeys.share_out(own, pieces[path], pieces[path].size)
+// The links are sorted by their pairs.
+pub fn links_of(retold: [Journey], options: Options) -> List<Link> {
+  proved require every journey in retold {
+    journeys.share_out(journey.legs, journey.pieces, journey.pieces.size)
   }
 
   var by_pair = Map<Pair, Link>()
-  for path, own in legs {
-    add_trips(edit by_pair, path, trips_of(own, pieces[path], options))
+  for path, journey in retold {
+    add_trips(edit by_pair, path, trips_of(journey.legs, journey.pieces, options))
   }
 
   by_pair.keys().sorted().map(pair => by_pair[pair])
