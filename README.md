@@ -1,5 +1,5 @@
 # corridors
-A Stet package that finds the corridors that many paths share, even when the journeys differ overall. Give it the tracks of storms, herds or robots. It returns each corridor's center line and width, and retells every journey as a sequence of corridors and solo stretches.
+A Stet package that finds the corridors that many paths share, even when the journeys differ overall. Give it the tracks of storms, herds or robots. It returns each corridor's center line and width, joins the corridors into routes, and retells every journey as a sequence of corridors, or of routes, and solo stretches.
 
 Add it to your project with `stet add DIR geo/corridors`, where DIR is this folder.
 
@@ -33,7 +33,7 @@ solo
 ```
 The last path is solo because it goes the other way. Points are on a plane, so project longitudes and latitudes first.
 
-demo/ is a larger example, which also draws its corridors: `stet build demo/main.stet -o tmp/demo && tmp/demo tmp/herds.svg`.
+demo/ is a larger example, which also draws its corridors and routes: `stet build demo/main.stet -o tmp/demo && tmp/demo tmp/herds.svg`.
 
 ## Options
 | Option | Default | Meaning |
@@ -51,8 +51,42 @@ demo/ is a larger example, which also draws its corridors: `stet build demo/main
 ## What you get
 - **`corridors`**, those with the most paths first. Each has a `center_line`, a `length()`, a median `width` and a `max_width` between its outermost pieces, a general `direction`, and the `paths` that use it.
   Where a corridor's breadth changes all at once, as when a herd joins it, its center line steps sideways to the new middle. That step counts toward `length()`.
-- **`journeys`**, one for each path, with its straight `pieces` and its `legs`. A leg has a `corridor` (none if it's solo), a `length`, and `is_reversed` if it runs against the center line.
-- Legs and pieces have `from` and `to`, which are positions in your path, as for looking up times. 2.5 is halfway from point 2 to point 3.
+- **`links`**, which say which corridor leads to which. Each has a `first` and a `second` corridor, the different `paths` that go from the one to the other, and their number of `trips`. They're sorted by `first`, and then by `second`.
+- **`routes`**, which are chains of corridors, in the order of their lowest corridor numbers. Each has `sections` in order, `is_ring`, a `length`, the `paths` that use any of its corridors, and the `paths_using_all` of them. A section has a `corridor`, and `is_reversed` if that's turned around, which takes `ignore_direction`.
+- **`journeys`**, one for each path, with its straight `pieces`, its `legs` and its `stages`. A leg has a `corridor` (none if it's solo), a `length`, and `is_reversed` if it runs against the center line. A stage has a `route` (none if it's solo) and a `length`, and spans `legs[first_leg..end_leg]`.
+- Lists of paths are in ascending order.
+- Stages, legs and pieces have `from` and `to`, which are positions in your path, as for looking up times. 2.5 is halfway from point 2 to point 3.
+
+## Routes
+A corridor keeps to one general direction, so a winding river is many corridors, and each rest beside a trail breaks a journey into more legs. Routes and stages put them together again. Here three paths turn a corner, and a fourth steps aside for a rest on the way.
+
+```stet
+corner = path([(0, 0), (300, 0), (300, 300)])
+rester = path([(0, 0), (100, 0), (100, 30), (100, 0), (300, 0), (300, 300)])
+found = corridors.find([corner, corner, corner, rester], Options { radius: 10.0 })
+
+for route in found.routes {
+  Console.print("corridors {route.sections.map(section => section.corridor)}: {route.length} long")
+}
+
+Console.print("{found.journeys[3]}")
+for stage in found.journeys[3].stages { Console.print("{stage}: {stage.length} long") }
+```
+```text
+corridors [0, 1]: 600 long
+corridor 0, solo, corridor 0, corridor 1
+route 0: 660 long
+```
+
+- **A pause** is a solo leg whose pieces all end within `slack` of where it starts, unless it's the journey's only leg. "Within" includes exactly that distance.
+- **A trip** goes from one corridor to a different one, directly or across a pause. Each pair that has a trip has a link. If direction is ignored, both ways are one link, with the lower number first.
+- **A joint** is a link that `min_paths` different paths take, where the first center line's last point is within `slack` of the second's first point, and the two directions are at most 150 degrees apart. If direction is ignored, any angle will do, and the closest of the four pairs of ends counts.
+- **A route** carries on through a joint if neither of those two ends has another, so it stops at forks and merges. An unjoined corridor is a route alone. A route runs the way that its lowest-numbered corridor does, and a ring starts at that corridor.
+- **A stage** is a longest run of legs in one route, or a solo leg that's no pause. A pause counts with the leg before it, or with the next if it comes first. Turning back or lapping within a route starts no new stage.
+
+A route's `length` is its center lines plus the straight gaps between them, including the gap that closes a ring. On a curve, one line can start before the last has ended, and then the way back is a gap too: with `radius` 10, a ring that was 653 around measured 718.
+
+If direction is ignored, the tip of a hairpin can be a short corridor of its own. Both arms then join the same end of it, which is a fork, so the route stops there.
 
 ## How it works
 The method follows TRACLUS (Lee, Han and Whang, 2007).
@@ -72,7 +106,7 @@ The method follows TRACLUS (Lee, Han and Whang, 2007).
 - Noise does that too, and cuts lanes that are close. Lanes 1.5 radii apart, with noise of 0.15 radii, have given over twenty corridors.
 - With three lanes or more, crossings of different gaps at one place can now and then still join two.
 
-A corridor keeps to one general direction, so a U-turn or a ring becomes several corridors in a row. NOTES.md has the finer rules.
+A U-turn or a ring becomes several corridors in a row, which a route can join. NOTES.md has the finer rules.
 
 On one core, a million pieces take 2 to 5 seconds, even with 50,000 paths on one road. Eight million took under a minute and 2 GB. A large `min_paths` costs nothing more where the traffic is well over it: 10,000 paths on one road take under a second with 3 or with 500. bench/ has those inputs. Where the traffic is close to a minimum in the hundreds or more, the time still grows with it, and 10,000 scattered paths on a short road took 3 seconds.
 

@@ -1,17 +1,17 @@
-// Made-up tracks of migrating animals, which wander a little and share only parts of their routes.
+// Made-up tracks of migrating animals, which wander a little and share only parts of their ways.
 
 import corridors { Point }
 import random
 
-type Route = List<(Int, Int)>
+type Trail = List<(Int, Int)>
 
 pub data Animal { name: Text, path: List<Point> }
 
 pub fn animals() -> List<Animal> {
-  pass: Route = [(250, 300), (350, 290), (450, 310)]
-  north: Route = [(540, 250), (620, 170), (730, 130)]
-  south: Route = [(560, 360), (680, 400), (790, 480)]
-  homeward: Route = [(760, 540), (560, 520), (330, 470)]
+  pass: Trail = [(250, 300), (350, 290), (450, 310)]
+  north: Trail = [(540, 250), (620, 170), (730, 130)]
+  south: Trail = [(560, 360), (680, 400), (790, 480)]
+  homeward: Trail = [(760, 540), (560, 520), (330, 470), (345, 370)]
 
   var rng = random.new(7), herd = List<Animal>()
   for i in 0..10 {
@@ -24,8 +24,8 @@ pub fn animals() -> List<Animal> {
   }
 
   for i in 0..4 {
-    route = [(900, 440 + 50 * i)] + copy homeward + [(150, 380 + 70 * i)]
-    herd.push(Animal { name: "deer {i + 1}", path: wander(route, edit rng) })
+    trail = [(900, 440 + 50 * i)] + copy homeward + [(150, 380 + 70 * i)]
+    herd.push(Animal { name: "deer {i + 1}", path: wander(trail, edit rng) })
   }
 
   // One animal takes the pass the other way, and another patrols its territory six times.

@@ -1,5 +1,5 @@
-// Finds the corridors in some made-up animal tracks. Given a file's name, it draws them there as
-// SVG.
+// Finds the corridors and routes in some made-up animal tracks. Given a file's name, it draws them
+// there as SVG.
 
 import corridors { Options }
 import io
@@ -17,9 +17,21 @@ fn main() {
   }
 
   Console.print("")
-  for i, journey in found.journeys { Console.print("{animals[i].name}: {journey}") }
-
-  if Env.args() is [file] {
-    io.save("{file}", picture.draw(paths, found.corridors).text())
+  for link in found.links {
+    Console.print("corridor {link.first} leads to {link.second}: {link.trips} trips")
   }
+
+  for number, route in found.routes {
+    chain = route.sections.map(section => "corridor {section.corridor}").join(", then ")
+    users = "{route.paths.size} animals, {route.paths_using_all.size} of them in all its corridors"
+    Console.print("route {number}: {chain}, {route.length.to_fixed(0)} long, {users}")
+  }
+
+  Console.print("")
+  for i, journey in found.journeys {
+    stages = journey.stages.map(stage => "{stage}").join(", ")
+    Console.print("{animals[i].name}: {stages} (by legs: {journey})")
+  }
+
+  if Env.args() is [file] { io.save("{file}", picture.draw(paths, found).text()) }
 }
