@@ -117,8 +117,7 @@ pub fn find(paths: [List<Point>], options: Options) -> Findings fails Problem {
   chained = routes.routes_of(found.corridors, linked, options)
   route_numbers = routes.numbers_of(chained, found.corridors.size)
   for edit journey in retold {
-    journey.stages =
-      stages.stages_of(journey.legs, journey.pieces, route_numbers, choices.slack(options))
+    journey.stages = stages.stages_of(journey.legs, journey.pieces, route_numbers, options)
   }
 
   Findings { corridors: found.corridors, links: linked, routes: chained, journeys: retold }
