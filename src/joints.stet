@@ -1,6 +1,6 @@
 // Decides which ends of corridors are joined, and which of those joints a route may go through.
 
-import ./links { Link }
+import ./links { Link, are_among }
 import ./network { Corridor }
 import ./options as choices { Options }
 import ./plane { Point }
@@ -20,6 +20,14 @@ pub spec fn have_lines(corridors: [Corridor]) -> Bool {
   every corridor in corridors { corridor.center_line.size > 0 }
 }
 
+// Whether enough paths take a link that leaves by the end `a` and arrives at `b`. Those are a last
+// point and a first, unless direction is ignored.
+pub spec fn is_traveled(a: End, b: End, links: [Link], options: Options) -> Bool {
+  (options.ignore_direction or (a.is_last and not b.is_last)) and any link in links {
+    link.first == a.corridor and link.second == b.corridor and link.paths.size >= options.min_paths
+  }
+}
+
 // The straight distance between two ends.
 pub fn gap(a: End, b: End, corridors: [Corridor]) -> F64 {
   proved require a.corridor < corridors.size, b.corridor < corridors.size, have_lines(corridors)
@@ -36,12 +44,19 @@ fn End.spot(self, corridors: [Corridor]) -> Point {
 
 // Maps each end to the one that it's joined to, if neither has another joint.
 pub fn mates_of(corridors: [Corridor], links: [Link], options: Options) -> Map<End, End> {
-  proved require have_lines(corridors)
-  proved require every link in links {
-    link.first < corridors.size and link.second < corridors.size
+  proved require have_lines(corridors), are_among(links, corridors.size)
+  claim every a, b in result {
+    b.corridor < corridors.size
+      and (is_traveled(a, b, links, options) or is_traveled(b, a, links, options))
   }
 
-  joints = links.filter_map(link => joint_of(link, corridors, options))
+  var joints = List<Joint>()
+  for link in links {
+    invariant every (a, b) in joints { is_traveled(a, b, links, options) }
+
+    if joint_of(link, corridors, options) is some(joint) { joints.push(joint) }
+  }
+
   var counts = Map<End, Int>()
   for (a, b) in joints {
     counts.increment(a)
@@ -61,6 +76,12 @@ pub fn mates_of(corridors: [Corridor], links: [Link], options: Options) -> Map<E
 
 fn joint_of(link: Link, corridors: [Corridor], options: Options) -> Joint? {
   proved require link.first < corridors.size, link.second < corridors.size, have_lines(corridors)
+  claim if result is some((a, b)) {
+    a.corridor == link.first
+      and b.corridor == link.second
+      and link.paths.size >= options.min_paths
+      and (options.ignore_direction or (a.is_last and not b.is_last))
+  }
 
   if link.paths.size < options.min_paths { return none }
   cosine = corridors[link.first].direction.dot(corridors[link.second].direction)
@@ -75,6 +96,7 @@ fn joint_of(link: Link, corridors: [Corridor], options: Options) -> Joint? {
 // The closest ends of the two corridors. The given ones win a tie.
 fn closest(a: End, b: End, corridors: [Corridor]) -> Joint {
   proved require a.corridor < corridors.size, b.corridor < corridors.size, have_lines(corridors)
+  claim result.0.corridor == a.corridor and result.1.corridor == b.corridor
 
   var best = (a, b)
   for other in [(a, b.opposite()), (a.opposite(), b), (a.opposite(), b.opposite())] {
