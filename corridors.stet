@@ -115,11 +115,7 @@ pub fn find(paths: [List<Point>], options: Options) -> Findings fails Problem {
 
   linked = links.links_of(retold, options)
   chained = routes.routes_of(found.corridors, linked, options)
-  route_numbers = routes.numbers_of(chained, found.corridors.size)
-  for edit journey in retold {
-    journey.stages = stages.stages_of(journey.legs, journey.pieces, route_numbers, options)
-  }
-
+  stages.add_to(edit retold, chained, found.corridors.size, options)
   Findings { corridors: found.corridors, links: linked, routes: chained, journeys: retold }
 }
 

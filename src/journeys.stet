@@ -87,6 +87,25 @@ pub spec fn are_distinct(legs: [Leg]) -> Bool {
   }
 }
 
+// Whether the legs share out all the pieces and name only `count` corridors, with no two solo legs
+// in a row.
+pub spec fn are_sound(legs: [Leg], pieces: [Piece], count: Int) -> Bool {
+  share_out(legs, pieces, pieces.size)
+    and (every leg in legs {
+      if leg.corridor is some(number) { number < count }
+    })
+    and every i in 1..legs.size {
+      legs[i - 1].corridor is not none or legs[i].corridor is not none
+    }
+}
+
+// Whether the journeys differ in nothing but their stages.
+pub spec fn have_same_legs(these: [Journey], those: [Journey]) -> Bool {
+  these.size == those.size and every path, journey in these {
+    identical(journey.pieces, those[path].pieces) and identical(journey.legs, those[path].legs)
+  }
+}
+
 pub spec fn visits(legs: [Leg], corridor: Int) -> Bool {
   any leg in legs { leg.corridor is some(number) and number == corridor }
 }
@@ -109,6 +128,7 @@ pub fn legs_of(pieces: [Piece], labels: [Size?], corridors: [Corridor]) -> List<
   claim share_out(result, pieces, pieces.size)
     and are_distinct(result)
     and are_measured(result, pieces)
+  claim are_sound(result, pieces, corridors.size)
   claim every leg in result { is_true_to(leg, pieces, labels, corridors) }
 
   claim every number in 0..corridors.size {
