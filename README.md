@@ -122,6 +122,9 @@ These hold whenever `find` returns an answer. Distances and angles are as floats
 | Every corridor is used by at least `min_paths` different paths, and lists exactly those whose journeys go through it. Those with the most paths come first. | That enough paths pass each part of a corridor is only tested. |
 | A piece in a corridor has its middle within `max_width` plus eight radii of the center line. | That's a loose limit, and it takes `max_width` and the center line on trust. Tests ask that each listed path also comes within `max_width` plus one radius. |
 | A piece in a corridor heads within 60 degrees of its `direction`. Only `ignore_direction` lets it go backward, and then its leg says so. With those legs turned around, no two moves anywhere in a corridor are over 121 degrees apart. | That neighbors are within `max_angle`, and that the center line runs the way of `direction`, are only tested. |
+| There's one link for each pair of corridors that has a trip, and no other. They're in order, and each has exactly the trips that the journeys make, and the paths that make them. | |
+| Every corridor is in exactly one route, once. Wherever a route goes on to its next corridor, or a ring closes, at least `min_paths` different paths make that trip. Only `ignore_direction` lets a corridor be turned around. | A route for each corridor would pass. That a route goes through every joint that it should, and through no fork, merge, long gap or sharp turn, is only tested. So are the routes' order, their lengths and their paths, which way each runs, and which corridors are turned around. |
+| A journey's stages share out its legs in order. A stage in a route holds only that route's corridors and pauses, and any other is one solo leg that's no pause. No stage has the same route as the one before, and only the first can start with a pause. A stage's `from` and `to` are those of its first and last legs, and its `length` is the sum of its legs'. | |
 
 Three more things are proved of every call.
 - **Refusals.** An option or a coordinate that's outside the limits under Options is refused. Other input can only be refused for too many pieces. That there really are too many, and which reason a refusal gives, are only tested.
@@ -130,4 +133,4 @@ Three more things are proved of every call.
 
 The proofs assume that Stet's own libraries keep their claims.
 
-The search only proposes corridors, and a proved step leaves out any piece or corridor that would break a rule. So a search that found nothing would pass the proofs. That the corridors which exist are found is only tested, and so are the rules on jitter and lane changes, that paths with just the same points aren't solo, the corridors' widths, that they're measured only on the paths that they list, and that center lines keep off empty ground. The tests use drawn scenes, seven kinds of random traffic with random options, and numbers at the limits of a float, and compare the neighbor search with trying every pair.
+The search only proposes corridors, and a proved step leaves out any piece or corridor that would break a rule. So a search that found nothing would pass the proofs. That the corridors which exist are found is only tested, and so are the rules on jitter and lane changes, that paths with just the same points aren't solo, the corridors' widths, that they're measured only on the paths that they list, and that center lines keep off empty ground. The tests use drawn scenes, seven kinds of random traffic with random options, and numbers at the limits of a float, and compare the neighbor search with trying every pair. They also compare links, routes and stages with a slow, plain model.

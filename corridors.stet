@@ -102,21 +102,81 @@ pub fn find(paths: [List<Point>], options: Options) -> Findings fails Problem {
     every corridor in result.corridors { corridor.paths.size >= 2 }
   }
 
+  claim if succeeds { links.count_exactly(result.links, result.journeys, options) }
+  claim if succeeds { routes.share_out(result.routes, result.corridors.size) }
+  claim if succeeds {
+    every route in result.routes { routes.is_traveled(route, result.links, options) }
+  }
+
+  claim if succeeds {
+    every journey in result.journeys { stages.retell(journey, result.routes, options) }
+  }
+
   choices.check(options, paths)
   pieces = cut_all(paths, options)
   proposal = search.propose(pieces, choices.closeness(options), options.min_paths)
   found = network.admit(pieces, proposal.labels, proposal.strands, options)
+  proof network.used_means_drawn(found, pieces, options)
+
+  var retold = journeys_of(pieces, found, options)
+  linked = links.links_of(retold, options)
+  proof links.name_only_corridors(linked, retold, found.corridors.size, options)
+  chained = routes.routes_of(found.corridors, linked, options)
+
+  spec without_stages = retold
+  stages.add_to(edit retold, chained, found.corridors.size, options)
+  proof links.stages_change_nothing(linked, without_stages, retold, options)
+
+  Findings { corridors: found.corridors, links: linked, routes: chained, journeys: retold }
+}
+
+// The journeys have no stages yet, since those depend on where all of them go.
+fn journeys_of(
+  take pieces: List<List<Piece>>,
+  found: network.Network,
+  options: Options,
+) -> List<Journey> {
+  proved require found.labels.size == pieces.size
+  proved require every path, own in pieces {
+    network.belong(own, found.labels[path], found.corridors, options)
+  }
+
+  claim result.size == (old pieces).size
+  claim every path, journey in result {
+    identical(journey.pieces, (old pieces)[path])
+      and follows(journey.legs, journey.pieces, found.labels[path], found.corridors, options)
+  }
 
   var retold = List<Journey>()
   for path, own in take pieces {
+    invariant retold.size == path and every earlier, journey in retold {
+      identical(journey.pieces, (old pieces)[earlier])
+        and follows(journey.legs, journey.pieces, found.labels[earlier], found.corridors, options)
+    }
+
     legs = journeys.legs_of(own, found.labels[path], found.corridors)
     retold.push(Journey { pieces: own, legs, stages: [] })
   }
 
-  linked = links.links_of(retold, options)
-  chained = routes.routes_of(found.corridors, linked, options)
-  stages.add_to(edit retold, chained, found.corridors.size, options)
-  Findings { corridors: found.corridors, links: linked, routes: chained, journeys: retold }
+  retold
+}
+
+// Whether the legs follow the pieces' labels, and keep to the corridors that those name.
+spec fn follows(
+  legs: [Leg],
+  pieces: [Piece],
+  labels: [Size?],
+  corridors: [Corridor],
+  options: Options,
+) -> Bool {
+  journeys.are_sound(legs, pieces, corridors.size)
+    and journeys.are_distinct(legs)
+    and journeys.are_measured(legs, pieces)
+    and (every number in 0..corridors.size {
+      journeys.visits(legs, number) == network.has_label(labels, number)
+    })
+    and (every leg in legs { keeps_direction(leg, pieces, corridors, options) })
+    and every leg in legs { stays_near(leg, pieces, corridors, options.radius) }
 }
 
 fn cut_all(paths: [List<Point>], options: Options) -> List<List<Piece>> fails Problem {

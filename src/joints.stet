@@ -1,7 +1,7 @@
 // Decides which ends of corridors are joined, and which of those joints a route may go through.
 
 import ./links { Link, are_among }
-import ./network { Corridor }
+import ./network { Corridor, have_lines }
 import ./options as choices { Options }
 import ./plane { Point }
 
@@ -15,10 +15,6 @@ pub fn End.opposite(self) -> End { End { ..self, is_last: not @is_last } }
 
 // An end of a link's first corridor, and an end of its second.
 type Joint = (End, End)
-
-pub spec fn have_lines(corridors: [Corridor]) -> Bool {
-  every corridor in corridors { corridor.center_line.size > 0 }
-}
 
 // Whether enough paths take a link that leaves by the end `a` and arrives at `b`. Those are a last
 // point and a first, unless direction is ignored.

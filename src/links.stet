@@ -5,6 +5,8 @@ import ./options { Options }
 import ./pauses
 import ./pieces { Piece }
 
+part proofs/links
+
 // The trips from the corridor `first` to the corridor `second`, made directly or across a pause. If
 // direction is ignored, it has the trips both ways, and `first` is the lower number.
 pub data Link {

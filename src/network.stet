@@ -48,6 +48,27 @@ pub spec fn are_busiest_first(corridors: [Corridor]) -> Bool {
   every i in 1..corridors.size { corridors[i - 1].paths.size >= corridors[i].paths.size }
 }
 
+pub spec fn have_lines(corridors: [Corridor]) -> Bool {
+  every corridor in corridors { corridor.center_line.size > 0 }
+}
+
+// Each corridor has a piece, and that's beside its center line.
+pub proof fn used_means_drawn(found: Network, pieces: [List<Piece>], options: Options) {
+  require found.labels.size == pieces.size
+  require every number, corridor in found.corridors {
+    corridor.paths.size > 0 and are_users(corridor.paths, found.labels, number)
+  }
+
+  require every path, own in pieces { belong(own, found.labels[path], found.corridors, options) }
+  claim have_lines(found.corridors)
+
+  prove every number, corridor in found.corridors { corridor.center_line.size > 0 } by {
+    spec path = corridor.paths[0]
+    prove has_label(found.labels[path], number)
+    prove belong(pieces[path], found.labels[path], found.corridors, options)
+  }
+}
+
 pub spec fn has_label(labels: [Size?], label: Int) -> Bool {
   any own in labels { own is some(number) and number == label }
 }

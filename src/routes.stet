@@ -2,7 +2,7 @@
 
 import ./joints { End }
 import ./links { Link, are_among }
-import ./network { Corridor }
+import ./network { Corridor, have_lines }
 import ./options { Options }
 
 part proofs/routes
@@ -70,7 +70,7 @@ spec fn leads_to(a: Section, b: Section, links: [Link], options: Options) -> Boo
 
 // The routes are in the order of their lowest-numbered corridors.
 pub fn routes_of(corridors: [Corridor], links: [Link], options: Options) -> List<Route> {
-  proved require joints.have_lines(corridors), are_among(links, corridors.size)
+  proved require have_lines(corridors), are_among(links, corridors.size)
   claim share_out(result, corridors.size)
   claim every route in result { is_traveled(route, links, options) }
 
@@ -194,7 +194,7 @@ spec fn are_one_way(mates: Map<End, End>) -> Bool {
 }
 
 fn length_of(sections: [Section], is_ring: Bool, corridors: [Corridor]) -> F64 {
-  proved require is_chain_of(sections, corridors.size), joints.have_lines(corridors)
+  proved require is_chain_of(sections, corridors.size), have_lines(corridors)
 
   var length = 0.0
   for i, section in sections {
