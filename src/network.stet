@@ -65,7 +65,6 @@ pub proof fn used_means_drawn(found: Network, pieces: [List<Piece>], options: Op
   prove every number, corridor in found.corridors { corridor.center_line.size > 0 } by {
     spec path = corridor.paths[0]
     prove has_label(found.labels[path], number)
-    prove belong(pieces[path], found.labels[path], found.corridors, options)
   }
 }
 

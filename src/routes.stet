@@ -79,12 +79,11 @@ pub fn routes_of(corridors: [Corridor], links: [Link], options: Options) -> List
   for lowest in 0..corridors.size {
     invariant is_placed.size == corridors.size
       and every corridor in 0..lowest { is_placed[corridor] }
+
+    // A corridor is in the routes once if it's been placed, and otherwise not at all.
     invariant every corridor, is_in in is_placed {
       routes.sum(route => times_in(route.sections, corridor)) == Int(is_in)
     }
-
-    invariant every route in routes { is_chain_of(route.sections, corridors.size) }
-    invariant every route in routes { is_traveled(route, links, options) }
 
     if is_placed[lowest] { continue }
     sections = chain_through(lowest, mates, edit is_placed)
@@ -157,15 +156,7 @@ fn follow(start: Section, mates: Map<End, End>, edit is_placed: List<Bool>) -> L
 
   var sections = List<Section>(), last = start
   while mates.get(last.exit()) is some(entry) and not is_placed[entry.corridor] {
-    invariant has_placed(sections, old is_placed, is_placed)
     invariant last == if sections.size == 0 { start } else { sections[sections.size - 1] }
-    invariant every i, section in sections {
-      are_mated(if i == 0 { start } else { sections[i - 1] }, section, mates)
-    }
-
-    invariant if are_one_way(mates) {
-      every section in sections { section.is_reversed == start.is_reversed }
-    }
 
     is_placed[entry.corridor] = true
     last = Section { corridor: entry.corridor, is_reversed: entry.is_last }

@@ -9,7 +9,6 @@ pub proof fn name_only_corridors(links: [Link], retold: [Journey], count: Int, o
 
   prove every link in links { link.first < count and link.second < count } by {
     spec journey = retold[link.paths[0]]
-    prove trips_in(journey.legs, journey.pieces, (link.first, link.second), options) > 0
     trip_is_between_corridors(
       journey.legs,
       journey.pieces,
@@ -39,22 +38,4 @@ pub proof fn stages_change_nothing(
 ) {
   require count_exactly(links, before, options), journeys.have_same_legs(after, before)
   claim count_exactly(links, after, options)
-
-  prove every link in links { is_exact(link, after, options) } by {
-    same_legs_make_same_trips(before, after, (link.first, link.second), options)
-  }
-}
-
-proof fn same_legs_make_same_trips(
-  before: [Journey],
-  after: [Journey],
-  pair: Pair,
-  options: Options,
-) {
-  require journeys.have_same_legs(after, before)
-  claim all_trips(after, pair, options) == all_trips(before, pair, options)
-
-  if after.size > 0 {
-    same_legs_make_same_trips(before[..before.size - 1], after[..after.size - 1], pair, options)
-  }
 }

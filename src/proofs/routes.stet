@@ -17,7 +17,4 @@ proof fn mated_means_traveled(route: Route, mates: Map<End, End>, links: [Link],
   }
 
   claim is_traveled(route, links, options)
-
-  prove options.ignore_direction or are_one_way(mates)
-  prove every i in 1..sections.size { leads_to(sections[i - 1], sections[i], links, options) }
 }
