@@ -98,3 +98,10 @@ test "a turn of up to 150 degrees is joined" {
 }
 
 test "paths that go nowhere make no routes" { expect routes_in(scenes.going_nowhere()).is_empty() }
+
+test "thousands of corridors in a row are one route, and one stage" {
+  stairs = List.filled_by(5001, i => (60 * ((i + 1) / 2), 60 * (i / 2)))
+  found = corridors.find(copies(3, stairs), each(usual, either_way))
+  expect found.corridors.size == 5000 and lengths(found) == [300_000.0]
+  expect found.journeys.all(journey => journey.stages.size == 1)
+}
