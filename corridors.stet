@@ -208,6 +208,7 @@ spec fn is_measurable(paths: [List<Point>], options: Options) -> Bool {
     and 0.0 < options.max_angle <= 60.0
     and 0.0 <= (options.tolerance else (options.radius / 2.0)) <= 1e100
     and (if options.slack is some(slack) { 0.0 <= slack <= 1e100 })
+    and 0.0 <= options.min_length <= 1e100
     and every path in paths {
       every spot in path {
         is_within(spot, 1e100) and is_within(spot, 1e14 * options.radius)

@@ -88,6 +88,15 @@ test "a slack that's given has to be from 0 to 1e100, and the default may be mor
   expect find([], Options { radius: 1e100 }).journeys.is_empty()
 }
 
+test "min_length has to be from 0 to 1e100" {
+  bad = each(-1.0, -5e-324, F64.nan(), 1e101, F64.infinity())
+  paths = three_abreast([(0, 0), (600, 0)])
+  expect find(paths, Options { ..usual, min_length: bad }) fails :bad_min_length
+  expect "{Problem.bad_min_length}" == "min_length has to be from 0 to 1e100"
+
+  expect find([], Options { ..usual, min_length: each(0.0, -0.0, 1e100) }).journeys.is_empty()
+}
+
 test "a min_paths that no input could meet leaves every path solo" {
   options = Options { ..usual, min_paths: each(4, (1 << 56) + 1, Int.max_value()) }
   expect stories(find(three_abreast([(0, 0), (400, 0)]), options)) == ["solo", "solo", "solo"]

@@ -33,6 +33,8 @@ pub data Options {
   // How far a pause may stray, and how far apart two corridors' ends may be joined. If it's none,
   // that's four radii.
   slack: F64? = none,
+  // A route that's shorter than this is left out, along with its corridors.
+  min_length: F64 = 0.0,
   // Keeps a stray point, or a radius in the wrong units, from filling the memory.
   max_pieces: Size = 10_000_000,
 }
@@ -43,6 +45,7 @@ pub type Problem =
   | bad_max_angle
   | bad_tolerance
   | bad_slack
+  | bad_min_length
   | bad_point(Location)
   | too_many_pieces(Size)
   | too_far_out(Location)
@@ -57,6 +60,7 @@ pub Problem is Shown {
       :bad_max_angle => "max_angle has to be over 0 and at most 60 degrees"
       :bad_tolerance => "tolerance has to be from 0 to 1e100"
       :bad_slack => "slack has to be from 0 to 1e100"
+      :bad_min_length => "min_length has to be from 0 to 1e100"
       :bad_point(at) => "point {at.index} of path {at.path} needs coordinates from -1e100 to 1e100"
       :too_many_pieces(path) => "path {path} takes the number of pieces over max_pieces: look for a stray point, or raise radius or max_pieces"
       :too_far_out(at) => "point {at.index} of path {at.path} has a coordinate over 1e14 times the radius, where floats are too coarse: look for a stray point, raise radius or move the origin"
@@ -73,6 +77,7 @@ pub fn check(options: Options, paths: [List<Point>]) fails Problem {
 
   // The default isn't tested, since the largest radius takes it over the limit.
   if options.slack is some(given) and not (0.0 <= given <= largest_distance) { fail :bad_slack }
+  if not (0.0 <= options.min_length <= largest_distance) { fail :bad_min_length }
 
   for path, points in paths {
     if points.find_where(spot => not is_within(spot, largest_distance)) is some(index) {
