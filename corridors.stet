@@ -16,6 +16,7 @@ import ./src/plane
 import ./src/routes
 import ./src/ruler
 import ./src/search
+import ./src/short_routes
 import ./src/stages
 
 // A point on a plane, with fields `x` and `y`. It's a `vectors.Vec2<F64>`.
@@ -115,7 +116,8 @@ pub fn find(paths: [List<Point>], options: Options) -> Findings fails Problem {
   choices.check(options, paths)
   pieces = cut_all(paths, options)
   proposal = search.propose(pieces, choices.closeness(options), options.min_paths)
-  found = network.admit(pieces, proposal.labels, proposal.strands, options)
+  var found = network.admit(pieces, proposal.labels, proposal.strands, options)
+  if options.min_length > 0.0 { found = without_short_routes(found, pieces, paths, options) }
   proof network.used_means_drawn(found, pieces, options)
 
   var retold = journeys_of(pieces, found, options)
@@ -128,6 +130,18 @@ pub fn find(paths: [List<Point>], options: Options) -> Findings fails Problem {
   proof links.stages_change_nothing(linked, without_stages, retold, options)
 
   Findings { corridors: found.corridors, links: linked, routes: chained, journeys: retold }
+}
+
+// Judges the routes that all the corridors would make.
+fn without_short_routes(
+  found: network.Network,
+  pieces: [List<Piece>],
+  paths: [List<Point>],
+  options: Options,
+) -> network.Network {
+  linked = links.links_of(journeys_of(pieces, found, options), options)
+  chained = routes.routes_of(found.corridors, linked, options)
+  network.keep_only(found, short_routes.which_stay(found.corridors, chained, paths, options))
 }
 
 // The journeys have no stages yet, since those depend on where all of them go.

@@ -129,6 +129,22 @@ pub fn admit(
   Network { corridors, labels: aligned.map(own => renumbered(own, numbers)) }
 }
 
+// Keeps just the corridors that `stays` marks, in their order. The others' pieces become solo.
+pub fn keep_only(found: Network, stays: [Bool]) -> Network {
+  proved require stays.size == found.corridors.size
+
+  var chosen = List<Size>()
+  for number, is_kept in stays {
+    if is_kept { chosen.push(number) }
+  }
+
+  numbers = numbers_of(chosen, stays.size)
+  Network {
+    corridors: chosen.map(number => found.corridors[number]),
+    labels: found.labels.map(own => renumbered(own, numbers)),
+  }
+}
+
 // Lists the strands that have enough users, starting with those that have the most.
 fn busiest_first(users: [List<Size>], min_paths: Int) -> List<Size> {
   claim every at in result { at < users.size and users[at].size >= min_paths }
