@@ -1,7 +1,8 @@
 // Works out links, routes and stages in the slowest, plainest way, from the corridors and legs that
-// a user sees, and compares them with the answer on random traffic.
+// a user sees, and compares them with the answer on random traffic. It does the same for what
+// `min_length` leaves, from the answer without it.
 
-import corridors { Findings, Journey, Link, Options, Point, Section, Stage }
+import corridors { Findings, Journey, Leg, Link, Options, Point, Section, Stage }
 import random
 import ./traffic { Kind, some_options, some_paths }
 
@@ -173,4 +174,69 @@ test "a stage starts at each change of route, with pauses left aside" (seed: Int
   for journey in found.journeys {
     expect journey.stages == plain_stages(journey, found, options)
   }
+}
+
+// One route's own length, so that there's a tie, or a little more.
+fn some_minimum(all: Findings, seed: Int) -> F64 {
+  var rng = random.new(seed ^ 2)
+  route = rng.choice(all.routes) else return 50.0
+  route.length + [0.0, 1e-9][rng.below(2)]
+}
+
+// The numbers that the corridors which stay have without the option.
+fn plain_survivors(all: Findings, paths: [List<Point>], options: Options) -> List<Size> {
+  var numbers = List<Size>()
+  for route in all.routes {
+    for section in route.sections {
+      has_convoy = all.corridors[section.corridor].paths.any(
+        path => paths.count(other => other == paths[path]) >= options.min_paths
+      )
+      if has_convoy or not (route.length < options.min_length) { numbers.push(section.corridor) }
+    }
+  }
+
+  numbers.sorted()
+}
+
+fn plain_legs(journey: Journey, survivors: [Size]) -> List<Leg> {
+  var legs = List<Leg>()
+  for leg in journey.legs {
+    corridor = survivors.find_where(number => number == leg.corridor)
+    if corridor is none and edit legs.last() is some(last) and last.corridor is none {
+      (last.end_piece, last.to) = (leg.end_piece, leg.to)
+    } else {
+      legs.push(Leg { ..leg, corridor, is_reversed: leg.is_reversed and corridor is not none })
+    }
+  }
+
+  for edit leg in legs {
+    leg.length = 0.0
+    for piece in journey.pieces[leg.first_piece..leg.end_piece] { leg.length += piece.length() }
+  }
+
+  legs
+}
+
+// Copies of one path are added, which may or may not be enough for a convoy.
+type Copies = Int where 0 <= it <= 3
+
+test "min_length takes out the short routes' corridors, and the rest follows" (
+  seed: Int,
+  kind: Kind,
+  copies: Copies,
+) {
+  var paths = some_paths(seed, kind), options = options_with_slack(seed)
+  if paths.size > 0 { paths += List.filled(copies, paths[0]) }
+  all = corridors.find(paths, options)
+  options.min_length = some_minimum(all, seed)
+  found = corridors.find(paths, options)
+
+  survivors = plain_survivors(all, paths, options)
+  expect found.corridors == survivors.map(number => all.corridors[number])
+  expect found.journeys.map(own => own.pieces) == all.journeys.map(own => own.pieces)
+  expect found.journeys.map(own => own.legs) == all.journeys.map(own => plain_legs(own, survivors))
+
+  expect found.links == plain_links(found, options)
+  expect_plain_routes(found, options)
+  expect found.journeys.all(own => own.stages == plain_stages(own, found, options))
 }

@@ -190,7 +190,7 @@ test "enough paths that go together all the way are never solo, whatever else go
   kind: Kind,
   others: Kind,
 ) {
-  options = some_options(seed)
+  options = Options { ..some_options(seed), min_length: each(0.0, 1e100) }
   route = some_paths(~seed, kind).first() else return
   convoy = List.filled(options.min_paths, route)
   for journey in corridors.find(

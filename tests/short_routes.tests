@@ -10,6 +10,10 @@ fn with_minimum(paths: Paths, min_length: F64, options: Options = usual) -> Find
 
 fn lengths(found: Findings) -> List<F64> { found.routes.map(route => route.length.round_to(6)) }
 
+fn members(found: Findings) -> List<List<Size>> {
+  found.routes.map(route => route.sections.map(section => section.corridor))
+}
+
 fn stories(found: Findings) -> List<Text> { found.journeys.map(journey => "{journey}") }
 
 fn stages(found: Findings) -> List<Text> {
@@ -110,6 +114,25 @@ test "a leg in a corridor that's left out can become a pause" {
   expect found.links.is_empty() and lengths(found) == [600.0]
   expect stories(found)[3..] == List<Text>.filled(3, "corridor 0, solo")
   expect stages(found)[3..] == ["route 0: 334", "route 0: 335", "route 0: 336"]
+}
+
+test "new pauses can make a fork, and the route that it cuts keeps its corridors" {
+  corner = [-1, 0, 1].map(k => through([(0, k), (300, k), (300, 300)]))
+
+  // Three paths step across to a second road, but only two by way of a short corridor.
+  across = [
+    through([(0, -1), (300, -1), (300, -37), (900, -37)]),
+    through([(0, 0), (300, 0), (300, -36), (900, -36)]),
+    through([(0, 1), (300, 1), (270, -18), (300, -35), (900, -35)]),
+    through([(300, 0), (300, -36)]),
+  ]
+
+  all = corridors.find(corner + across, usual)
+  expect members(all) == [[0, 3], [1], [2]]
+
+  found = with_minimum(corner + across, 400.0)
+  expect found.corridors == [0, 1, 3].map(number => all.corridors[number])
+  expect members(found) == [[0], [1], [2]] and lengths(found)[0] == 300.0
 }
 
 test "a leg that becomes solo isn't reversed" {
