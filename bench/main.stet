@@ -55,6 +55,17 @@ fn main() {
     List.filled_by(1_000_000 * scale, k => Point { x: F64(k), y: 9.0 * rng.float() }),
   ])
 
+  time("copies of a path with many points", List.filled_by(10_000 * scale, _ => {
+    List.filled_by(1000, k => Point { x: 0.05 * F64(k), y: 0.0 })
+  }))
+
+  time("three paths on a long staircase", List.filled_by(3, lane => {
+    List.filled_by(100_000 * scale, k => Point {
+      x: F64(20 * ((k + 1) / 2) + lane),
+      y: F64(20 * (k / 2) - lane),
+    })
+  }))
+
   time("a twentieth of a fleet as the minimum", fleet(1000.0, scale), 500 * scale)
   time("half of a fleet as the minimum", fleet(100.0, scale), 5000 * scale)
 }
@@ -67,9 +78,15 @@ fn fleet(length: F64, scale: Int) -> List<List<Point>> {
   }))
 }
 
+// Times a call without `min_length`, and then one with it.
 fn time(name: Str, paths: [List<Point>], min_paths: Int = 3) {
-  start = Clock.monotonic()
-  found = corridors.find(paths, Options { radius: 10.0, min_paths })
-  pieces = found.journeys.sum(journey => journey.pieces.size)
-  Log.line("{name}: {pieces} pieces, {found.corridors.size} corridors, {Clock.monotonic() - start}")
+  for min_length in [0.0, 100.0] {
+    start = Clock.monotonic()
+    found = corridors.find(paths, Options { radius: 10.0, min_paths, min_length })
+    took = Clock.monotonic() - start
+    pieces = found.journeys.sum(journey => journey.pieces.size)
+    Log.line(
+      "{name}, min_length {min_length}: {pieces} pieces, {found.corridors.size} corridors, {took}"
+    )
+  }
 }
