@@ -139,9 +139,21 @@ fn without_short_routes(
   paths: [List<Point>],
   options: Options,
 ) -> network.Network {
-  linked = links.links_of(journeys_of(pieces, found, options), options)
+  proved require network.is_sound(found, pieces, options),
+    pieces.size == paths.size,
+    options.min_paths >= 2
+  claim network.is_sound(result, pieces, options)
+
+  proof network.used_means_drawn(found, pieces, options)
+  retold = journeys_of(pieces, found, options)
+  linked = links.links_of(retold, options)
+  proof links.name_only_corridors(linked, retold, found.corridors.size, options)
   chained = routes.routes_of(found.corridors, linked, options)
-  network.keep_only(found, short_routes.which_stay(found.corridors, chained, paths, options))
+
+  chosen = short_routes.survivors(found.corridors, chained, paths, options)
+  kept = network.keep_only(found, chosen)
+  proof network.part_is_sound(kept, found, chosen, pieces, options)
+  kept
 }
 
 // The journeys have no stages yet, since those depend on where all of them go.

@@ -1,6 +1,7 @@
 // Finds the paths that are in a convoy, which is `min_paths` or more with just the same points.
 
 import ./plane { Point }
+import ./segments { are_under }
 
 // Paths whose first `shared` points are the same.
 data Group { paths: List<Size>, shared: Size }
@@ -17,9 +18,15 @@ pub fn members(paths: [List<Point>], min_paths: Int) -> List<Bool> {
   var is_member = List.filled(paths.size, false)
   var pending: List<Group> = [Group { paths: List.filled_by(paths.size, path => path), shared: 0 }]
   while pending.pop() is some(group) {
+    invariant is_member.size == paths.size
+      and every own in pending { are_under(own.paths, paths.size) }
+
     leader = group.paths.first() else continue
     branches = group.paths.group_by(path => parting(paths[path], paths[leader], group.shared))
     for fork, branch in branches {
+      invariant is_member.size == paths.size
+        and every own in pending { are_under(own.paths, paths.size) }
+
       if branch.size < min_paths { continue }
       if fork.next is none {
         for path in branch { is_member[path] = true }

@@ -97,6 +97,16 @@ spec fn belongs(piece: Piece, corridor: Corridor, options: Options) -> Bool {
     and is_beside(piece, corridor.center_line, corridor.max_width, options.radius)
 }
 
+// Whether the corridors are in order, and each has enough paths and only pieces that belong in it.
+pub spec fn is_sound(found: Network, pieces: [List<Piece>], options: Options) -> Bool {
+  found.labels.size == pieces.size
+    and are_busiest_first(found.corridors)
+    and (every number, corridor in found.corridors {
+      corridor.paths.size >= options.min_paths and are_users(corridor.paths, found.labels, number)
+    })
+    and every path, own in pieces { belong(own, found.labels[path], found.corridors, options) }
+}
+
 // `proposed` has a strand's number for each piece that's in one. Corridors that have as many paths
 // as each other keep their strands' order.
 pub fn admit(
@@ -106,12 +116,7 @@ pub fn admit(
   options: Options,
 ) -> Network {
   proved require label_all(proposed, pieces, strands.size)
-  claim result.labels.size == pieces.size and are_busiest_first(result.corridors)
-  claim every number, corridor in result.corridors {
-    corridor.paths.size >= options.min_paths and are_users(corridor.paths, result.labels, number)
-  }
-
-  claim every path, own in pieces { belong(own, result.labels[path], result.corridors, options) }
+  claim is_sound(result, pieces, options)
 
   aligned = List.filled_by(
     pieces.size,
@@ -129,20 +134,50 @@ pub fn admit(
   Network { corridors, labels: aligned.map(own => renumbered(own, numbers)) }
 }
 
-// Keeps just the corridors that `stays` marks, in their order. The others' pieces become solo.
-pub fn keep_only(found: Network, stays: [Bool]) -> Network {
-  proved require stays.size == found.corridors.size
+// Keeps just the chosen corridors, and numbers them from 0. The others' pieces become solo.
+pub fn keep_only(found: Network, chosen: [Size]) -> Network {
+  proved require are_ascending(chosen, found.corridors.size)
+  proved require every own in found.labels { are_labels(own, own.size, found.corridors.size) }
+  claim is_part_of(result, found, chosen)
 
-  var chosen = List<Size>()
-  for number, is_kept in stays {
-    if is_kept { chosen.push(number) }
-  }
-
-  numbers = numbers_of(chosen, stays.size)
+  numbers = numbers_of(chosen, found.corridors.size)
   Network {
     corridors: chosen.map(number => found.corridors[number]),
     labels: found.labels.map(own => renumbered(own, numbers)),
   }
+}
+
+// Whether each number is under `count`, and over those before it.
+pub spec fn are_ascending(numbers: [Size], count: Int) -> Bool {
+  every i, number in numbers {
+    number < count and every k in 0..i { numbers[k] < number }
+  }
+}
+
+// Whether `kept` has just the chosen corridors of `found`, each unchanged and with the same pieces.
+pub spec fn is_part_of(kept: Network, found: Network, chosen: [Size]) -> Bool {
+  kept.corridors.size == chosen.size
+    and (every i, number in chosen {
+      number < found.corridors.size and identical(kept.corridors[i], found.corridors[number])
+    })
+    and kept.labels.size == found.labels.size
+    and every path, own in kept.labels {
+      are_labels(own, found.labels[path].size, chosen.size) and every at, label in own {
+        every i, number in chosen { (label == i) == (found.labels[path][at] == number) }
+      }
+    }
+}
+
+pub proof fn part_is_sound(
+  kept: Network,
+  found: Network,
+  chosen: [Size],
+  pieces: [List<Piece>],
+  options: Options,
+) {
+  require is_sound(found, pieces, options)
+  require are_ascending(chosen, found.corridors.size), is_part_of(kept, found, chosen)
+  claim is_sound(kept, pieces, options)
 }
 
 // Lists the strands that have enough users, starting with those that have the most.

@@ -6,25 +6,57 @@ import ./options { Options }
 import ./plane { Point }
 import ./routes { Route }
 
-// Whether each corridor stays. It does if its route is long enough. It also does if a convoy uses
-// it, since paths with just the same points mustn't be solo.
-pub fn which_stay(
+// The numbers of the corridors that stay. One does if its route is long enough. It also does if a
+// convoy uses it, since paths with just the same points mustn't be solo.
+pub fn survivors(
   corridors: [Corridor],
   chains: [Route],
   paths: [List<Point>],
   options: Options,
-) -> List<Bool> {
+) -> List<Size> {
   proved require routes.share_out(chains, corridors.size)
   proved require every corridor in corridors {
     every path in corridor.paths { path < paths.size }
   }
 
-  claim result.size == corridors.size
+  claim network.are_ascending(result, corridors.size)
+  claim every route in chains {
+    if route.length >= options.min_length {
+      every section in route.sections { result.has(section.corridor) }
+    }
+  }
 
-  route_numbers = routes.numbers_of(chains, corridors.size)
+  is_long = in_long_routes(chains, corridors.size, options.min_length)
   is_in_convoy = convoys.members(paths, options.min_paths)
-  List.filled_by(corridors.size, number => {
-    chains[route_numbers[number]].length >= options.min_length
-      or corridors[number].paths.any(path => is_in_convoy[path])
-  })
+  var numbers = List<Size>()
+  for number, corridor in corridors {
+    invariant network.are_ascending(numbers, number)
+    invariant every earlier in 0..number {
+      if is_long[earlier] { numbers.has(earlier) }
+    }
+
+    if is_long[number] or corridor.paths.any(path => is_in_convoy[path]) { numbers.push(number) }
+  }
+
+  numbers
+}
+
+// Whether each of `count` corridors is in a route that's long enough.
+fn in_long_routes(chains: [Route], count: Size, min_length: F64) -> List<Bool> {
+  proved require routes.share_out(chains, count)
+  claim result.size == count
+  claim every route in chains {
+    if route.length >= min_length {
+      every section in route.sections { section.corridor < count and result[section.corridor] }
+    }
+  }
+
+  var is_long = List.filled(count, false)
+  for route in chains {
+    if route.length >= min_length {
+      for section in route.sections { is_long[section.corridor] = true }
+    }
+  }
+
+  is_long
 }
