@@ -113,10 +113,20 @@ pub fn find(paths: [List<Point>], options: Options) -> Findings fails Problem {
     every journey in result.journeys { stages.retell(journey, result.routes, options) }
   }
 
+  // These two are what `long_routes_stay` rests on.
+  claim if succeeds { cut_all(paths, unlimited(options)) returns _ }
+  claim if succeeds and cut_all(paths, unlimited(options)) returns cut {
+    all = network_of(cut, unlimited(options))
+    chains = routes_in(all, cut, unlimited(options))
+    short_routes.keep_the_long(result.corridors, all.corridors, chains, options.min_length)
+      and if identical(options, unlimited(options)) {
+        identical(result.corridors, all.corridors) and identical(result.routes, chains)
+      }
+  }
+
   choices.check(options, paths)
-  pieces = cut_all(paths, options)
-  proposal = search.propose(pieces, choices.closeness(options), options.min_paths)
-  var found = network.admit(pieces, proposal.labels, proposal.strands, options)
+  pieces = cut_all(paths, unlimited(options))
+  var found = network_of(pieces, unlimited(options))
   if options.min_length > 0.0 { found = without_short_routes(found, pieces, paths, options) }
   proof network.used_means_drawn(found, pieces, options)
 
@@ -132,7 +142,38 @@ pub fn find(paths: [List<Point>], options: Options) -> Findings fails Problem {
   Findings { corridors: found.corridors, links: linked, routes: chained, journeys: retold }
 }
 
-// Judges the routes that all the corridors would make.
+// Compared with a call without `min_length`, no route that's long enough loses a corridor, and no
+// corridor is new or changed.
+pub proof fn long_routes_stay(paths: [List<Point>], options: Options) {
+  claim if find(paths, unlimited(options)) returns all and find(paths, options) returns found {
+    short_routes.keep_the_long(found.corridors, all.corridors, all.routes, options.min_length)
+  }
+}
+
+// Corridors are found, and routes are judged, with these options, so `min_length` can't sway that.
+fn unlimited(options: Options) -> Options { Options { ..options, min_length: 0.0 } }
+
+fn network_of(pieces: [List<Piece>], options: Options) -> network.Network {
+  proved require options.min_paths >= 2
+  claim network.is_sound(result, pieces, options)
+
+  proposal = search.propose(pieces, choices.closeness(options), options.min_paths)
+  network.admit(pieces, proposal.labels, proposal.strands, options)
+}
+
+// The routes that all the corridors make.
+fn routes_in(found: network.Network, pieces: [List<Piece>], options: Options) -> List<Route> {
+  proved require network.is_sound(found, pieces, options), options.min_paths >= 2
+  claim routes.share_out(result, found.corridors.size)
+
+  proof network.used_means_drawn(found, pieces, options)
+  retold = journeys_of(pieces, found, options)
+  linked = links.links_of(retold, options)
+  proof links.name_only_corridors(linked, retold, found.corridors.size, options)
+  routes.routes_of(found.corridors, linked, options)
+}
+
+// Routes are judged once. Those that the remaining corridors make aren't judged again.
 fn without_short_routes(
   found: network.Network,
   pieces: [List<Piece>],
@@ -143,13 +184,14 @@ fn without_short_routes(
     pieces.size == paths.size,
     options.min_paths >= 2
   claim network.is_sound(result, pieces, options)
+  claim short_routes.keep_the_long(
+    result.corridors,
+    found.corridors,
+    routes_in(found, pieces, unlimited(options)),
+    options.min_length,
+  )
 
-  proof network.used_means_drawn(found, pieces, options)
-  retold = journeys_of(pieces, found, options)
-  linked = links.links_of(retold, options)
-  proof links.name_only_corridors(linked, retold, found.corridors.size, options)
-  chained = routes.routes_of(found.corridors, linked, options)
-
+  chained = routes_in(found, pieces, unlimited(options))
   chosen = short_routes.survivors(found.corridors, chained, paths, options)
   kept = network.keep_only(found, chosen)
   proof network.part_is_sound(kept, found, chosen, pieces, options)

@@ -6,6 +6,27 @@ import ./options { Options }
 import ./plane { Point }
 import ./routes { Route }
 
+// Whether each of `kept` is one of `all`, and they have every corridor of each long enough route.
+pub spec fn keep_the_long(
+  kept: [Corridor],
+  all: [Corridor],
+  chains: [Route],
+  min_length: F64,
+) -> Bool {
+  opaque
+  (every corridor in kept { is_among(corridor, all) }) and every route in chains {
+    if route.length >= min_length {
+      every section in route.sections {
+        section.corridor < all.size and is_among(all[section.corridor], kept)
+      }
+    }
+  }
+}
+
+spec fn is_among(corridor: Corridor, corridors: [Corridor]) -> Bool {
+  any other in corridors { identical(other, corridor) }
+}
+
 // The numbers of the corridors that stay. One does if its route is long enough. It also does if a
 // convoy uses it, since paths with just the same points mustn't be solo.
 pub fn survivors(
