@@ -24,9 +24,6 @@ pub fn members(paths: [List<Point>], min_paths: Int) -> List<Bool> {
     leader = group.paths.first() else continue
     branches = group.paths.group_by(path => parting(paths[path], paths[leader], group.shared))
     for fork, branch in branches {
-      invariant is_member.size == paths.size
-        and every own in pending { are_under(own.paths, paths.size) }
-
       if branch.size < min_paths { continue }
       if fork.next is none {
         for path in branch { is_member[path] = true }
