@@ -127,7 +127,10 @@ pub fn find(paths: [List<Point>], options: Options) -> Findings fails Problem {
   choices.check(options, paths)
   pieces = cut_all(paths, unlimited(options))
   var found = network_of(pieces, unlimited(options))
-  if options.min_length > 0.0 { found = without_short_routes(found, pieces, paths, options) }
+  if options.min_length > 0.0 and not found.corridors.is_empty() {
+    found = without_short_routes(found, pieces, paths, options)
+  }
+
   proof network.used_means_drawn(found, pieces, options)
 
   var retold = journeys_of(pieces, found, options)
