@@ -44,6 +44,7 @@ demo/ is a larger example, which also draws its corridors and routes: `stet buil
 | `tolerance` | `radius / 2` | How far simplifying may move a path, from 0 to 1e100. Raise it if noise breaks journeys into many short legs, and lower it to follow tight curves |
 | `ignore_direction` | false | Whether opposite directions can share a corridor |
 | `slack` | `4 * radius` | How far a pause may stray, and how far apart two corridors' ends may be joined. One that you give has to be from 0 to 1e100 |
+| `min_length` | 0 | Leaves out the routes that are shorter than this, from 0 to 1e100. See [Short routes](#short-routes) |
 | `max_pieces` | 10,000,000 | Keeps a stray point, or a radius in the wrong units, from filling the memory |
 
 `find` fails with a `Problem` for a bad option, a coordinate that's NaN or beyond ±1e100, one that's over 1e14 times the radius, or too many pieces.
@@ -88,6 +89,30 @@ A route's `length` is its center lines plus the straight gaps between them, incl
 
 If direction is ignored, the tip of a hairpin can be a short corridor of its own. Both arms then join the same end of it, which is a fork, so the route stops there.
 
+## Short routes
+Set `min_length` to leave out the scraps that clutter a map. A route whose `length` is under it is left out with its corridors, and one of exactly that length stays. It's the whole route that's measured, so a short corridor at the bend of a long route stays. Here three paths turn north, and three turn onto a short branch.
+
+```stet
+paths = [300.0, -60.0].flat_map(y => [-1.0, 0.0, 1.0].map(k => path([(0, k), (300, k), (300, y)])))
+for min_length in [0.0, 100.0] {
+  found = corridors.find(paths, Options { radius: 10.0, min_length })
+  Console.print("routes {found.routes.map(route => route.length)}: {found.journeys[5]}")
+}
+```
+```text
+routes [300, 299, 59]: corridor 0, corridor 2
+routes [600]: corridor 0, solo
+```
+
+- A journey is solo where it was in a corridor that's left out, and solo legs that then meet are one leg. Pieces don't change.
+- The other corridors keep their order, shapes and paths, and are numbered from 0 without gaps.
+- Pauses, links, routes and stages follow from what's left, so a route can carry on where a short branch made a fork.
+- Routes are judged once, as they'd be without the option. In the example, a `min_length` of 400 leaves no corridors, since all three routes were under that.
+
+You can still get a route that's under `min_length`, in two ways:
+- **`min_paths` paths with just the same points are never solo while they move.** A corridor that one of them uses stays, however short its route. The rest of that route is still left out.
+- A leg that becomes a pause can make a new joint, and so a fork that cuts a long route in two. Both parts stay.
+
 ## How it works
 The method follows TRACLUS (Lee, Han and Whang, 2007).
 1. Each path is simplified to the turns that matter, and cut into pieces at most two radii long.
@@ -110,6 +135,8 @@ A U-turn or a ring becomes several corridors in a row, which a route can join. N
 
 On one core, a million pieces take 2 to 5 seconds, even with 50,000 paths on one road. Eight million took under a minute and 2 GB. A large `min_paths` costs nothing more where the traffic is well over it: 10,000 paths on one road take under a second with 3 or with 500. bench/ has those inputs. Where the traffic is close to a minimum in the hundreds or more, the time still grows with it, and 10,000 scattered paths on a short road took 3 seconds.
 
+`min_length` adds up to about a tenth on most inputs, and a sixth on copies of a straight path with many points. It adds more only where there's next to nothing to search, as when nearly all the paths are single points: a million of those and one road took twice as long.
+
 ## What's proved
 These hold whenever `find` returns an answer. Distances and angles are as floats work them out, by the formulas in src/ruler.stet, which the code doesn't share.
 
@@ -125,6 +152,7 @@ These hold whenever `find` returns an answer. Distances and angles are as floats
 | There's one link for each pair of corridors that has a trip, and no other. They're in order, and each has exactly the trips that the journeys make, and the paths that make them. | |
 | Every corridor is in exactly one route, once. Wherever a route goes on to its next corridor, or a ring closes, at least `min_paths` different paths make that trip. Only `ignore_direction` lets a corridor be turned around. | A route for each corridor would pass. That a route goes through every joint that it should, and through no fork, merge, long gap or sharp turn, is only tested. So are the routes' order, their lengths and their paths, which way each runs, and which corridors are turned around. |
 | A journey's stages share out its legs in order. A stage in a route holds only that route's corridors and pauses, and any other is one solo leg that's no pause. No stage has the same route as the one before, and only the first can start with a pause. A stage's `from` and `to` are those of its first and last legs, and its `length` is the sum of its legs'. | |
+| Compared with the same call with `min_length` at 0, a route that's long enough loses no corridor, and each corridor that stays is just as it was. | Leaving nothing out would pass. That short routes do go, which corridors stay for paths with the same points, that tied corridors keep their order, and that pieces and the other legs don't change are only tested. |
 
 Three more things are proved of every call.
 - **Refusals.** An option or a coordinate that's outside the limits under Options is refused. Other input can only be refused for too many pieces. That there really are too many, and which reason a refusal gives, are only tested.
@@ -133,4 +161,4 @@ Three more things are proved of every call.
 
 The proofs assume that Stet's own libraries keep their claims.
 
-The search only proposes corridors, and a proved step leaves out any piece or corridor that would break a rule. So a search that found nothing would pass the proofs. That the corridors which exist are found is only tested, and so are the rules on jitter and lane changes, that paths with just the same points aren't solo, the corridors' widths, that they're measured only on the paths that they list, and that center lines keep off empty ground. The tests use drawn scenes, seven kinds of random traffic with random options, and numbers at the limits of a float, and compare the neighbor search with trying every pair. They also compare links, routes and stages with a slow, plain model.
+The search only proposes corridors, and a proved step leaves out any piece or corridor that would break a rule. So a search that found nothing would pass the proofs. That the corridors which exist are found is only tested, and so are the rules on jitter and lane changes, that paths with just the same points aren't solo, the corridors' widths, that they're measured only on the paths that they list, and that center lines keep off empty ground. The tests use drawn scenes, seven kinds of random traffic with random options, and numbers at the limits of a float, and compare the neighbor search with trying every pair. They also compare links, routes, stages and what `min_length` leaves with a slow, plain model.
