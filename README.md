@@ -138,27 +138,33 @@ On one core, a million pieces take 2 to 5 seconds, even with 50,000 paths on one
 `min_length` adds up to about a tenth on most inputs, and a sixth on copies of a straight path with many points. It adds more only where there's next to nothing to search, as when nearly all the paths are single points: a million of those and one road took twice as long.
 
 ## What's proved
-These hold whenever `find` returns an answer. Distances and angles are as floats work them out, by the formulas in src/ruler.stet, which the code doesn't share.
+These rules hold whenever `find` returns an answer. They limit what it may report, and don't say that it finds everything: an answer with no corridors would meet them all. Distances and angles are as floats work them out, by the formulas in src/ruler.stet, which the code doesn't share.
 
 | Proved | Where the proof stops |
 |-|-|
 | A path's pieces lead from its first point to its last. Each starts where the one before ended, and its `to` is never before its `from`. | |
-| Each piece lies on a straight run between two of the path's points, and every point between those two is within `tolerance` of the run. | That needless turns are left out, that doubling back is a turn, and that pieces are at most two radii long are only tested. |
-| A piece's `from` and `to` are positions where the path is as far along that run as its `start` and `end`. | That the path is within `tolerance` of `start` and `end` there, between two of its points, is only tested. |
+| Simplifying replaces parts of a path with straight runs, each between two of its points. Every point that's skipped is within `tolerance` of its run, and every piece lies on a run. | That needless turns are left out, that doubling back is a turn, and that pieces are at most two radii long are only tested. |
+| At a piece's `from`, the path is level with the piece's `start`, measured along the run. At its `to`, the path is level with its `end`. | That the path is also within `tolerance` of them sideways is only tested. |
 | A journey's legs share out its pieces in order, with none left out or repeated. A leg's `length` is the sum of theirs. | |
 | Every corridor is used by at least `min_paths` different paths, and lists exactly those whose journeys go through it. Those with the most paths come first. | That enough paths pass each part of a corridor is only tested. |
 | A piece in a corridor has its middle within `max_width` plus eight radii of the center line. | That's a loose limit, and it takes `max_width` and the center line on trust. Tests ask that each listed path also comes within `max_width` plus one radius. |
-| A piece in a corridor heads within 60 degrees of its `direction`. Only `ignore_direction` lets it go backward, and then its leg says so. With those legs turned around, no two moves anywhere in a corridor are over 121 degrees apart. | That neighbors are within `max_angle`, and that the center line runs the way of `direction`, are only tested. |
+| A piece in a corridor heads within 60 degrees of its `direction`. Only `ignore_direction` lets it go backward, and then its leg says so. With those legs turned around, no two moves anywhere in a corridor are over 121 degrees apart. | Nothing is proved about `max_angle`, and roads that cross at a wider angle can share a corridor (see REVIEWS.md). That the center line runs the way of `direction` is only tested. |
 | There's one link for each pair of corridors that has a trip, and no other. They're in order, and each has exactly the trips that the journeys make, and the paths that make them. | |
-| Every corridor is in exactly one route, once. Wherever a route goes on to its next corridor, or a ring closes, at least `min_paths` different paths make that trip. Only `ignore_direction` lets a corridor be turned around. | A route for each corridor would pass. That a route goes through every joint that it should, and through no fork, merge, long gap or sharp turn, is only tested. So are the routes' order, their lengths and their paths, which way each runs, and which corridors are turned around. |
+| Every corridor is in exactly one route, once. Wherever a route goes on to its next corridor, or a ring closes, at least `min_paths` different paths make that trip. Only `ignore_direction` lets a corridor be turned around. | It isn't proved that any corridors get joined. That a route goes through every joint that it should, and through no fork, merge, long gap or sharp turn, is only tested. So are the routes' order, their lengths and their paths, which way each runs, and which corridors are turned around. |
 | A journey's stages share out its legs in order. A stage in a route holds only that route's corridors and pauses, and any other is one solo leg that's no pause. No stage has the same route as the one before, and only the first can start with a pause. A stage's `from` and `to` are those of its first and last legs, and its `length` is the sum of its legs'. | |
-| Compared with the same call with `min_length` at 0, a route that's long enough loses no corridor, and each corridor that stays is just as it was. | Leaving nothing out would pass. That short routes do go, which corridors stay for paths with the same points, that tied corridors keep their order, and that pieces and the other legs don't change are only tested. |
+| Take the answer with `min_length` at 0. Raising it removes no corridor from a route whose `length` is at least `min_length`, and each corridor that stays is just as it was. | That short routes do go is only tested, as is the exception for paths with the same points. So is the rest: pieces and the other legs don't change, and corridors with equally many paths keep their order. |
 
 Three more things are proved of every call.
-- **Refusals.** An option or a coordinate that's outside the limits under Options is refused. Other input can only be refused for too many pieces. That there really are too many, and which reason a refusal gives, are only tested.
+- **Refusals.** An option or a coordinate that's outside the limits under Options is refused. Other input can only be refused for too many pieces. That this happens just when there are more than `max_pieces`, and which reason a refusal gives, are only tested.
 - **Simplifying's time.** The steps that it takes to find a path's turns are at most in proportion to its points, however it winds. The speed of everything else is only tested.
 - **Crashes.** No index, integer overflow or contract in the package can fail. One thing is checked at run time, and would panic: that cutting and sweeping never meet a distance that's thousands of times the limit of 1e14 radii. The check on input should rule that out, but the prover doesn't follow floats as large as 1e100. It isn't proved that a call ends, or that it has enough memory.
 
-The proofs assume that Stet's own libraries keep their claims.
+The proofs assume that Stet's own libraries keep their claims, and don't panic.
 
-The search only proposes corridors, and a proved step leaves out any piece or corridor that would break a rule. So a search that found nothing would pass the proofs. That the corridors which exist are found is only tested, and so are the rules on jitter and lane changes, that paths with just the same points aren't solo, the corridors' widths, that they're measured only on the paths that they list, and that center lines keep off empty ground. The tests use drawn scenes, seven kinds of random traffic with random options, and numbers at the limits of a float, and compare the neighbor search with trying every pair. They also compare links, routes, stages and what `min_length` leaves with a slow, plain model.
+The search for corridors isn't proved. It only proposes them, and a proved step leaves out any piece or corridor that would break a rule above. So these are only tested:
+- The corridors that exist are found, and paths with just the same points aren't solo.
+- A corridor's paths really travel together there, and the rules on jitter and lane changes hold.
+- A corridor's widths are right, and it's measured only on the paths that it lists.
+- Center lines keep off empty ground.
+
+The tests use drawn scenes, seven kinds of random traffic with random options, and numbers at the limits of a float, and compare the neighbor search with trying every pair. They also compare links, routes, stages and what `min_length` leaves with a slow, plain model.
