@@ -1,7 +1,7 @@
 # Notes
 
 ## Open questions about the spec
-1. Should `min_length` override rule 8? Its ticket leaves out every short route, and a journey is then solo there. Rule 8 says that `min_paths` paths with just the same points are never solo while they move, and the ticket doesn't mention it. So rule 8 wins: a corridor that one of those paths uses stays, however short its route. Three copies of a path that's 80 long keep their corridor with a `min_length` of 100.
+None.
 
 ## Rules that must always hold
 1. A path's pieces cover it in order, without gaps.
@@ -46,6 +46,6 @@
 - A loop that has a fork or a merge at one of its joints is no ring.
 - Directions that are 150 degrees apart, give or take rounding, can be joined.
 - A route that's under `min_length` is left out with its corridors, and journeys are solo there. Routes are judged once, as they'd be without the option.
-- Where rule 8 keeps a corridor of a short route, the rest of that route is still left out. The corridor keeps all of its paths, and not just those with the same points.
+- Rule 8 wins over `min_length`. Where it keeps a corridor of a short route, the rest of that route is still left out. The corridor keeps all of its paths, and not just those with the same points.
 - Paths have the same points if those are equal and in the same order, even if direction is ignored. 0 and -0 are equal.
 - The same input always gives the same answer. Reordering the paths can change the corridors' numbers, where a bend is split, and whether paths that barely agree in direction make a corridor.
