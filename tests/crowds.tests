@@ -5,6 +5,7 @@ import corridors { Options, Point }
 import random
 import /src/plane { point }
 import /src/shapes { through }
+import ./noise { blur }
 
 const usual = Options { radius: 10.0 }
 
@@ -52,4 +53,10 @@ test "a large minimum, met or not, in a scattered fleet that goes both ways" {
 
   found = corridors.find(paths, Options { ..usual, min_paths, ignore_direction })
   expect found.corridors.size == count
+}
+
+test "robots that are parked in one place, with scattered fixes" {
+  (count, fixes) = each((10, 80_000), (8000, 100))
+  found = corridors.find(blur(List.filled(fixes, point(0.0, 0.0)), count, 8.0), usual)
+  expect found.journeys.sum(journey => journey.pieces.size) > 530_000
 }
