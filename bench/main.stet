@@ -66,6 +66,13 @@ fn main() {
     })
   }))
 
+  time("straight paths on one road", List.filled_by(50_000 * scale, k => {
+    [0.0, 400.0].map(x => Point { x, y: F64(k) / F64(10_000 * scale) })
+  }))
+
+  time("ten parked robots", parked(10, 160_000 * scale, edit rng))
+  time("many short stops in one place", parked(15_000 * scale, 100, edit rng))
+
   time("a twentieth of a fleet as the minimum", fleet(1000.0, scale), 500 * scale)
   time("half of a fleet as the minimum", fleet(100.0, scale), 5000 * scale)
 }
@@ -75,6 +82,13 @@ fn fleet(length: F64, scale: Int) -> List<List<Point>> {
   List.filled_by(10_000 * scale, k => [0.0, length].map(x => Point {
     x,
     y: F64(k) / F64(1000 * scale),
+  }))
+}
+
+// Paths that stay at the origin, with fixes that are off by up to 8 each way.
+fn parked(count: Size, fixes: Size, edit rng: random.Rng) -> List<List<Point>> {
+  List.filled_by(count, _ => List.filled_by(fixes, _ => {
+    Point { x: rng.float() - 0.5, y: rng.float() - 0.5 } * 16.0
   }))
 }
 

@@ -60,3 +60,14 @@ test "robots that are parked in one place, with scattered fixes" {
   found = corridors.find(blur(List.filled(fixes, point(0.0, 0.0)), count, 8.0), usual)
   expect found.journeys.sum(journey => journey.pieces.size) > 530_000
 }
+
+test "paths that mill about, however far they roam and whatever the options" {
+  (spread, max_angle, ignore_direction) =
+    each((5.0, 5.0, false), (5.0, 60.0, false), (5.0, 30.0, true), (20.0, 30.0, false))
+  var rng = random.new(1)
+  count = (320_000.0 / spread).to_int() else panic("it's small")
+  paths =
+    List.filled_by(10, _ => List.filled_by(count, _ => point(rng.normal(), rng.normal()) * spread))
+  found = corridors.find(paths, Options { ..usual, max_angle, ignore_direction })
+  expect found.journeys.sum(journey => journey.pieces.size) > 280_000
+}
