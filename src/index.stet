@@ -23,6 +23,13 @@ fn Bounds.including(self, spot: Point) -> Bounds {
 
 fn Bounds.distance_to(self, spot: Point) -> F64 { plane.distance(spot, spot.max(@low).min(@high)) }
 
+// No heading in the rectangle has a greater dot product than this with `heading`. At small angles
+// that's a much closer limit than `span` gives, since the rectangle's corners are longer than 1.
+fn Bounds.cosine_to(self, heading: Heading) -> F64 {
+  step = heading - heading.max(@low).min(@high)
+  1.0 + 1e-14 - step.dot(step) / 2.0
+}
+
 fn Bounds.seen_from(self, spot: Point) -> Bounds { Bounds { low: @low - spot, high: @high - spot } }
 
 fn Bounds.perpendicular(self) -> Bounds {
@@ -70,12 +77,17 @@ pub type Index {
   min_paths: Int,
   longest: F64,
   order: List<Size>,
+  // Copies of the segments that `order` names, so that a search finds a leaf's together in memory.
+  sorted: List<Segment> = [],
   nodes: List<Node> = [],
 }
 
 // Whether this is a finished index of `count` segments.
 pub spec fn Index.is_of(self, count: Int) -> Bool {
-  @is_sound() and @segments.size == count and (count == 0 or @nodes.size > 0)
+  @is_sound()
+    and @sorted.size == @order.size
+    and @segments.size == count
+    and (count == 0 or @nodes.size > 0)
 }
 
 pub spec fn Index.has(self, id: Int) -> Bool { @is_of(@segments.size) and id < @segments.size }
@@ -105,6 +117,7 @@ pub fn Index.new(segments: [Segment], closeness: Closeness, min_paths: Int) -> I
     at += 1
   }
 
+  index.sorted = index.order.map(id => segments[id])
   for node in reverse 0..index.nodes.size { index.nodes[node].paths = index.paths_in(node) }
 
   index
@@ -168,12 +181,12 @@ fn Index.split(edit self, at: Size) {
 }
 
 fn Index.paths_in(self, at: Size) -> List<Size> {
-  proved require @is_sound(), at < @nodes.size
+  proved require @is_sound(), @sorted.size == @order.size, at < @nodes.size
 
   node = @nodes[at]
   var paths = match node.children {
     some((left, right)) => @nodes[left].paths + @nodes[right].paths
-    none => @order[node.from..node.to].map(id => @segments[id].path)
+    none => @sorted[node.from..node.to].map(segment => segment.path)
   }
 
   paths.sort()
@@ -185,7 +198,9 @@ fn Index.paths_in(self, at: Size) -> List<Size> {
 // The greatest that `Closeness.alignment` could be, between `heading` and a segment in the node.
 fn Index.best_alignment(self, node: Node, heading: Heading) -> F64 {
   (least, greatest) = node.headings.span(Bounds.of(heading))
-  if @closeness.ignore_direction { max(greatest, -least) } else { greatest }
+  ahead = min(greatest, node.headings.cosine_to(heading))
+  if not @closeness.ignore_direction { return ahead }
+  max(ahead, min(-least, node.headings.cosine_to(-heading)))
 }
 
 // Whether a neighbor of `segment` could be in the node. This and the next function do their sums in
@@ -257,22 +272,31 @@ pub fn Index.find_busy(self) -> List<Bool> {
 
   // In the tree's order, each search goes through nodes that the last one left in the cache.
   var is_busy = List.filled(@segments.size, false), seen = PathSet()
-  for id in @order { is_busy[id] = @is_busy(id, edit seen) }
+  var pending: List<Size> = if @nodes.is_empty() { [] } else { [0] }
+  while pending.pop() is some(at) {
+    node = @nodes[at]
+    if node.children is some((left, right)) {
+      pending.extend([right, left])
+    } else {
+      for i in node.from..node.to { is_busy[@order[i]] = @is_busy(@sorted[i], at, edit seen) }
+    }
+  }
+
   is_busy
 }
 
-// `seen` is only passed in to save making one for each search.
-fn Index.is_busy(self, id: Size, edit seen: PathSet) -> Bool {
-  proved require @has(id)
+// The search starts with the segment's own `leaf`, which in a crowd has company enough. `seen` is
+// only passed in to save making one for each search.
+fn Index.is_busy(self, segment: Segment, leaf: Size, edit seen: PathSet) -> Bool {
+  proved require @is_of(@segments.size), leaf < @nodes.size
 
   // Without this, each search would count all of its company before it gave up.
   if @nodes[0].paths.size < @min_paths { return false }
 
-  segment = @segments[id]
   middle = segment.middle()
   seen.clear()
   seen.add(segment.path)
-  var pending: List<Size> = [0]
+  var pending: List<Size> = [0, leaf]
   while seen.size() < @min_paths {
     node = @nodes[pending.pop() else return false]
     if not @may_hold_company(node, segment) or node.paths.all(path => seen.has(path)) { continue }
@@ -291,8 +315,8 @@ fn Index.is_busy(self, id: Size, edit seen: PathSet) -> Bool {
       continue
     }
 
-    for other in @order[node.from..node.to] {
-      if @closeness.accompanies(@segments[other], segment) { seen.add(@segments[other].path) }
+    for other in @sorted[node.from..node.to] {
+      if @closeness.accompanies(other, segment) { seen.add(other.path) }
     }
   }
 
@@ -300,12 +324,20 @@ fn Index.is_busy(self, id: Size, edit seen: PathSet) -> Bool {
 }
 
 // The segments of an index that haven't been taken yet, and how many of them each node has.
-pub type Pool { is_taken: List<Bool>, counts: List<Int> }
+pub type Pool {
+  is_taken: List<Bool>,
+  counts: List<Int>,
+  // For each node, the latest axis that none of its segments that are left was found to fit. Where
+  // paths head every way, a bundle leaves some in all the nodes at the limit of its headings, and
+  // each of its searches would go through those again.
+  spent_axes: List<Heading?>,
+}
 
 // The limit on the counts is loose, since it only has to show that they don't overflow.
 pub spec fn Pool.is_of(self, index: Index) -> Bool {
   @is_taken.size == index.segments.size
     and @counts.size == index.nodes.size
+    and @spent_axes.size == index.nodes.size
     and every count in @counts { count >= -@taken_count() }
 }
 
@@ -319,6 +351,7 @@ pub fn Pool.new(index: Index) -> Pool {
   Pool {
     is_taken: List.filled(index.segments.size, false),
     counts: index.nodes.map(node => node.to - node.from),
+    spent_axes: List.filled(index.nodes.size, none),
   }
 }
 
@@ -341,8 +374,15 @@ pub fn Pool.take_neighbors(edit self, index: Index, id: Size, axis: Heading) -> 
     invariant every next in pending { next < index.nodes.size }
 
     node = index.nodes[at]
-    if @counts[at] == 0 { continue }
-    if not (index.may_hold_neighbor(node, segment) and index.may_hold_joiner(node, axis)) {
+    if @counts[at] == 0 or not index.may_hold_neighbor(node, segment) or @is_spent(at, axis) {
+      continue
+    }
+
+    if not index.may_hold_joiner(node, axis)
+        or (node.children is some((left, right))
+          and @is_spent(left, axis)
+          and @is_spent(right, axis)) {
+      @spent_axes[at] = axis
       continue
     }
 
@@ -351,17 +391,34 @@ pub fn Pool.take_neighbors(edit self, index: Index, id: Size, axis: Heading) -> 
       continue
     }
 
-    for other in index.order[node.from..node.to] {
-      if @has(other)
-          and index.closeness.are_neighbors(index.segments[other], segment)
-          and index.closeness.may_join(index.segments[other], axis) {
+    var has_joiner = false
+    for i in node.from..node.to {
+      other = index.order[i]
+      if not @has(other) { continue }
+      is_neighbor = index.closeness.are_neighbors(index.sorted[i], segment)
+      if (has_joiner and not is_neighbor) or not index.closeness.may_join(index.sorted[i], axis) {
+        continue
+      }
+
+      if is_neighbor {
         @remove(index, other, at)
         taken.push(other)
+      } else {
+        has_joiner = true
       }
     }
+
+    if not has_joiner { @spent_axes[at] = axis }
   }
 
   taken
+}
+
+// Whether node `at` is known to have nothing left for a corridor along `axis`.
+fn Pool.is_spent(self, at: Size, axis: Heading) -> Bool {
+  proved require at < @counts.size, at < @spent_axes.size
+
+  @counts[at] == 0 or @spent_axes[at] == axis
 }
 
 fn Pool.remove(edit self, index: Index, id: Size, leaf: Size) {
