@@ -36,6 +36,17 @@ pub data Lane { from: F64, to: F64, tracks: List<Track> }
 // How many different paths the tracks are on.
 pub fn path_count(tracks: [Track]) -> Int { Set.of(tracks.map(track => track.path)).size }
 
+// Whether they're on at least `count` different paths. In a crowd, the first few show that.
+pub fn has_paths(tracks: [Track], count: Int) -> Bool {
+  var paths = Set<Size>()
+  for track in tracks {
+    if paths.size >= count { break }
+    paths.add(track.path)
+  }
+
+  paths.size >= count
+}
+
 // Starts a new lane wherever two tracks are more than `radius` apart sideways, and at the track of
 // each segment that `is_edge`.
 pub fn divide(
@@ -138,19 +149,18 @@ pub fn Section.covers(self, spot: Point, margin: F64) -> Bool {
 }
 
 // Returns none if the lane has fewer than `min_paths` paths. Each of them counts once, so that one
-// with many laps can't drag the center toward itself.
+// with many laps can't drag the center toward itself. Each path's tracks have to be together.
 pub fn Lane.section(self, min_paths: Int) -> Section? {
   proved require min_paths >= 1
 
-  tracks = @tracks.sorted_by(track => track.path)
-  passages = tracks.chunks_by(track => track.path)
+  passages = @tracks.chunks_by(track => track.path)
   if passages.size < min_paths { return none }
 
   // The section starts once enough paths have arrived, and stops when too few are left.
   arrivals = passages.map(own => max(least(own, track => track.start.x), @from))
   departures = passages.map(own => min(greatest(own, track => track.end.x), @to))
-  from = arrivals.sorted_by(start => start)[min_paths - 1]
-  to = max(from, departures.sorted_by(end => -end)[min_paths - 1])
+  from = nth_least(arrivals, min_paths, @from)
+  to = max(from, -nth_least(departures.map(end => -end), min_paths, -@to))
 
   var flow = Point.zero()
   for track in @tracks { flow += track.heading }
@@ -167,6 +177,14 @@ pub fn Lane.section(self, min_paths: Int) -> Section? {
     width: (highest - lowest) * flow.x / flow.length(),
     path_count: passages.size,
   }
+}
+
+// None of the values is under `floor`. In a crowd most are just that, and there's no need to sort.
+fn nth_least(values: [F64], n: Int, floor: F64) -> F64 {
+  proved require 1 <= n <= values.size
+
+  if values.count(value => value == floor) >= n { return floor }
+  values.sorted_by(value => value)[n - 1]
 }
 
 // The offsets at which one path's laps cross a section.

@@ -9,7 +9,7 @@ import ./bundles { Bundle }
 import ./center
 import ./lanes { Lane, Section, Track, are_within }
 import ./plane { Heading, Point }
-import ./segments { Segment, are_labels, are_under, path_count }
+import ./segments { Segment, are_labels, are_under }
 import ./turns
 
 part changers
@@ -171,7 +171,7 @@ fn follow(
   claim are_sound(drafts, count)
   claim every lane in found { are_within(lane.tracks, count, drafts.size) }
 
-  is_busy = found.map(lane => lanes.path_count(lane.tracks) >= min_paths)
+  is_busy = found.map(lane => lanes.has_paths(lane.tracks, min_paths))
   sources = found.map(lane => sources_of(lane, min_paths))
 
   var branch_counts = Map<Size, Int>()
@@ -230,20 +230,43 @@ fn Visit.lane(self, segments: [Segment], frame: Frame) -> Lane {
   Lane { from: @from, to: @to, tracks: @ids.map(id => frame.track(id, segments[id])) }
 }
 
+// Whether it has at least `count` different paths. Its `ids` have to be in order.
+fn Visit.has_paths(self, segments: [Segment], count: Int) -> Bool {
+  proved require are_under(@ids, segments.size)
+
+  var found = 0
+  for i, id in @ids {
+    if found >= count { break }
+    if i == 0 or segments[id].path != segments[@ids[i - 1]].path { found += 1 }
+  }
+
+  found >= count
+}
+
 // Leaves out the paths that only brush the strand, and have no member in it. A slice that needed
 // them to make up its numbers goes too, and so does a member that's then in no slice.
 fn Draft.trim(edit self, segments: [Segment], min_paths: Int) {
   proved require @is_of(segments.size)
   claim @is_of(segments.size)
 
+  // This puts each path's segments together, as the steps from here on need.
+  for edit visit in @visits { visit.ids.sort_by_int(id => id) }
+
   loop {
     invariant @is_of(segments.size)
 
     paths = Set.of(@members.map(id => segments[id].path))
-    for edit visit in @visits { visit.ids.retain(id => paths.has(segments[id].path)) }
+    for edit visit in @visits {
+      // Looking up each of a path's many laps would be slow.
+      var known: Size? = none
+      visit.ids.retain(id => {
+        if known != segments[id].path and paths.has(segments[id].path) { known = segments[id].path }
+        known == segments[id].path
+      })
+    }
 
     count = @visits.size
-    @visits.retain(visit => path_count(visit.ids, segments) >= min_paths)
+    @visits.retain(visit => visit.has_paths(segments, min_paths))
     if @visits.size == count { return }
 
     left = Set.of(@visits.flat_map(visit => copy visit.ids))

@@ -65,7 +65,10 @@ fn footings_of(
   var footings = List.filled(segments.size, Footing.own_ground)
   for alike in guests.chunks_by(stay => ends(stay, segments)) {
     // Paths that take just the same route mustn't be solo.
-    if path_count(alike.map(stay => stay.first), segments) >= min_paths { continue }
+    if alike.size >= min_paths
+        and path_count(alike.map(stay => stay.first), segments) >= min_paths {
+      continue
+    }
 
     for stay in alike {
       is_brief =
