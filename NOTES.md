@@ -18,12 +18,14 @@ None.
 12. The links count exactly the trips that the journeys make.
 13. A route that's long enough for `min_length` never loses a corridor, and a corridor that stays is just as it was.
 14. With `min_length` at 0, I get the same answer as if there were no such option.
+15. Within README.md's limits, roads that cross at well over `max_angle` stay apart, whatever their paths do elsewhere.
 
 ## Other rules that a user would notice
 - Points are on a plane, and a coordinate over 1e14 radii is refused.
 - A turn is worth describing if leaving it out would misplace the path by more than `tolerance`, which is a distance.
 - A U-turn, or any road that bends far, is several corridors in a row.
 - A fork is split, so two busy branches are never one corridor. At a shallow fork the trunk ends and both branches are new. If one branch turns off sharply, the trunk may carry on into the other.
+- A path that turns at a crossroads is in both roads' corridors. Its link leaves from the middle of one, so it stops neither route.
 - A corridor carries on where its breadth changes all at once. Its center line steps sideways to the new middle.
 - A path of fewer than two points has no pieces and no legs. One that stands still has one piece of no length, which is solo. A move under 1e-150 long counts as standing still.
 - Simplifying limits its work, so a path that sways regularly by about the tolerance can keep some turns that it doesn't need.

@@ -12,6 +12,12 @@ pub data Track {
   heading: Heading,
   // The strand that it was in when the sweep last saw it.
   strand: Size? = none,
+  // Whether its path carries on without a sharp turn, before it or after it.
+  is_steady: Bool = false,
+  // Whether it was in a crossing, and ran along neither road.
+  is_turning: Bool = false,
+  // Whether it's outside the bundle, and only there to show where its path goes.
+  is_outside: Bool = false,
 }
 
 pub fn Track.middle_x(self) -> F64 { (@start.x + @end.x) / 2.0 }

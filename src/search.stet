@@ -23,10 +23,8 @@ pub fn propose(pieces: [List<Piece>], closeness: Closeness, min_paths: Int) -> P
   }
 
   grouping = bundles.group(segments, closeness, min_paths)
-  swept = grouping.bundles.flat_map(
-    bundle => sweep.strands(segments, bundle, closeness.sideways, min_paths)
-  )
-  strands = wobbles.take_out(segments, swept, closeness.sideways, min_paths)
+  swept = grouping.bundles.flat_map(bundle => sweep.strands(segments, bundle, closeness, min_paths))
+  strands = wobbles.take_out(segments, swept, closeness, min_paths)
   in_order = tidy.label(segments, grouping.is_busy, strands, closeness, min_paths)
 
   var labels = List<Labels>(), first = 0

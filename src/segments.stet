@@ -28,6 +28,18 @@ pub fn is_joined(segments: [Segment], id: Size) -> Bool {
   0 < id < segments.size and segments[id].path == segments[id - 1].path
 }
 
+// The segment that comes just after or just before segment `id` on its path.
+pub fn next_along(segments: [Segment], id: Size, is_forward: Bool) -> Size? {
+  proved require id < segments.size
+  claim if result is some(next) { next < segments.size }
+
+  if is_forward {
+    if is_joined(segments, id + 1) { id + 1 } else { none }
+  } else {
+    if is_joined(segments, id) { id - 1 } else { none }
+  }
+}
+
 // Whether each of `ids` is a position in a list of `count` items.
 pub spec fn are_under(ids: [Size], count: Int) -> Bool {
   every id in ids { id < count }

@@ -9,10 +9,10 @@ import ./bundles { Bundle }
 import ./center
 import ./lanes { Lane, Section, Track, are_within }
 import ./plane { Heading, Point }
-import ./segments { Segment, are_labels, are_under }
+import ./segments { Closeness, Segment, are_labels, are_under, next_along }
 import ./turns
 
-part changers
+part changers, crossings
 
 // No bundle is anywhere near this many slices long.
 const farthest_slice = 1 << 62
@@ -39,7 +39,7 @@ pub fn Strand.covers(self, segment: Segment, margin: F64) -> Bool {
 
   frame = Frame { origin: @origin, axis: @axis }
   [segment.start, segment.end].all(end => {
-    spot = frame.turn(end - @origin)
+    spot = frame.place(end)
     abreast = @sections.partition_point(section => section.exit.x < spot.x)
     @sections[min(abreast, @sections.size - 1)].covers(spot, margin)
   })
@@ -84,15 +84,21 @@ spec fn Draft.is_of(self, count: Int) -> Bool {
   are_under(@members, count) and every visit in @visits { are_under(visit.ids, count) }
 }
 
-pub fn strands(segments: [Segment], bundle: Bundle, radius: F64, min_paths: Int) -> List<Strand> {
+pub fn strands(
+  segments: [Segment],
+  bundle: Bundle,
+  closeness: Closeness,
+  min_paths: Int,
+) -> List<Strand> {
   proved require bundle.is_of(segments.size), min_paths >= 1
   claim are_of(result, segments.size)
 
+  radius = closeness.sideways
   frame = Frame { origin: segments[bundle.members[0]].start, axis: bundle.axis }
-  var drafts = sweep(segments, bundle, frame, radius, min_paths, Edges())
+  var drafts = sweep(segments, bundle, frame, closeness, min_paths, Edges())
   edges = false_joins(drafts, segments, frame, radius, min_paths)
   if not edges.is_empty() {
-    drafts = sweep(segments, bundle, frame, radius, min_paths, edges)
+    drafts = sweep(segments, bundle, frame, closeness, min_paths, edges)
   }
 
   for edit draft in drafts { draft.trim(segments, min_paths) }
@@ -103,16 +109,17 @@ fn sweep(
   segments: [Segment],
   bundle: Bundle,
   frame: Frame,
-  radius: F64,
+  closeness: Closeness,
   min_paths: Int,
   edges: Edges,
 ) -> List<Draft> {
   proved require bundle.is_of(segments.size)
   claim are_sound(result, segments.size)
 
-  thickness = radius / 2.0
+  thickness = closeness.sideways / 2.0
+  around = Surroundings { segments, frame, closeness, min_paths }
 
-  var waiting = bundle.members.map(id => frame.track(id, segments[id]))
+  var waiting = around.tracks_of(bundle)
   waiting.sort_by(track => -track.start.x)
 
   var drafts = List<Draft>(), active = List<Track>(), slice = 0
@@ -129,12 +136,13 @@ fn sweep(
     }
 
     (from, to) = (F64(slice) * thickness, F64(slice + 1) * thickness)
-    var found = lanes.divide(active, from, to, radius, id => edges.has((slice, id)))
+    var found =
+      around.lanes_in(active, from, to, proof_only(drafts.size), id => edges.has((slice, id)))
     follow(edit found, edit drafts, slice, min_paths, proof_only(segments.size))
 
     // A track that ends where the next one starts shares a slice with it, so a path is never
     // dropped from one slice to the next.
-    active = []
+    active.retain(track => track.is_outside and slice_at(track.end.x, thickness) > slice)
     for lane in found {
       for track in lane.tracks {
         if track.strand is some(strand) and slice_at(track.middle_x(), thickness) == slice {
@@ -213,14 +221,21 @@ fn follow(
 }
 
 // The strands that lead into a lane. A path can get from one lane to the next between two slices,
-// so one that sends too few paths doesn't count, if another sends enough.
+// so one that sends too few paths doesn't count, if another sends enough. Nor do the paths that are
+// turning at a crossroads.
 fn sources_of(lane: Lane, min_paths: Int) -> List<Size> {
+  claim every source in result {
+    any track in lane.tracks { track.strand == source }
+  }
+
   sources = Set.of(lane.tracks.filter_map(track => track.strand)).keys()
   if sources.size < 2 { return sources }
 
-  busy = sources.filter(
-    strand => lanes.path_count(lane.tracks.filter(track => track.strand == strand)) >= min_paths
-  )
+  busy = sources.filter(strand => {
+    own = lane.tracks.filter(track => track.strand == strand and not track.is_turning)
+    lanes.has_paths(own, min_paths)
+  })
+
   if busy.is_empty() { sources } else { busy }
 }
 
@@ -305,10 +320,12 @@ data Frame { origin: Point, axis: Heading }
 
 fn Frame.turn(self, step: Point) -> Point { plane.point(@axis.dot(step), @axis.cross(step)) }
 
+fn Frame.place(self, spot: Point) -> Point { @turn(spot - @origin) }
+
 fn Frame.to_plane(self, spot: Point) -> Point { @origin + spot.rotate(@axis) }
 
 fn Frame.track(self, id: Size, segment: Segment) -> Track {
-  (start, end) = (@turn(segment.start - @origin), @turn(segment.end - @origin))
+  (start, end) = (@place(segment.start), @place(segment.end))
   heading = @turn(segment.heading)
   if heading.x > 0.0 { return Track { id, path: segment.path, start, end, heading } }
   Track { id, path: segment.path, start: end, end: start, heading: -heading }

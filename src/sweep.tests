@@ -1,11 +1,13 @@
 import ./plane { point }
 import ./shapes { distance_to_line, rounded, segments_of, three_abreast, through }
 
+const close = Closeness { sideways: 10.0, lengthwise: 5.0, cosine: 0.866, ignore_direction: false }
+
 // Sweeps all the paths' pieces eastward, as one bundle.
 fn sweep_east(paths: [List<Point>]) -> List<Strand> {
   segments = segments_of(paths)
   bundle = Bundle { axis: point(1.0, 0.0), members: List.filled_by(segments.size, id => id) }
-  strands(segments, bundle, 10.0, 3)
+  strands(segments, bundle, close, 3)
 }
 
 test "the center line runs down the middle, from end to end" {
@@ -59,7 +61,7 @@ test "a path's laps count as their average" {
   segments = segments_of([through([(0, 0), (100, 0)]), through([(0, 3), (100, 3)]), laps])
   var level: List<Size> = List.filled_by(segments.size, id => id)
   level.retain(id => segments[id].heading.y == 0.0)
-  [strand] = strands(segments, Bundle { axis: point(1.0, 0.0), members: level }, 10.0, 3)
+  [strand] = strands(segments, Bundle { axis: point(1.0, 0.0), members: level }, close, 3)
     else panic("expected one strand")
   expect rounded(strand.center_line) == [(0.0, 3.0), (100.0, 3.0)] and strand.width == 9.0
 }

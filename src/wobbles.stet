@@ -4,7 +4,7 @@
 import math
 import ./bundles { Bundle }
 import ./plane
-import ./segments { Segment, is_joined, path_count }
+import ./segments { Closeness, Segment, is_joined, path_count }
 import ./sweep { Strand }
 
 // How many radii a wobble may stick out past a strand's other paths. With less, a road of a few
@@ -26,13 +26,13 @@ type Footing = own_ground | others_ground | wobble
 pub fn take_out(
   segments: [Segment],
   strands: [Strand],
-  radius: F64,
+  closeness: Closeness,
   min_paths: Int,
 ) -> List<Strand> {
   proved require sweep.are_of(strands, segments.size), min_paths >= 1
   claim sweep.are_of(result, segments.size)
 
-  footings = footings_of(segments, strands, radius, min_paths)
+  footings = footings_of(segments, strands, closeness.sideways, min_paths)
 
   var kept = List<Strand>()
   for strand in strands {
@@ -43,7 +43,9 @@ pub fn take_out(
 
     members = strand.members.filter(id => footings[id] is :own_ground)
     if not members.is_empty() {
-      kept.append(sweep.strands(segments, Bundle { axis: strand.axis, members }, radius, min_paths))
+      kept.append(
+        sweep.strands(segments, Bundle { axis: strand.axis, members }, closeness, min_paths)
+      )
     }
   }
 
