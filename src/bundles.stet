@@ -4,7 +4,9 @@
 
 import ./index { Index, Pool }
 import ./plane { Heading }
-import ./segments { Closeness, Segment, are_under, is_joined }
+import ./segments { Closeness, Segment, are_labels, are_under, is_joined, next_along }
+
+part fringe
 
 // The cosine of 45 degrees. A bundle spreads only from segments that are this close to its axis,
 // but takes in any that run along it. With one limit for both, a flow that heads right at the limit
@@ -31,7 +33,16 @@ pub fn group(segments: [Segment], closeness: Closeness, min_paths: Int) -> Group
 
   var pool = Pool(index), bundles = List<Bundle>()
   var has_spread = List.filled(segments.size, false)
+  var fringe = Fringe {
+    holders: List.filled(segments.size, none),
+    is_loose: List.filled(segments.size, false),
+    unseen: Pool(index),
+  }
+
   for seed in seeds(segments, is_busy) {
+    invariant fringe.is_of(index, segments.size, bundles.size)
+    invariant every bundle in bundles { bundle.is_of(segments.size) }
+
     if not pool.has(seed) { continue }
 
     axis = segments[seed].heading
@@ -41,6 +52,7 @@ pub fn group(segments: [Segment], closeness: Closeness, min_paths: Int) -> Group
 
       if replace(edit has_spread[id], true) { continue }
       var reached = pool.take_neighbors(index, id, axis)
+      reached.append(fringe.take_holes(index, id, axis, segments, bundles, closeness))
       members.extend(reached)
 
       // A bundle also follows its own paths. Simplifying turns a smooth bend into corners, which
@@ -49,15 +61,32 @@ pub fn group(segments: [Segment], closeness: Closeness, min_paths: Int) -> Group
       if is_joined(segments, id + 1) and pool.has(id + 1) { reached.push(id + 1) }
 
       for next in reached {
-        cosine = closeness.alignment(segments[next].heading, axis)
-        if is_busy[next] and cosine >= spreading_cosine { pending.push(next) }
+        if is_busy[next] and may_spread(segments[next], axis, closeness) { pending.push(next) }
       }
     }
 
-    if not members.is_empty() { bundles.push(Bundle { axis, members }) }
+    if members.is_empty() { continue }
+    for id in members {
+      invariant fringe.is_of(index, segments.size, bundles.size + 1)
+
+      (fringe.holders[id], fringe.is_loose[id]) = (bundles.size, not has_spread[id])
+    }
+
+    bundles.push(Bundle { axis, members })
   }
 
-  Grouping { bundles, is_busy }
+  var kept = List<Bundle>()
+  for number, bundle in bundles {
+    prove bundle.is_of(segments.size)
+    members = bundle.members.filter(id => fringe.holders[id] == number)
+    if not members.is_empty() { kept.push(Bundle { axis: bundle.axis, members }) }
+  }
+
+  Grouping { bundles: kept, is_busy }
+}
+
+fn may_spread(segment: Segment, axis: Heading, closeness: Closeness) -> Bool {
+  closeness.alignment(segment.heading, axis) >= spreading_cosine
 }
 
 // Lists the busy segments, starting with those that are deepest inside a busy stretch of their

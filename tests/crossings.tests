@@ -155,6 +155,18 @@ test "slight noise doesn't join roads that cross at 45 degrees" {
   expect_apart(corridors.find(paths, usual), [numbers(0, 3), numbers(3, 3)])
 }
 
+test "paths that cut the corner take no stretch out of the road that they turn into" {
+  (a, b) = (toward(0.0), toward(F64(each(48, 52, 56)).to_radians()))
+  cutters = List.filled_by(each(1, 2), k => {
+    [a * -300.0, a * -20.0, b * 20.0, b * 300.0].map(spot => spot + point(0.0, 0.1 * F64(k)))
+  })
+
+  paths = [a, b].flat_map(way => List.filled_by(3, k => by_way_of(way, way, point(0.0, F64(k)))))
+  found = corridors.find(paths + cutters, Options { ..usual, tolerance: 1.0 })
+  expect_apart(found, [numbers(0, 3), numbers(3, 3)])
+  expect found.corridors.size == 2
+}
+
 test "three roads can cross at one place" {
   ways = [0.0, 35.0, -35.0].map(degrees => toward(degrees.to_radians()))
   roads = ways.flat_map(way => List.filled_by(3, k => by_way_of(way, way, point(0.0, F64(k)))))

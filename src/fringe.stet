@@ -1,0 +1,84 @@
+// Gets back the stretch that an earlier bundle has taken out of a road, where it crosses another.
+// A path that cuts the corner there is a neighbor of both roads, so the first bundle to arrive
+// takes in a little of the second, though it can't spread along it.
+
+part of bundles
+
+// Knows which finished bundle has each segment, and which of those it took but didn't spread from.
+// `unseen` has the segments that haven't been near a hole yet.
+type Fringe { holders: List<Size?>, is_loose: List<Bool>, unseen: Pool }
+
+spec fn Fringe.is_of(self, index: Index, count: Int, bundles: Int) -> Bool {
+  index.is_of(count)
+    and are_labels(@holders, count, bundles)
+    and @is_loose.size == count
+    and @unseen.is_of(index)
+}
+
+// The loose segments between segment `id` and where its path carries straight on, one way. Their
+// bundle has to have left that next segment because it never got there, and not for its heading, or
+// this would fray a bend at each wobble.
+fn Fringe.hole_beside(
+  self,
+  id: Size,
+  is_forward: Bool,
+  axis: Heading,
+  segments: [Segment],
+  bundles: [Bundle],
+  closeness: Closeness,
+) -> List<Size> {
+  proved require id < segments.size, @is_loose.size == segments.size
+  proved require are_labels(@holders, segments.size, bundles.size)
+  claim are_under(result, segments.size)
+
+  var hole = List<Size>(), last = id
+  while next_along(segments, last, is_forward) is some(next) {
+    if @is_loose[next] and may_spread(segments[next], axis, closeness) {
+      hole.push(next)
+      last = next
+      continue
+    }
+
+    if @holders[last] is some(taker)
+        and @holders[next] is none
+        and segments[next].heading.dot(segments[id].heading) >= closeness.cosine
+        and closeness.may_join(segments[next], bundles[taker].axis) {
+      return hole
+    }
+
+    break
+  }
+
+  []
+}
+
+// Takes the holes on either side of segment `id` for a bundle along `axis`, with the loose segments
+// beside them. Those are on the paths that turn there.
+fn Fringe.take_holes(
+  edit self,
+  index: Index,
+  id: Size,
+  axis: Heading,
+  segments: [Segment],
+  bundles: [Bundle],
+  closeness: Closeness,
+) -> List<Size> {
+  proved require id < segments.size, @is_of(index, segments.size, bundles.size)
+  claim are_under(result, segments.size) and @is_of(index, segments.size, bundles.size)
+
+  var taken = List<Size>()
+  for is_forward in [false, true] {
+    for inside in @hole_beside(id, is_forward, axis, segments, bundles, closeness) {
+      invariant are_under(taken, segments.size) and @is_of(index, segments.size, bundles.size)
+
+      for other in @unseen.take_neighbors(index, inside, axis) + [inside] {
+        if @is_loose[other] and may_spread(segments[other], axis, closeness) {
+          (@holders[other], @is_loose[other]) = (none, false)
+          taken.push(other)
+        }
+      }
+    }
+  }
+
+  taken
+}
