@@ -1,0 +1,65 @@
+// Busy roads that bend. Each is one route, and none of it is counted twice.
+
+import corridors { Findings, Options, Point, Route }
+import math { pi }
+import /src/plane { point }
+import ./noise { blur }
+import ./scenes { Paths, usual }
+import ./traffic { toward }
+
+fn river() -> List<Point> {
+  List.filled_by(301, k => point(10.0 * F64(k), 150.0 * (F64(k) / 15.0).sin()))
+}
+
+fn bend() -> List<Point> { List.filled_by(501, k => toward(F64(k) / 200.0) * 2000.0) }
+
+fn laps() -> List<Point> { List.filled_by(241, k => toward(pi * F64(k) / 40.0) * 100.0) }
+
+// Expects one route, and that both it and its corridors measure `length`, give or take a `share`.
+fn only_route(found: Findings, length: F64, share: F64) -> Route {
+  expect found.routes.size == 1
+  expect found.routes[0].length.is_near(length, share * length)
+  expect math.sum_of(found.corridors, corridor => corridor.length()).is_near(length, share * length)
+  found.routes[0]
+}
+
+fn expect_whole_river(paths: Paths) {
+  found = corridors.find(paths, usual)
+  expect only_route(found, 3660.0, 0.05).paths_using_all.size == paths.size
+  expect found.journeys.all(journey => journey.stages.size == 1)
+  expect corridors.find(paths, Options { ..usual, min_length: 2000.0 }) == found
+}
+
+test "a river is one route, however many paths take it" {
+  (count, noise) = each((10, 0.5), (30, 0.5), (100, 0.5), (1000, 0.5), (100, 0.0))
+  expect_whole_river(blur(river(), count, noise))
+}
+
+test "a river is one route with other draws too" {
+  expect_whole_river(blur(river(), 100, 0.5, each(1..=20)))
+}
+
+test "a busy bend is corridors in a row" {
+  found = corridors.find(blur(bend(), 1000, 3.0), usual)
+  order = only_route(found, 5000.0, 0.05).sections.map(section => section.corridor)
+  places = List.filled_by(order.size, number => order.find(number) else panic("it has them all"))
+  expect found.links.all(link => places[link.first] < places[link.second])
+  expect found.journeys.count(journey => journey.stages.size == 1) >= 990
+}
+
+test "a bend with fewer paths is one route too" {
+  found = corridors.find(blur(bend(), 100, 3.0, each(1..=20)), usual)
+  _ = only_route(found, 5000.0, 0.05)
+}
+
+test "noisy laps make a ring that's as long as one lap" {
+  paths = blur(laps(), 8, 2.0, each(1..=6))
+  found = corridors.find(paths, usual)
+  expect only_route(found, 628.0, 0.1).is_ring
+  expect corridors.find(paths, Options { ..usual, min_length: 500.0 }) == found
+  expect corridors.find(paths, Options { ..usual, min_length: 800.0 }).corridors.is_empty()
+}
+
+test "exact laps do too" {
+  expect only_route(corridors.find(blur(laps(), 8, 0.0), usual), 628.0, 0.05).is_ring
+}
