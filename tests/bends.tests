@@ -1,8 +1,9 @@
 // Busy roads that bend. Each is one route, and none of it is counted twice.
 
 import corridors { Findings, Options, Point, Route }
-import math { pi }
-import /src/plane { point }
+import math { pi, tau }
+import random { Rng }
+import /src/plane { line_length, point }
 import ./noise { blur }
 import ./scenes { Paths, usual }
 import ./traffic { toward }
@@ -62,4 +63,63 @@ test "noisy laps make a ring that's as long as one lap" {
 
 test "exact laps do too" {
   expect only_route(corridors.find(blur(laps(), 8, 0.0), usual), 628.0, 0.05).is_ring
+}
+
+// A road with a point every 10, which swings to either side on curves of ten radii or more.
+fn winding_road(edit rng: Rng) -> List<Point> {
+  (course, swing, phase) = (7.0 * rng.float(), 0.5 + 0.8 * rng.float(), 7.0 * rng.float())
+  period = swing * (10.0 + 50.0 * rng.float())
+  var spot = point(0.0, 0.0)
+  List.filled_by(150, k => {
+    spot += toward(course + swing * (F64(k) / period + phase).sin()) * 10.0
+    spot
+  })
+}
+
+// From 10 to 60 copies, each of which keeps its own place across the road, and may go backward.
+fn traffic_on(line: [Point], ignore_direction: Bool, edit rng: Rng) -> Paths {
+  var paths = blur(line, rng.between(10, 60), 2.5 * rng.float(), rng.between(1, 1_000_000))
+  breadth = 8.0 * rng.float()
+  for edit path in paths {
+    aside = breadth * (rng.float() - 0.5)
+    for k, edit spot in path {
+      ahead = line[min(k + 1, line.size - 1)] - line[max(k - 1, 0)]
+      spot += ahead.perpendicular() * (aside / ahead.length())
+    }
+
+    if ignore_direction and rng.chance(0.5) { path.reverse() }
+  }
+
+  paths
+}
+
+test "any winding road is one route of its own length" (seed: Int, ignore_direction: Bool) {
+  var rng = random.new(seed)
+  road = winding_road(edit rng)
+  paths = traffic_on(road, ignore_direction, edit rng)
+  found = corridors.find(paths, Options { ..usual, ignore_direction })
+  expect not only_route(found, line_length(road), 0.05).is_ring
+}
+
+test "any ring is one route of its own length" (seed: Int, ignore_direction: Bool) {
+  var rng = random.new(seed)
+  (count, start) = (rng.between(63, 150), 7.0 * rng.float())
+  around = 10.0 * F64(count)
+  line =
+    List.filled_by(2 * count + 1, k => toward(start + tau * F64(k) / F64(count)) * (around / tau))
+  paths = traffic_on(line, ignore_direction, edit rng)
+  expect only_route(
+    corridors.find(paths, Options { ..usual, ignore_direction }),
+    around,
+    0.05,
+  ).is_ring
+}
+
+test "paths that take just the same step across a busy bend aren't solo" {
+  var route = river()
+  route[each(20, 60, 100)] += point(-6.0, 6.0)
+  paths = List.filled(3, route) + blur(river(), 100, 0.5)
+  for journey in corridors.find(paths, usual).journeys[..3] {
+    expect journey.legs.all(leg => leg.corridor is not none)
+  }
 }
