@@ -33,13 +33,14 @@ pub data Strand {
 // Whether it's shorter than a full piece.
 pub fn Strand.is_short(self, radius: F64) -> Bool { plane.line_length(@center_line) < 2.0 * radius }
 
+pub fn Strand.frame(self) -> Frame { Frame { origin: @origin, axis: @axis } }
+
 // Whether both ends of the segment are among the strand's paths, give or take `margin`.
 pub fn Strand.covers(self, segment: Segment, margin: F64) -> Bool {
   if @sections.is_empty() { return false }
 
-  frame = Frame { origin: @origin, axis: @axis }
   [segment.start, segment.end].all(end => {
-    spot = frame.place(end)
+    spot = @frame().place(end)
     abreast = @sections.partition_point(section => section.exit.x < spot.x)
     @sections[min(abreast, @sections.size - 1)].covers(spot, margin)
   })
@@ -316,11 +317,11 @@ fn Draft.finish(self, segments: [Segment], frame: Frame, radius: F64, min_paths:
 }
 
 // A bundle's own coordinates, in which x runs along its axis.
-data Frame { origin: Point, axis: Heading }
+pub data Frame { origin: Point, axis: Heading }
 
 fn Frame.turn(self, step: Point) -> Point { plane.point(@axis.dot(step), @axis.cross(step)) }
 
-fn Frame.place(self, spot: Point) -> Point { @turn(spot - @origin) }
+pub fn Frame.place(self, spot: Point) -> Point { @turn(spot - @origin) }
 
 fn Frame.to_plane(self, spot: Point) -> Point { @origin + spot.rotate(@axis) }
 

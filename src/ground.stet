@@ -1,0 +1,80 @@
+// The ground that a strand covers. Places on it are measured along the road, and not along the
+// strand's axis, which can be at a steep slant to the road.
+
+import ./plane { Heading, Point }
+import ./sweep { Frame, Strand }
+
+// The road in and around one section, in the strand's frame. `station` is how far along the road
+// its middle is.
+data Patch {
+  end_x: F64,
+  middle: Point,
+  course: Heading,
+  flow: Heading,
+  station: F64,
+  lowest: F64,
+  highest: F64,
+}
+
+pub type Ground { frame: Frame, start_x: F64, patches: List<Patch> }
+  claim @patches.size > 0
+
+// The ground reaches `margin` to either side of the strand's paths, and no farther than its ends.
+pub fn Ground.of(strand: Strand, margin: F64) -> Ground? {
+  sections = strand.sections
+  if sections.is_empty() { return none }
+
+  var patches = List<Patch>()
+  for at, section in sections {
+    invariant patches.size == at
+
+    course =
+      plane.heading(sections[max(at - 2, 0)].entry, sections[min(at + 2, sections.size - 1)].exit)
+    station =
+      patches.last().map(last => last.station + (section.middle() - last.middle).dot(course))
+
+    // A section is measured at its middle, and a slanted road has moved aside by its ends.
+    (before, after) = (sections[max(at - 1, 0)], sections[min(at + 1, sections.size - 1)])
+    patches.push(Patch {
+      end_x: section.exit.x,
+      middle: section.middle(),
+      course,
+      flow: plane.heading(section.entry, section.exit),
+      station: station else 0.0,
+      lowest: min(section.lowest, min(before.lowest, after.lowest)) - margin,
+      highest: max(section.highest, max(before.highest, after.highest)) + margin,
+    })
+  }
+
+  Ground { frame: strand.frame(), start_x: sections[0].entry.x, patches }
+}
+
+pub fn Ground.length(self) -> F64 { @patches[@patches.size - 1].station }
+
+pub fn Ground.covers(self, spot: Point) -> Bool {
+  own = @frame.place(spot)
+  patch = @patch_at(own.x)
+  @start_x <= own.x <= patch.end_x and patch.lowest <= own.y <= patch.highest
+}
+
+// How far along the road `spot` is.
+pub fn Ground.station_of(self, spot: Point) -> F64 {
+  own = @frame.place(spot)
+  patch = @patch_at(own.x)
+  patch.station + (own - patch.middle).dot(patch.course)
+}
+
+// The way that the road runs at `spot`.
+pub fn Ground.course_at(self, spot: Point) -> Heading {
+  @patch_at(@frame.place(spot).x).course.rotate(@frame.axis)
+}
+
+// The way that the strand's own pieces head at `spot`. That's steadier where paths join or leave,
+// but where it has just some of a road's pieces, they're those that head nearest to its axis.
+pub fn Ground.flow_at(self, spot: Point) -> Heading {
+  @patch_at(@frame.place(spot).x).flow.rotate(@frame.axis)
+}
+
+fn Ground.patch_at(self, x: F64) -> Patch {
+  @patches[min(@patches.partition_point(patch => patch.end_x < x), @patches.size - 1)]
+}

@@ -1,0 +1,31 @@
+import ./bundles { Bundle }
+import ./plane { point }
+import ./segments { Closeness }
+import ./shapes { segments_of, three_abreast }
+import ./sweep
+
+const close = Closeness { sideways: 10.0, lengthwise: 5.0, cosine: 0.866, ignore_direction: false }
+
+// A road that's 200 long, and at a slant of 53 degrees to its strand's axis.
+fn slanted() -> Ground {
+  segments = segments_of(three_abreast([(0, 0), (120, 160)]))
+  bundle = Bundle { axis: point(1.0, 0.0), members: List.filled_by(segments.size, id => id) }
+  Ground.of(sweep.strands(segments, bundle, close, 3)[0], 5.0) else panic("it has sections")
+}
+
+test "places are measured along the road, and not along the axis" {
+  (land, middle) = (slanted(), point(60.0, 82.0))
+  expect land.length().is_near(200.0, 10.0)
+  expect (land.station_of(middle + point(30.0, 40.0)) - land.station_of(middle)).is_near(50.0, 1e-6)
+  expect land.station_of(middle + point(-8.0, 6.0)).is_near(land.station_of(middle), 1e-6)
+  for way in [land.course_at(middle), land.flow_at(middle)] {
+    expect way.dot(point(0.6, 0.8)).is_near(1.0, 1e-9)
+  }
+}
+
+test "the ground takes in the road and its margin, and stops at its ends" {
+  land = slanted()
+  expect land.covers(point(60.0, 82.0)) and land.covers(point(57.0, 84.0))
+  expect not land.covers(point(48.0, 91.0))
+  expect not land.covers(point(-1.0, 1.0)) and not land.covers(point(121.0, 163.0))
+}
