@@ -2,6 +2,7 @@
 
 import ./bundles
 import ./network { Labels }
+import ./overlaps
 import ./pieces { Piece }
 import ./segments { Closeness, Segment }
 import ./sweep { Strand }
@@ -23,7 +24,7 @@ pub fn propose(pieces: [List<Piece>], closeness: Closeness, min_paths: Int) -> P
   }
 
   grouping = bundles.group(segments, closeness, min_paths)
-  swept = grouping.bundles.flat_map(bundle => sweep.strands(segments, bundle, closeness, min_paths))
+  swept = overlaps.strands(segments, grouping.bundles, closeness, min_paths)
   strands = wobbles.take_out(segments, swept, closeness, min_paths)
   in_order = tidy.label(segments, grouping.is_busy, strands, closeness, min_paths)
 

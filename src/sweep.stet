@@ -30,8 +30,10 @@ pub data Strand {
   origin: Point = Point.zero(),
 }
 
+pub fn Strand.length(self) -> F64 { plane.line_length(@center_line) }
+
 // Whether it's shorter than a full piece.
-pub fn Strand.is_short(self, radius: F64) -> Bool { plane.line_length(@center_line) < 2.0 * radius }
+pub fn Strand.is_short(self, radius: F64) -> Bool { @length() < 2.0 * radius }
 
 pub fn Strand.frame(self) -> Frame { Frame { origin: @origin, axis: @axis } }
 

@@ -1,0 +1,379 @@
+// Gives each stretch of a road to just one bundle.
+//
+// A bundle goes by each piece's own heading. So where a busy road bends out of one bundle and into
+// the next, its pieces are shared out between them, and both have a strand there. The more paths
+// there are, the farther those overlap.
+//
+// Each strand in turn, largest first, takes over the pieces that have leaked from it, which are
+// those that still run on its ground. But where the road has turned too far for them to join it,
+// it gives up that whole stretch instead.
+
+import ./bundles { Bundle }
+import ./ground { Ground }
+import ./plane { Heading, Point }
+import ./segments { Closeness, Segment, are_labels, are_under, is_joined, next_along, path_count }
+import ./sweep { Strand }
+
+// The cosine of 30 degrees. A piece that heads farther than this from a road is a wobble, or is
+// leaving it. Noise sets that limit, so it doesn't follow `max_angle`.
+const leak_cosine = 0.866
+
+// In radii. If a path can't join a strand for just this far, it's solo there, and with the default
+// slack that's only a pause. It's also the least that's left between two stretches that are given
+// up, since a path could step right over a shorter corridor.
+const longest_pause = 4.0
+
+// A stretch of road, by its stations.
+data Span { from: F64, to: F64 }
+
+// Says which bundle has each segment so far. Here and below, the segments are listed path by path,
+// and in order within each.
+type Deal {
+  segments: [Segment],
+  closeness: Closeness,
+  min_paths: Int,
+  // The strands of a first sweep, and for each segment, the one that it's still in.
+  strands: [Strand],
+  labels: List<Size?>,
+  // Each bundle's axis, and each segment's bundle.
+  axes: List<Heading>,
+  holders: List<Size?>,
+  // Whether a strand has had its say about a segment, so that a smaller one has none.
+  is_settled: List<Bool>,
+}
+  claim sweep.are_of(@strands, @segments.size) and @is_settled.size == @segments.size
+  claim are_labels(@labels, @segments.size, @strands.size)
+  claim are_labels(@holders, @segments.size, @axes.size)
+
+// Sweeps the bundles, and then again each one that has gained or lost a segment.
+pub fn strands(
+  segments: [Segment],
+  bundles: [Bundle],
+  closeness: Closeness,
+  min_paths: Int,
+) -> List<Strand> {
+  proved require min_paths >= 1, every bundle in bundles { bundle.is_of(segments.size) }
+  claim sweep.are_of(result, segments.size)
+
+  var swept = List<Strand>(), sources = List<Size>()
+  var holders = List<Size?>.filled(segments.size, none)
+  for number, bundle in bundles {
+    invariant sweep.are_of(swept, segments.size) and sources.size == swept.size
+    invariant are_labels(holders, segments.size, bundles.size)
+
+    swept.append(sweep.strands(segments, bundle, closeness, min_paths))
+    sources.grow_to(swept.size, number)
+    for id in bundle.members { holders[id] = number }
+  }
+
+  changed = changed_bundles(segments, swept, holders, bundles, closeness, min_paths)
+  var kept = List<Strand>()
+  for at, strand in take swept {
+    if not changed.has(sources[at]) { kept.push(strand) }
+  }
+
+  for _, bundle in changed {
+    if not bundle.members.is_empty() {
+      kept.append(sweep.strands(segments, bundle, closeness, min_paths))
+    }
+  }
+
+  kept
+}
+
+// The bundles that are new or different once every strand is settled, by their numbers.
+fn changed_bundles(
+  segments: [Segment],
+  strands: [Strand],
+  holders: [Size?],
+  bundles: [Bundle],
+  closeness: Closeness,
+  min_paths: Int,
+) -> Map<Size, Bundle> {
+  proved require sweep.are_of(strands, segments.size),
+    are_labels(holders, segments.size, bundles.size)
+  claim every _, bundle in result { are_under(bundle.members, segments.size) }
+
+  // Paths that mill about make a strand that's about as wide as it's long, and that's no road.
+  var roads = List<Size>()
+  for number, strand in strands {
+    if strand.length() >= max(longest_pause * closeness.sideways, 2.0 * strand.width) {
+      roads.push(number)
+    }
+  }
+
+  var changed = Map<Size, Bundle>()
+  if roads.is_empty() or bundles.size < 2 { return changed }
+
+  var deal = Deal {
+    segments,
+    closeness,
+    min_paths,
+    strands,
+    labels: sweep.labels_of(segments, strands),
+    axes: bundles.map(bundle => bundle.axis),
+    holders,
+    is_settled: List.filled(segments.size, false),
+  }
+
+  roads.sort_by_int(number => -strands[number].members.size)
+  for number in roads {
+    invariant deal.segments.size == segments.size
+      and deal.strands.size == strands.size
+      and deal.axes.size >= bundles.size
+
+    deal.settle(number)
+  }
+
+  var is_changed = List.filled(deal.axes.size, false)
+  for id, holder in deal.holders {
+    if holder == holders[id] { continue }
+    if holder is some(number) { is_changed[number] = true }
+    if holders[id] is some(number) { is_changed[number] = true }
+  }
+
+  for number, axis in deal.axes {
+    if is_changed[number] { changed[number] = Bundle { axis, members: [] } }
+  }
+
+  for id, holder in deal.holders {
+    if holder is some(number) and is_changed[number] and edit changed.get(number) is some(bundle) {
+      bundle.members.push(id)
+    }
+  }
+
+  changed
+}
+
+// Decides who has each stretch of the ground of strand number `host`.
+fn Deal.settle(edit self, host: Size) {
+  proved require host < @strands.size
+  claim @axes.size >= (old @axes).size
+
+  own = @strands[host].members.filter(id => @labels[id] == host)
+  bundle = @holders[own.first() else return] else return
+  land = Ground.of(@strands[host], @closeness.sideways / 2.0) else return
+
+  // A stray piece here and there makes no second strand, and nor does a wobble.
+  along = @leaks_from(own, host, land).filter(id => {
+    @holders[id] is some(other) and other != bundle and @heads_along(id, land)
+  })
+
+  if path_count(along, @segments) < @min_paths or @is_tangle(own, land) {
+    for id in own { @is_settled[id] = true }
+    return
+  }
+
+  guests = @guests_of(host, bundle, along, land)
+  for id in guests { @labels[id] = host }
+  leaks = (guests + @leaks_from(own + guests, host, land)).sorted()
+
+  spans = @spans_lost(leaks, @axes[bundle], land)
+  var kept = List<Size>(), given = List.filled(spans.size, List<Size>())
+  for id in own.filter(id => not @is_settled[id]) + leaks {
+    invariant are_under(kept, @segments.size) and given.size == spans.size
+    invariant every ids in given { are_under(ids, @segments.size) }
+
+    station = land.station_of(@segments[id].middle())
+    at = spans.partition_point(span => span.to < station)
+    if at < spans.size and spans[at].from <= station { given[at].push(id) } else { kept.push(id) }
+  }
+
+  @give(kept, bundle)
+  for ids in given { @give(ids, @heir_to(ids.sorted(), bundle, land)) }
+}
+
+// Whether the segments head every way, as they do where paths meet by chance. There's no road to
+// put right there, and sweeping all of that traffic again would take long.
+fn Deal.is_tangle(self, own: [Size], land: Ground) -> Bool {
+  proved require are_under(own, @segments.size)
+
+  // About half of a tangle's segments stray, but by chance a small one can have far fewer.
+  strays = own.count(id => not @heads_along(id, land))
+  strays > own.size / if own.size < 200 { 10 } else { 3 }
+}
+
+// Follows each path on from the segments `own`, both ways, for as long as it runs on the ground.
+// It may wobble for under two radii at a time. The result is in order.
+fn Deal.leaks_from(self, own: [Size], host: Size, land: Ground) -> List<Size> {
+  proved require are_under(own, @segments.size)
+  claim are_under(result, @segments.size)
+
+  var leaks = List<Size>()
+  for id in own {
+    for is_forward in [false, true] {
+      var last = id, sure = leaks.size, wobble = 0.0
+      while wobble < 2.0 * @closeness.sideways
+          and next_along(@segments, last, is_forward) is some(next) {
+        if @labels[next] == host { sure = leaks.size }
+        if @labels[next] == host or @is_settled[next] or not land.covers(@segments[next].middle()) {
+          break
+        }
+
+        leaks.push(next)
+        wobble += @segments[next].length
+        if @heads_along(next, land) { (sure, wobble) = (leaks.size, 0.0) }
+        last = next
+      }
+
+      leaks.truncate(sure)
+    }
+  }
+
+  leaks.sort()
+  leaks.dedup()
+  leaks
+}
+
+// The members of the strands that enough `leaks` are in, where those run along the ground. This
+// finds the paths that never get into the host, or that stray on the way from it.
+fn Deal.guests_of(self, host: Size, bundle: Size, leaks: [Size], land: Ground) -> List<Size> {
+  proved require host < @strands.size, are_under(leaks, @segments.size)
+  claim are_under(result, @segments.size)
+
+  var guests = List<Size>()
+  for label, ids in leaks.group_by(id => @labels[id]) {
+    rival = label else continue
+
+    // Reading a larger strand for each small one that it meets would take quadratic time.
+    members = @strands[rival].members
+    if members.size > @strands[host].members.size or path_count(ids, @segments) < @min_paths {
+      continue
+    }
+
+    guests.append(members.filter(id => {
+      @holders[id] != bundle
+        and not @is_settled[id]
+        and land.covers(@segments[id].middle())
+        and @closeness.alignment(@segments[id].heading, land.flow_at(@segments[id].middle()))
+          >= @closeness.cosine
+    }))
+  }
+
+  guests
+}
+
+fn Deal.heads_along(self, id: Size, land: Ground) -> Bool {
+  proved require id < @segments.size
+
+  @closeness.alignment(@segments[id].heading, land.course_at(@segments[id].middle())) >= leak_cosine
+}
+
+// The stretches where a path's `leaks` can't join a strand along `axis` for too long. They're in
+// order, and well apart from each other and from the ends of the ground that they don't take in.
+fn Deal.spans_lost(self, leaks: [Size], axis: Heading, land: Ground) -> List<Span> {
+  proved require are_under(leaks, @segments.size)
+
+  radius = @closeness.sideways
+  var lost = List<Span>()
+  for (first, last) in @long_runs(@misfits(leaks, axis), longest_pause / 2.0) {
+    (a, b) = (land.station_of(first.middle()), land.station_of(last.middle()))
+    span = Span { from: min(a, b) - radius, to: max(a, b) + radius }
+
+    // At an end, the path goes on into the next strand, which may not take all of it either.
+    is_at_end = span.from <= radius or span.to >= land.length() - radius
+    if is_at_end or span.to - span.from >= longest_pause * radius { lost.push(span) }
+  }
+
+  lost.sort_by(span => span.from)
+  var spans = List<Span>()
+  for span in lost {
+    if edit spans.last() is some(last) and span.from < last.to + longest_pause * radius {
+      last.to = max(last.to, span.to)
+    } else {
+      spans.push(span)
+    }
+  }
+
+  for edit span in spans {
+    if span.from < longest_pause * radius { span.from = -F64.infinity() }
+    if span.to > land.length() - longest_pause * radius { span.to = F64.infinity() }
+  }
+
+  spans
+}
+
+// Those of `ids` that can't join a strand along `axis`.
+fn Deal.misfits(self, ids: [Size], axis: Heading) -> List<Size> {
+  proved require are_under(ids, @segments.size)
+  claim are_under(result, @segments.size)
+
+  ids.filter(id => not @closeness.may_join(@segments[id], axis))
+}
+
+// The first and last segments of each run of one path that ends over `radii` from where it starts.
+// The `ids` have to be in order.
+fn Deal.long_runs(self, ids: [Size], radii: F64) -> List<(Segment, Segment)> {
+  proved require are_under(ids, @segments.size)
+
+  var runs = List<(Segment, Segment)>(), first = 0
+  for i, id in ids {
+    invariant first <= i
+
+    if ids.get(i + 1) == id + 1 and is_joined(@segments, id + 1) { continue }
+    if plane.distance(@segments[ids[first]].start, @segments[id].end)
+        > radii * @closeness.sideways {
+      runs.push((@segments[ids[first]], @segments[id]))
+    }
+
+    first = i + 1
+  }
+
+  runs
+}
+
+// The bundle for a stretch that `giver` gives up. It's the one that has the most of it already, if
+// the rest can join that. Otherwise it's a new one, which heads the way that the road does.
+fn Deal.heir_to(edit self, ids: [Size], giver: Size, land: Ground) -> Size {
+  proved require are_under(ids, @segments.size)
+  claim result < @axes.size and @axes.size >= (old @axes).size
+
+  var counts = Map<Size, Int>(), best: Size? = none, most = 0
+  for id in ids {
+    invariant if best is some(holder) { holder < @axes.size }
+
+    if @holders[id] is some(holder) and holder != giver {
+      counts.increment(holder)
+      if counts.get(holder) is some(count) and count > most { (best, most) = (holder, count) }
+    }
+  }
+
+  if best is some(heir) and @long_runs(@misfits(ids, @axes[heir]), longest_pause).is_empty() {
+    return heir
+  }
+
+  var flow = Point.zero()
+  for id in ids {
+    flow += land.course_at(@segments[id].middle()) * @segments[id].length
+  }
+
+  @axes.push(plane.heading(Point.zero(), flow))
+  @axes.size - 1
+}
+
+// Moves segments to a bundle. One that can't join it is in none, and so is one that was in none.
+fn Deal.give(edit self, ids: [Size], bundle: Size) {
+  proved require are_under(ids, @segments.size), bundle < @axes.size
+
+  var misfits = List<Size>()
+  for id in ids {
+    invariant are_under(misfits, @segments.size)
+
+    @is_settled[id] = true
+    if @holders[id] is none or @holders[id] == bundle { continue }
+    @labels[id] = none
+    if @closeness.may_join(@segments[id], @axes[bundle]) {
+      @holders[id] = bundle
+    } else {
+      misfits.push(id)
+    }
+  }
+
+  // Paths that take just the same route mustn't be solo, so their segments stay where they are.
+  misfits.sort_by(id => @segments[id].ends())
+  for alike in misfits.chunks_by(id => @segments[id].ends()) {
+    if path_count(alike, @segments) < @min_paths {
+      for id in alike { @holders[id] = none }
+    }
+  }
+}
