@@ -19,11 +19,14 @@ None.
 13. A route that's long enough for `min_length` never loses a corridor, and a corridor that stays is just as it was.
 14. With `min_length` at 0, I get the same answer as if there were no such option.
 15. Within README.md's limits, roads that cross at well over `max_angle` stay apart, whatever their paths do elsewhere.
+16. Within README.md's limits, more paths along the same road don't cut its route, or make me count any of it twice.
 
 ## Other rules that a user would notice
 - Points are on a plane, and a coordinate over 1e14 radii is refused.
 - A turn is worth describing if leaving it out would misplace the path by more than `tolerance`, which is a distance.
 - A U-turn, or any road that bends far, is several corridors in a row.
+- Where a busy road goes from one corridor into the next, each stretch of it is in just one. A piece there that heads too far from that corridor's direction is solo, unless `min_paths` paths have just that piece.
+- Two center lines in a row that would run past each other's ends are cut back to the middle of their overlap, so a corridor's pieces can reach past its line. Each is cut by at most a radius plus half its `max_width`, and a third of its length. Lines that meet at over 45 degrees aren't cut.
 - A fork is split, so two busy branches are never one corridor. At a shallow fork the trunk ends and both branches are new. If one branch turns off sharply, the trunk may carry on into the other.
 - A path that turns at a crossroads is in both roads' corridors. Its link leaves from the middle of one, so it stops neither route.
 - A corridor carries on where its breadth changes all at once. Its center line steps sideways to the new middle.

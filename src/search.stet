@@ -4,6 +4,7 @@ import ./bundles
 import ./network { Labels }
 import ./overlaps
 import ./pieces { Piece }
+import ./seams
 import ./segments { Closeness, Segment }
 import ./sweep { Strand }
 import ./tidy
@@ -25,8 +26,9 @@ pub fn propose(pieces: [List<Piece>], closeness: Closeness, min_paths: Int) -> P
 
   grouping = bundles.group(segments, closeness, min_paths)
   swept = overlaps.strands(segments, grouping.bundles, closeness, min_paths)
-  strands = wobbles.take_out(segments, swept, closeness, min_paths)
+  var strands = wobbles.take_out(segments, swept, closeness, min_paths)
   in_order = tidy.label(segments, grouping.is_busy, strands, closeness, min_paths)
+  seams.close(edit strands, in_order, segments, closeness.sideways, min_paths)
 
   var labels = List<Labels>(), first = 0
   for path, own in pieces {
