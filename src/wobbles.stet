@@ -4,15 +4,13 @@
 import math
 import ./bundles { Bundle }
 import ./plane
-import ./segments { Closeness, Segment, is_joined, path_count }
+import ./segments { Closeness, Segment, path_count }
+import ./stays { Stay, stays_in }
 import ./sweep { Strand }
 
 // How many radii a wobble may stick out past a strand's other paths. With less, a road of a few
 // paths has false corridors. With more, a short way in from the side is taken for a wobble.
 const leeway = 0.75
-
-// The segments `first..end`, which follow each other on one path and are all in one strand.
-data Stay { strand: Size, first: Size, end: Size }
 
 // A stay is on another's ground if it never leaves a busier strand that its path is in just before
 // or after. It's a wobble if it also ends within two radii of where it began. But one that
@@ -89,13 +87,13 @@ fn guests_in(segments: [Segment], strands: [Strand], radius: F64) -> List<Stay> 
   proved require sweep.are_of(strands, segments.size)
   claim every stay in result { stay.first < stay.end <= segments.size }
 
-  stays = stays_in(segments, strands)
+  all = stays_in(segments, sweep.labels_of(segments, strands))
   travel = strands.map(strand => math.sum_of(strand.members, id => segments[id].length))
   is_short = strands.map(strand => strand.is_short(radius))
 
   var guests = List<Stay>()
-  for at, stay in stays {
-    has_host = stays[max(at - 1, 0)..min(at + 2, stays.size)].any(other => {
+  for at, stay in all {
+    has_host = all[max(at - 1, 0)..min(at + 2, all.size)].any(other => {
       segments[other.first].path == segments[stay.first].path
         and travel[other.strand] > travel[stay.strand]
         and not is_short[other.strand]
@@ -108,26 +106,6 @@ fn guests_in(segments: [Segment], strands: [Strand], radius: F64) -> List<Stay> 
   }
 
   guests
-}
-
-fn stays_in(segments: [Segment], strands: [Strand]) -> List<Stay> {
-  proved require sweep.are_of(strands, segments.size)
-  claim every stay in result {
-    stay.strand < strands.size and stay.first < stay.end <= segments.size
-  }
-
-  labels = sweep.labels_of(segments, strands)
-  var stays = List<Stay>()
-  for id, label in labels {
-    strand = label else continue
-    if edit stays.last() is some(stay) and is_joined(segments, id) and labels[id - 1] == label {
-      stay.end = id + 1
-    } else {
-      stays.push(Stay { strand, first: id, end: id + 1 })
-    }
-  }
-
-  stays
 }
 
 // The same for a stay and its reverse, which share a strand if direction is ignored.
