@@ -43,7 +43,8 @@ None.
 - Paths that go the same way but are sampled at different points can have their corners cut differently, and a sharp step that's under twice the tolerance can then be solo.
 - Paths that wobble alike inside a corridor make no corridor of their own, within README.md's limits.
 - Any other corridor under two radii long is dropped if a path goes straight between it and a longer one. It's kept if it stands alone, or if `min_paths` of its paths would be left solo there without it.
-- A solo stretch beside a corridor joins it if it's at most six radii long, and lacks company for at most one radius. A piece that heads the wrong way still stays solo. This doesn't lengthen the center line, so there can be a gap between the lines of two corridors in a row.
+- So is a corridor that's shorter than four radii plus its width and lies between two others, if a path goes straight from the one to the other without it.
+- A solo stretch beside a corridor joins it if it's at most six radii long, and lacks company for at most one radius. A piece that heads the wrong way still stays solo, as does a wobble that would be told as a trip back to the corridor before. This doesn't lengthen the center line, so there can be a gap between the lines of two corridors in a row.
 - If direction is ignored, a center line may run either way.
 - A pause is judged on the simplified path, so the original can stray a little farther than `slack`.
 - If direction is ignored, the paths that make a trip either way count together toward a joint. Of ends that are equally close, the lower-numbered corridor's last point is chosen before its first, and then the other's first before its last.

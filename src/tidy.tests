@@ -23,6 +23,7 @@ fn strand(length: F64, take members: List<Size> = []) -> Strand {
 fn closed(segments: [Segment], take labels: List<Size?>, is_busy: Bool) -> List<Size?> {
   close_gaps(
     edit labels,
+    copy labels,
     segments,
     List.filled(segments.size, is_busy),
     [strand(50.0), strand(50.0)],
@@ -56,6 +57,36 @@ test "a path that's alone for more than the radius stays solo" {
 
 test "a step backward stays solo" {
   expect closed(walk([0.0, 20.0, 15.0, 30.0]), [0, none, 0], true) == [0, none, 0]
+}
+
+test "a wobble in a gap isn't told as a trip back" {
+  segments = walk([0.0, 20.0]) + through_gap() + walk([20.0, 40.0])
+  (east, north) = (strand(50.0), Strand { ..strand(50.0), axis: point(0.0, 1.0) })
+  var labels: List<Size?> = [0, none, none, 1]
+  close_gaps(edit labels, copy labels, segments, [true; 4], [east, north], close)
+  expect labels == [0, 1, none, 1]
+}
+
+// A step north, and then one east.
+fn through_gap() -> List<Segment> {
+  [
+    Segment(0, 1, point(20.0, 0.0), point(20.0, 5.0)),
+    Segment(0, 2, point(20.0, 5.0), point(25.0, 5.0)),
+  ]
+}
+
+test "a small strand between two others is dropped if a path goes straight on without it" {
+  segments = walk([0.0, 20.0, 40.0, 60.0]) + walk([10.0, 30.0, 50.0], 1)
+  (is_busy, between) = ([true; 5], strand(30.0, [1]))
+  expect label(segments, is_busy, [strand(99.0, [0, 3]), between, strand(99.0, [2, 4])], close, 1)
+    == [0, 0, 2, 0, 2]
+  expect label(
+    segments[..3],
+    is_busy[..3],
+    [strand(99.0, [0]), between, strand(99.0, [2])],
+    close,
+    1,
+  ) == [0, 1, 2]
 }
 
 test "a gap never takes a label from another path" {

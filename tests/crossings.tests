@@ -157,7 +157,7 @@ test "slight noise doesn't join roads that cross at 45 degrees" {
 
 test "paths that cut the corner take no stretch out of the road that they turn into" {
   (a, b) = (toward(0.0), toward(F64(each(48, 52, 56)).to_radians()))
-  cutters = List.filled_by(each(1, 2), k => {
+  cutters = List.filled_by(each(1, 2, 5), k => {
     [a * -300.0, a * -20.0, b * 20.0, b * 300.0].map(spot => spot + point(0.0, 0.1 * F64(k)))
   })
 
