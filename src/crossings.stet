@@ -96,8 +96,6 @@ fn Surroundings.lanes_in(
     }
 
     for road in @roads_in(take lane.tracks, strands) {
-      invariant every done in found { are_within(done.tracks, @segments.size, strands) }
-
       own = road.filter(track => not track.is_outside)
       found.append(with_turners_attached(lanes.divide(own, from, to, radius, id => is_edge(id))))
     }

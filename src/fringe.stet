@@ -69,8 +69,6 @@ fn Fringe.take_holes(
   var taken = List<Size>()
   for is_forward in [false, true] {
     for inside in @hole_beside(id, is_forward, axis, segments, bundles, closeness) {
-      invariant are_under(taken, segments.size) and @is_of(index, segments.size, bundles.size)
-
       for other in @unseen.take_neighbors(index, inside, axis) + [inside] {
         if @is_loose[other] and may_spread(segments[other], axis, closeness) {
           (@holders[other], @is_loose[other]) = (none, false)

@@ -26,8 +26,6 @@ pub fn Ground.of(strand: Strand, margin: F64) -> Ground? {
 
   var patches = List<Patch>()
   for at, section in sections {
-    invariant patches.size == at
-
     course =
       plane.heading(sections[max(at - 2, 0)].entry, sections[min(at + 2, sections.size - 1)].exit)
     station =

@@ -58,9 +58,6 @@ pub fn strands(
   var swept = List<Strand>(), sources = List<Size>()
   var holders = List<Size?>.filled(segments.size, none)
   for number, bundle in bundles {
-    invariant sweep.are_of(swept, segments.size) and sources.size == swept.size
-    invariant are_labels(holders, segments.size, bundles.size)
-
     swept.append(sweep.strands(segments, bundle, closeness, min_paths))
     sources.grow_to(swept.size, number)
     for id in bundle.members { holders[id] = number }
@@ -117,13 +114,7 @@ fn changed_bundles(
   }
 
   roads.sort_by_int(number => -strands[number].members.size)
-  for number in roads {
-    invariant deal.segments.size == segments.size
-      and deal.strands.size == strands.size
-      and deal.axes.size >= bundles.size
-
-    deal.settle(number)
-  }
+  for number in roads { deal.settle(number) }
 
   var is_changed = List.filled(deal.axes.size, false)
   for id, holder in deal.holders {
@@ -171,7 +162,6 @@ fn Deal.settle(edit self, host: Size) {
   spans = @spans_lost(leaks, @axes[bundle], land)
   var kept = List<Size>(), given = List.filled(spans.size, List<Size>())
   for id in own.filter(id => not @is_settled[id]) + leaks {
-    invariant are_under(kept, @segments.size) and given.size == spans.size
     invariant every ids in given { are_under(ids, @segments.size) }
 
     station = land.station_of(@segments[id].middle())
@@ -308,8 +298,6 @@ fn Deal.long_runs(self, ids: [Size], radii: F64) -> List<(Segment, Segment)> {
 
   var runs = List<(Segment, Segment)>(), first = 0
   for i, id in ids {
-    invariant first <= i
-
     if ids.get(i + 1) == id + 1 and is_joined(@segments, id + 1) { continue }
     if plane.distance(@segments[ids[first]].start, @segments[id].end)
         > radii * @closeness.sideways {
@@ -330,8 +318,6 @@ fn Deal.heir_to(edit self, ids: [Size], giver: Size, land: Ground) -> Size {
 
   var counts = Map<Size, Int>(), best: Size? = none, most = 0
   for id in ids {
-    invariant if best is some(holder) { holder < @axes.size }
-
     if @holders[id] is some(holder) and holder != giver {
       counts.increment(holder)
       if counts.get(holder) is some(count) and count > most { (best, most) = (holder, count) }

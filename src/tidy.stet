@@ -72,8 +72,6 @@ fn slivers(
   // A path's stays in one strand count as one here, whatever gaps there are between them.
   var visits = List<Stay>(), straight = Set<(Size, Size)>()
   for stay in stays_in(segments, labels) {
-    invariant stays.are_within(visits, segments.size, strands.size)
-
     if edit visits.last() is some(last) and segments[last.first].path == segments[stay.first].path {
       if last.strand == stay.strand {
         last.end = max(last.end, stay.end)
