@@ -8,6 +8,7 @@
 // those that still run on its ground. But where the road has turned too far for them to join it,
 // it gives up that whole stretch instead.
 
+import math
 import ./bundles { Bundle }
 import ./ground { Ground }
 import ./plane { Heading, Point }
@@ -173,14 +174,18 @@ fn Deal.settle(edit self, host: Size) {
   for ids in given { @give(ids, @heir_to(ids.sorted(), bundle, land)) }
 }
 
-// Whether the segments head every way, as they do where paths meet by chance. There's no road to
-// put right there, and sweeping all of that traffic again would take long.
+// Whether the segments are there by chance, as where paths wander across each other. There's no
+// road to put right there, and sweeping all of that traffic again would take long.
 fn Deal.is_tangle(self, own: [Size], land: Ground) -> Bool {
   proved require are_under(own, @segments.size)
 
-  // About half of a tangle's segments stray, but by chance a small one can have far fewer.
+  // About half of a tangle's segments stray from its course.
   strays = own.count(id => not @heads_along(id, land))
-  strays > own.size / if own.size < 200 { 10 } else { 3 }
+  if own.size >= 200 { return strays > own.size / 3 }
+
+  // A small one can have far fewer, but its paths don't follow it for long.
+  travel = math.sum_of(own, id => @segments[id].length) / F64(path_count(own, @segments))
+  strays > own.size / 10 or travel < 5.0 * @closeness.sideways
 }
 
 // Follows each path on from the segments `own`, both ways, for as long as it runs on the ground.
