@@ -85,7 +85,7 @@ route 0: 660 long
 - **A route** carries on through a joint if neither of those two ends has another, so it stops at forks and merges. An unjoined corridor is a route alone. A route runs the way that its lowest-numbered corridor does, and a ring starts at that corridor.
 - **A stage** is a longest run of legs in one route, or a solo leg that's no pause. A pause counts with the leg before it, or with the next if it comes first. Turning back or lapping within a route starts no new stage.
 
-A route's `length` is its center lines plus the straight gaps between them, including the gap that closes a ring. On a curve, one line can start before the last has ended, and then the way back is a gap too: with `radius` 10, a ring that was 653 around measured 718.
+A route's `length` is its center lines plus the straight gaps between them, including the gap that closes a ring. On a curve, one line stops where the next starts, or short of it, so each stretch of the road counts once. See [Bends](#bends) for the limits.
 
 If direction is ignored, the tip of a hairpin can be a short corridor of its own. Both arms then join the same end of it, which is a fork, so the route stops there.
 
@@ -118,22 +118,55 @@ The method follows TRACLUS (Lee, Han and Whang, 2007).
 1. Each path is simplified to the turns that matter, and cut into pieces at most two radii long.
 2. Two pieces are neighbors if they're within `radius` sideways, half of that lengthwise, and `max_angle`.
 3. Bundles grow from the pieces that have `min_paths` different paths beside them.
-4. A sweep along each bundle finds its center line and width, and ends the corridor where it thins out or forks.
+4. A sweep along each bundle finds its center line and width, and ends the corridor where it thins out or forks. It keeps apart the roads that cross.
+5. Where two bundles share a stretch of a bend, one gets all of it, and center lines in a row are cut back to where they meet.
 
-**Jitter.** A path wobbles when it steps out of a corridor that's at least two radii long, ends up less than two radii from where it stepped out, and stays within three quarters of a radius of that corridor's paths. A less traveled corridor that would be mostly such wobbles is dropped where it lies on the other, and they may be solo. The rule has limits:
+### Jitter
+A path wobbles when it steps out of a corridor that's at least two radii long, ends up less than two radii from where it stepped out, and stays within three quarters of a radius of that corridor's paths. A less traveled corridor that would be mostly such wobbles is dropped where it lies on the other, and they may be solo. The rule has limits:
 - A real sidestep that small is dropped too, unless `min_paths` paths make it between exactly the same two points. If they do, it's kept, even if that's by chance.
 - Jitter that's well over the tolerance can still give a second corridor on top of the road, or break a road of few paths in two. With 20 paths that are off by up to half a radius, about one road in ten has more than one corridor. Raise `tolerance` to the radius for such paths.
 
-**Lane changes.** A path changes lanes if it goes from one lane to another, and fewer than `min_paths` paths do that at the same place. Two lanes stay apart wherever it takes only such paths to join them, and fewer than `min_paths` at a time. On the way across, a path counts toward the nearer lane and its `max_width`. The rule has limits:
+### Lane changes
+A path changes lanes if it goes from one lane to another, and fewer than `min_paths` paths do that at the same place. Two lanes stay apart wherever it takes only such paths to join them, and fewer than `min_paths` at a time. On the way across, a path counts toward the nearer lane and its `max_width`. The rule has limits:
 - A place is the whole stretch over which the lanes would be joined, so crossings that overlap count together.
 - Each lane needs `min_paths` paths of its own, and two radii clear of the other before and after.
 - A path that goes between the lanes and never gets across changes none. It joins them for as long as it's within the radius of both.
 - Noise does that too, and cuts lanes that are close. Lanes 1.5 radii apart, with noise of 0.15 radii, have given over twenty corridors.
 - With three lanes or more, crossings of different gaps at one place can now and then still join two.
 
-A U-turn or a ring becomes several corridors in a row, which a route can join. NOTES.md has the finer rules.
+### Bends
+A U-turn, a ring or a winding road becomes several corridors in a row, which are one route however many paths take it. The limits here and below come from trials, and none is proved.
 
-On one core, a million pieces take 2 to 5 seconds, even with 50,000 paths on one road. Eight million took under a minute and 2 GB. A large `min_paths` costs nothing more where the traffic is well over it: 10,000 paths on one road take under a second with 3 or with 500. bench/ has those inputs. Where the traffic is close to a minimum in the hundreds or more, the time still grows with it, and 10,000 scattered paths on a short road took 3 seconds.
+**One route.** A road stays whole if its noise is under both the tolerance and half a radius, its curves have a radius of ten radii or more, and it's at most about two radii wide.
+- With barely `min_paths` noisy paths, a bend can thin out and leave a gap. With three, that cuts up to one road in twenty. With more it's rare, but I saw it once in a few thousand roads.
+- A road that's five radii wide is cut now and then, and one that's ten wide usually is.
+- Curves with a radius of five radii mostly work too. At two or three, the answer is a guess.
+
+**Reported once.** Within those limits, a road's corridors don't lie on top of each other. But with noise near the tolerance:
+- A path or two can hop back by a piece where two corridors meet, which gives a link that leads backward. Fewer than `min_paths` paths make no joint, so the route carries on.
+- With points that are closer than a radius, up to one road in ten also has a tiny corridor made of jitter.
+
+**Length.** Within those limits, a route's `length` is within about 5% of its road's. It's usually a little short, since simplifying cuts corners.
+- It can be a tenth too long on a curve of five radii with noise near the tolerance, and a sixth on a road that's five radii wide.
+- On a ring with a radius of three radii, it has been two fifths too long.
+
+### Crossings
+Two roads that cross at 15 degrees or more over `max_angle` each carry on through, and share no corridor there, however many paths turn from one to the other. The rule has limits:
+- Each road needs `min_paths` paths that go straight across, to a radius clear of the other road on both sides. So a crossing that's close to the end of a road can be shared.
+- The angle is the one between the simplified pieces. Noise blurs it, and so does a road that curves there. Nearer to `max_angle`, either answer can come.
+- A road can be two corridors in a row at the crossing, in one route.
+- `min_paths` paths that turn by a slip lane, over a radius from both roads, are a road of their own, with a fork and a merge.
+- Three roads that cross at one place share a corridor about one time in a hundred.
+
+NOTES.md has the finer rules.
+
+### Speed
+On one core, a million pieces take 2 to 5 seconds, even with 50,000 paths on one road. Eight million took under a minute and 3 GB. A large `min_paths` costs nothing more where the traffic is well over it: 10,000 paths on one road take under a second with 3 or with 500. bench/ has those inputs. Where the traffic is close to a minimum in the hundreds or more, the time still grows with it, and 10,000 scattered paths on a short road took 3 seconds.
+
+Paths that mill about in one place take that time too, and it grows in proportion to the input: parked robots took 2.5 seconds for a million pieces, and 25 for eight million. The limits:
+- A million such pieces can take up to 6 seconds with a `max_angle` of 5, or with a `min_paths` that's close to the number of paths.
+- Thousands of paths that cross each other all over a field make tens of thousands of small corridors, and take 6 to 8 seconds a million.
+- Two exact lanes that run at a slant, and are within a hundredth of a radius of being one lane, still take time that grows as the square of their traffic (see REVIEWS.md).
 
 `min_length` adds up to about a tenth on most inputs, and a sixth on copies of a straight path with many points. It adds more only where there's next to nothing to search, as when nearly all the paths are single points: a million of those and one road took twice as long.
 
@@ -148,7 +181,7 @@ These rules hold whenever `find` returns an answer. They limit what it may repor
 | A journey's legs share out its pieces in order, with none left out or repeated. A leg's `length` is the sum of theirs. | |
 | Every corridor is used by at least `min_paths` different paths, and lists exactly those whose journeys go through it. Those with the most paths come first. | That enough paths pass each part of a corridor is only tested. |
 | A piece in a corridor has its middle within `max_width` plus eight radii of the center line. | That's a loose limit, and it takes `max_width` and the center line on trust. Tests ask that each listed path also comes within `max_width` plus one radius. |
-| A piece in a corridor heads within 60 degrees of its `direction`. Only `ignore_direction` lets it go backward, and then its leg says so. With those legs turned around, no two moves anywhere in a corridor are over 121 degrees apart. | Nothing is proved about `max_angle`, and roads that cross at a wider angle can share a corridor (see REVIEWS.md). That the center line runs the way of `direction` is only tested. |
+| A piece in a corridor heads within 60 degrees of its `direction`. Only `ignore_direction` lets it go backward, and then its leg says so. With those legs turned around, no two moves anywhere in a corridor are over 121 degrees apart. | Nothing is proved about `max_angle`. That the center line runs the way of `direction` is only tested. |
 | There's one link for each pair of corridors that has a trip, and no other. They're in order, and each has exactly the trips that the journeys make, and the paths that make them. | |
 | Every corridor is in exactly one route, once. Wherever a route goes on to its next corridor, or a ring closes, at least `min_paths` different paths make that trip. Only `ignore_direction` lets a corridor be turned around. | It isn't proved that any corridors get joined. That a route goes through every joint that it should, and through no fork, merge, long gap or sharp turn, is only tested. So are the routes' order, their lengths and their paths, which way each runs, and which corridors are turned around. |
 | A journey's stages share out its legs in order. A stage in a route holds only that route's corridors and pauses, and any other is one solo leg that's no pause. No stage has the same route as the one before, and only the first can start with a pause. A stage's `from` and `to` are those of its first and last legs, and its `length` is the sum of its legs'. | |
@@ -164,7 +197,8 @@ The proofs assume that Stet's own libraries keep their claims, and don't panic.
 The search for corridors isn't proved. It only proposes them, and a proved step leaves out any piece or corridor that would break a rule above. So these are only tested:
 - The corridors that exist are found, and paths with just the same points aren't solo.
 - A corridor's paths really travel together there, and the rules on jitter and lane changes hold.
+- A busy bend is one route, with no stretch counted twice, and roads that cross stay apart.
 - A corridor's widths are right, and it's measured only on the paths that it lists.
 - Center lines keep off empty ground.
 
-The tests use drawn scenes, seven kinds of random traffic with random options, and numbers at the limits of a float, and compare the neighbor search with trying every pair. They also compare links, routes, stages and what `min_length` leaves with a slow, plain model.
+The tests use drawn scenes, seven kinds of random traffic with random options, random winding roads, rings and crossings, and numbers at the limits of a float, and compare the neighbor search with trying every pair. They also compare links, routes, stages and what `min_length` leaves with a slow, plain model.

@@ -77,7 +77,7 @@ test "a winding river is one route, whichever of its corridors is the busiest" {
     == found.journeys[0].legs.filter_map(leg => leg.corridor)
 }
 
-test "a round ring's length has every gap, even where its center lines overlap" {
+test "a round ring's length has every gap between its center lines" {
   found = corridors.find([100.0, 104.0, 108.0].map(size => arc(size, 720)), usual)
   [ring] = found.routes else panic("expected one route")
   line = ring.sections.flat_map(section => copy found.corridors[section.corridor].center_line[..])
