@@ -114,6 +114,27 @@ test "a point that can't be measured is refused by its place" {
   expect find([[], copy path[..]], usual) fails :bad_point(Location { path: 1, index: 2 })
 }
 
+fn refusal(paths: [List<Point>], options: Options) -> Text {
+  _ = find(paths, options) catch problem { return "{problem}" }
+  "no refusal"
+}
+
+test "a refusal gives its first reason, and a bad option comes before a bad point" {
+  (here, far, bad) = (point(0.0, 0.0), point(2e15, 0.0), point(F64.nan(), 0.0))
+  expect refusal([], Options { radius: 0.0, min_paths: 1 })
+    == "radius has to be from 1e-100 to 1e100"
+  expect refusal([], Options { ..usual, min_paths: 1, max_angle: 0.0 })
+    == "min_paths has to be at least 2"
+  expect refusal([[here, bad]], Options { ..usual, tolerance: -1.0 })
+    == "tolerance has to be from 0 to 1e100"
+  expect refusal([[here, far, bad]], usual)
+    == "point 2 of path 0 needs coordinates from -1e100 to 1e100"
+  expect refusal([[here, far]], usual)
+    == "point 1 of path 0 has a coordinate over 1e14 times the radius, where floats are too coarse: look for a stray point, raise radius or move the origin"
+  expect refusal([[here, point(100.0, 0.0)], [here, point(1e9, 0.0)]], usual)
+    == "path 1 takes the number of pieces over max_pieces: look for a stray point, or raise radius or max_pieces"
+}
+
 fn slanted_road_at(corner: F64) -> List<List<Point>> {
   List.filled_by(3, _ => through([(0, 0), (64, 30)]).map(spot => spot + point(corner, corner)))
 }

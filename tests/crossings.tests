@@ -174,3 +174,25 @@ test "three roads can cross at one place" {
   found = corridors.find(roads + turners, Options { ..usual, max_angle: 15.0 })
   expect_apart(found, [numbers(0, 3), numbers(3, 3), numbers(6, 3)])
 }
+
+// Two roads that cross at a right angle, and `count` paths that turn by a slip lane.
+fn slip_lane(count: Size) -> Paths {
+  herd([(0, 0), (1000, 0)])
+    + List.filled_by(3, k => through([(500 + k, -500), (500 + k, 500)]))
+    + List.filled_by(count, k => through([(0, k), (400, k), (500 + k, 100), (500 + k, 500)]))
+}
+
+test "a slip lane that min_paths paths take is a road of its own" {
+  found = corridors.find(slip_lane(3), usual)
+  expect found.routes.size == 4 and found.routes[3].paths == [6, 7, 8]
+  for i, length in [416.0, 1000.0, 585.0, 119.0] {
+    expect found.routes[i].length.is_near(length, 1.0)
+  }
+}
+
+test "a slip lane that fewer take is solo" {
+  found = corridors.find(slip_lane(2), usual)
+  expect found.corridors.size == 2 and found.links.is_empty()
+  expect found.corridors.all(corridor => corridor.length().is_near(1000.0, 1.0))
+  expect found.journeys[6..].all(journey => "{journey}" == "corridor 0, solo, corridor 1")
+}

@@ -3,7 +3,7 @@
 import corridors { Findings, Options, Point }
 import random
 import /src/plane { point }
-import /src/shapes { through }
+import /src/shapes { rounded, through }
 
 const usual = Options { radius: 10.0 }
 
@@ -133,4 +133,31 @@ test "herds that come together and part again share a trunk, whoever changes sid
 test "a path that starts and ends between two lanes joins them, since it changes none" {
   found = corridors.find(two_lanes(5, 1000) + [through([(50, 7), (950, 7)])], usual)
   expect found.corridors[0].paths.size == 11 and found.corridors[0].length() >= 900.0
+}
+
+test "a broad herd is one corridor, unless it's too thin for min_paths" {
+  herd = List.filled_by(100, k => through([(0, 8 * k), (1000, 8 * k)]))
+  [road] = corridors.find(herd, usual).corridors else panic("expected one corridor")
+  expect rounded(road.center_line) == [(0.0, 396.0), (1000.0, 396.0)]
+  expect road.width.is_near(792.0, 1.0) and road.paths.size == 100
+
+  thin = corridors.find(herd, Options { ..usual, min_paths: 4 })
+  expect thin.corridors.is_empty() and thin.journeys.all(journey => "{journey}" == "solo")
+}
+
+test "a path that only swerves toward the next lane cuts both" {
+  swerver = through([(0, 0), (400, 0), (450, 7), (550, 7), (600, 0), (1000, 0)])
+  found = corridors.find(two_lanes(5, 1000) + [swerver], usual)
+  expect found.routes.map(route => route.sections.size) == [1, 1, 1, 1, 1]
+  expect found.corridors[0].paths.size == 11 and found.corridors[0].length().is_near(55.0, 1.0)
+  expect found.journeys.all(journey => journey.legs.size == 3)
+}
+
+test "a path that swerves cuts neither lane, if it changes lanes later" {
+  swerver =
+    through([(0, 0), (200, 0), (250, 7), (350, 7), (400, 0), (700, 0), (800, 15), (1000, 15)])
+  found = corridors.find(two_lanes(5, 1000) + [swerver], usual)
+  expect found.corridors.map(corridor => corridor.paths.size) == [6, 6]
+  expect found.corridors.all(corridor => corridor.length().is_near(1000.0, 1.0))
+  expect found.journeys[..10].all(journey => journey.legs.size == 1)
 }
