@@ -1,10 +1,6 @@
 import random
 import ./src/plane { point }
-import ./src/shapes { arc, rounded, three_abreast, through }
-
-const usual = Options { radius: 10.0 }
-
-fn stories(found: Findings) -> List<Text> { found.journeys.map(journey => "{journey}") }
+import ./tests/helpers { arc, rounded, stories, three_abreast, through, usual }
 
 test "paths that differ overall share a corridor in the middle" {
   found = find(

@@ -1,7 +1,5 @@
+import /tests/helpers { arc, close, segments_of, three_abreast, through }
 import ./plane { Point }
-import ./shapes { arc, segments_of, three_abreast, through }
-
-const close = Closeness { sideways: 10.0, lengthwise: 5.0, cosine: 0.866, ignore_direction: false }
 
 fn sizes(paths: [List<Point>], closeness: Closeness = close) -> List<Int> {
   group(segments_of(paths), closeness, 3).bundles.map(bundle => bundle.members.size)

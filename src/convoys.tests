@@ -1,6 +1,6 @@
 import random
+import /tests/helpers { through }
 import ./plane { point }
-import ./shapes { through }
 
 test "a convoy needs min_paths paths, wherever they are in the list" {
   (a, b) = (through([(0, 0), (80, 0)]), through([(0, 0), (80, 1)]))

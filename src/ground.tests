@@ -1,10 +1,7 @@
+import /tests/helpers { close, segments_of, three_abreast }
 import ./bundles { Bundle }
 import ./plane { point }
-import ./segments { Closeness }
-import ./shapes { segments_of, three_abreast }
 import ./sweep
-
-const close = Closeness { sideways: 10.0, lengthwise: 5.0, cosine: 0.866, ignore_direction: false }
 
 // A road that's 200 long, and at a slant of 53 degrees to its strand's axis.
 fn slanted() -> Ground {

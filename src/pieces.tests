@@ -1,5 +1,5 @@
+import /tests/helpers { by_steps, spot_at }
 import ./plane { point }
-import ./shapes { spot_at }
 
 fn pieces_of(path: [Point], tolerance: F64, longest: F64) -> List<Piece> {
   cut(path, tolerance, longest, 100_000) else panic("there's room")
@@ -30,8 +30,7 @@ test "too many pieces are refused before they're made" {
 }
 
 test "each piece is short, and ends near the position it gives" (steps: List<(i8, i8)>, slack: u8) {
-  var path: List<Point> = [point(0.0, 0.0)]
-  for (x, y) in steps { path.push(path[path.size - 1] + point(F64(x), F64(y))) }
+  path = by_steps(steps)
   tolerance = F64(slack) / 4.0
 
   for piece in pieces_of(path, tolerance, 7.0) {

@@ -1,4 +1,4 @@
-import ./shapes { distance_to_line }
+import /tests/helpers { distance_to_line }
 
 test "running along means within 60 degrees, and moving" {
   (here, east) = (point(5.0, 5.0), point(1.0, 0.0))

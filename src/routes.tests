@@ -1,7 +1,5 @@
+import /tests/helpers { either_way, usual }
 import ./plane { point }
-
-const usual = Options { radius: 10.0 }
-const either_way = Options { radius: 10.0, ignore_direction: true }
 
 fn straight(x0: F64, y0: F64, x1: F64, y1: F64) -> Corridor {
   (start, end) = (point(x0, y0), point(x1, y1))

@@ -1,4 +1,4 @@
-import ./shapes { rounded, segments_of, through }
+import /tests/helpers { rounded, segments_of, through }
 
 fn strand(corners: [(Int, Int)], degrees: F64) -> Strand {
   axis = plane.point(degrees.to_radians().cos(), degrees.to_radians().sin())

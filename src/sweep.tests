@@ -1,7 +1,5 @@
+import /tests/helpers { close, distance_to_line, rounded, segments_of, three_abreast, through }
 import ./plane { point }
-import ./shapes { distance_to_line, rounded, segments_of, three_abreast, through }
-
-const close = Closeness { sideways: 10.0, lengthwise: 5.0, cosine: 0.866, ignore_direction: false }
 
 // Sweeps all the paths' pieces eastward, as one bundle.
 fn sweep_east(paths: [List<Point>]) -> List<Strand> {

@@ -1,6 +1,5 @@
+import /tests/helpers { close }
 import ./plane { point }
-
-const close = Closeness { sideways: 10.0, lengthwise: 5.0, cosine: 0.866, ignore_direction: false }
 
 // One path along the x axis.
 fn walk(stops: [F64], path: Size = 0) -> List<Segment> {

@@ -1,6 +1,5 @@
+import /tests/helpers { by_steps, through }
 import ./plane { point }
-
-fn path_of(pairs: [(Int, Int)]) -> List<Point> { pairs.map(((x, y)) => point(F64(x), F64(y))) }
 
 test "a straight path keeps only its ends" {
   expect find(List.filled_by(100, i => point(F64(i), F64(i % 2) * 0.9)), 1.0) == [0, 99]
@@ -13,23 +12,23 @@ test "a corner is kept exactly where it is" {
 }
 
 test "a bump is kept only if it's higher than the tolerance" {
-  path = path_of([(0, 0), (10, 2), (20, 0)])
+  path = through([(0, 0), (10, 2), (20, 0)])
   expect find(path, 2.0) == [0, 2]
   expect find(path, 1.9) == [0, 1, 2]
 }
 
 test "a closed loop keeps its corners" {
-  expect find(path_of([(0, 0), (9, 0), (9, 9), (0, 9), (0, 0)]), 1.0) == [0, 1, 2, 3, 4]
+  expect find(through([(0, 0), (9, 0), (9, 9), (0, 9), (0, 0)]), 1.0) == [0, 1, 2, 3, 4]
 }
 
 test "doubling back along the same line is a turn" {
-  expect find(path_of([(0, 0), (80, 0), (20, 0), (100, 0)]), 1.0) == [0, 1, 2, 3]
-  expect find(path_of([(0, 0), (80, 0), (79, 0), (100, 0)]), 1.0) == [0, 3]
+  expect find(through([(0, 0), (80, 0), (20, 0), (100, 0)]), 1.0) == [0, 1, 2, 3]
+  expect find(through([(0, 0), (80, 0), (79, 0), (100, 0)]), 1.0) == [0, 3]
 }
 
 test "a path that stands still has no turns" {
-  expect find(path_of([(5, 5)]), 1.0) == [0]
-  expect find(path_of([(5, 5), (5, 5), (5, 5)]), 0.0) == [0, 2]
+  expect find(through([(5, 5)]), 1.0) == [0]
+  expect find(through([(5, 5), (5, 5), (5, 5)]), 0.0) == [0, 2]
 }
 
 // Tries points all along the line, and so shares no formula with the code.
@@ -40,8 +39,7 @@ fn is_near_line(spot: Point, start: Point, end: Point, limit: F64) -> Bool {
 }
 
 test "no point is misplaced, and no turn is needless" (steps: List<(i8, i8)>, slack: u8) {
-  var path: List<Point> = [point(0.0, 0.0)]
-  for (x, y) in steps { path.push(path[path.size - 1] + point(F64(x), F64(y))) }
+  path = by_steps(steps)
   tolerance = F64(slack) / 4.0
 
   turns = find(path, tolerance)
@@ -59,12 +57,12 @@ test "no point is misplaced, and no turn is needless" (steps: List<(i8, i8)>, sl
 // The next two fail by running out of time, if the work grows faster than the path.
 test "a long path with a regular sway is simplified promptly" {
   sway = [(-53, -26), (38, 21), (-15, 5), (35, 6), (57, 0), (27, -39)]
-  path = path_of(List.filled_by(30_000, i => (30 * i + sway[i % 6].0, sway[i % 6].1)))
+  path = through(List.filled_by(30_000, i => (30 * i + sway[i % 6].0, sway[i % 6].1)))
   expect find(path, 50.0).last() == path.size - 1
 }
 
 test "a long wait and then a widening search is simplified promptly" {
   corners = [(1, 0), (0, 1), (-1, 0), (0, -1)]
   search = List.filled_by(130_000, i => (corners[i % 4].0 * (i + 9), corners[i % 4].1 * (i + 9)))
-  expect find(path_of(List.filled(132_000, (0, 0)) + search), 1.0).size == search.size + 1
+  expect find(through(List.filled(132_000, (0, 0)) + search), 1.0).size == search.size + 1
 }

@@ -4,9 +4,7 @@ import corridors { Findings, Options, Point, Route }
 import math { pi, tau }
 import random { Rng }
 import /src/plane { line_length, point }
-import ./noise { blur }
-import ./scenes { Paths, usual }
-import ./traffic { toward }
+import ./helpers { Paths, blur, toward, usual }
 
 fn river() -> List<Point> {
   List.filled_by(301, k => point(10.0 * F64(k), 150.0 * (F64(k) / 15.0).sin()))

@@ -3,19 +3,11 @@
 import corridors { Findings, Link, Options, Point }
 import random { Rng }
 import /src/plane { point }
-import /src/shapes { through }
-import ./noise { blur }
-import ./scenes { Paths, usual }
-import ./traffic { toward }
-
-// Three paths, each 1 higher than the last.
-fn herd(corners: [(Int, Int)]) -> Paths {
-  [0, 1, 2].map(k => through(corners.map(((x, y)) => (x, y + k))))
-}
+import ./helpers { Paths, blur, three_abreast, through, toward, usual }
 
 fn crossroads(turners: [Int]) -> Paths {
-  herd([(0, 0), (1000, 0)])
-    + herd([(200, -300), (800, 300)])
+  three_abreast([(0, 0), (1000, 0)], spacing: 1)
+    + three_abreast([(200, -300), (800, 300)], spacing: 1)
     + turners.map(k => through([(0, k), (500, k), (800, k + 300)]))
 }
 
@@ -34,14 +26,10 @@ test "paths that turn at a crossroads cut neither road" {
 }
 
 test "herds that part and then cross have a branch each" {
-  paths = [100, -100].flat_map(y => herd([
-    (0, 0),
-    (1000, 0),
-    (1400, y),
-    (1500, y),
-    (1900, -y),
-    (2500, -y),
-  ]))
+  paths = [100, -100].flat_map(y => {
+    three_abreast([(0, 0), (1000, 0), (1400, y), (1500, y), (1900, -y), (2500, -y)], spacing: 1)
+  })
+
   found = corridors.find(paths, usual)
   expect found.routes.map(route => route.paths).sorted()
     == [[0, 1, 2], [0, 1, 2, 3, 4, 5], [3, 4, 5]]
@@ -56,7 +44,7 @@ test "herds that part and then cross have a branch each" {
 }
 
 test "a shallow fork is still three routes" {
-  paths = [100, -100].flat_map(y => herd([(0, 0), (500, 0), (1000, y)]))
+  paths = [100, -100].flat_map(y => three_abreast([(0, 0), (500, 0), (1000, y)], spacing: 1))
   expect corridors.find(paths, usual).routes.size == 3
 }
 
@@ -177,7 +165,7 @@ test "three roads can cross at one place" {
 
 // Two roads that cross at a right angle, and `count` paths that turn by a slip lane.
 fn slip_lane(count: Size) -> Paths {
-  herd([(0, 0), (1000, 0)])
+  three_abreast([(0, 0), (1000, 0)], spacing: 1)
     + List.filled_by(3, k => through([(500 + k, -500), (500 + k, 500)]))
     + List.filled_by(count, k => through([(0, k), (400, k), (500 + k, 100), (500 + k, 500)]))
 }

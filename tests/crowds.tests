@@ -4,10 +4,7 @@
 import corridors { Options, Point }
 import random
 import /src/plane { point }
-import /src/shapes { through }
-import ./noise { blur }
-
-const usual = Options { radius: 10.0 }
+import ./helpers { blur, through, usual }
 
 fn shuttle(a: Point, b: Point) -> List<Point> {
   List.filled_by(40_000, i => if i % 2 == 0 { a } else { b })

@@ -3,23 +3,7 @@
 import corridors { Options, Point }
 import random
 import /src/plane { point }
-import /src/shapes { through }
-
-const usual = Options { radius: 10.0 }
-
-// Paths along one road, whose points are each off by a whole number up to `most`.
-fn jittery_road(seed: Int, count: Size, most: Int) -> List<List<Point>> {
-  var state = seed
-  List.filled_by(count, _ => List.filled_by(126, i => {
-    x = 8 * i + draw(edit state, most)
-    point(F64(x), F64(draw(edit state, most)))
-  }))
-}
-
-fn draw(edit state: Int, most: Int) -> Int {
-  state = state * 16807 % 2147483647
-  state % (2 * most + 1) - most
-}
+import ./helpers { jittery_road, through, usual }
 
 test "one road with jitter is one corridor" {
   (seed, count, most) = each((2, 20, 5), (1, 50, 4))

@@ -3,9 +3,7 @@
 import corridors { Findings, Options, Point }
 import random
 import /src/plane { point }
-import /src/shapes { rounded, through }
-
-const usual = Options { radius: 10.0 }
+import ./helpers { rounded, stories, through, usual }
 
 // `count` paths along y = 0, and then as many along y = 15.
 fn two_lanes(count: Size, length: Int) -> List<List<Point>> {
@@ -142,7 +140,7 @@ test "a broad herd is one corridor, unless it's too thin for min_paths" {
   expect road.width.is_near(792.0, 1.0) and road.paths.size == 100
 
   thin = corridors.find(herd, Options { ..usual, min_paths: 4 })
-  expect thin.corridors.is_empty() and thin.journeys.all(journey => "{journey}" == "solo")
+  expect thin.corridors.is_empty() and stories(thin).all(story => story == "solo")
 }
 
 test "a path that only swerves toward the next lane cuts both" {

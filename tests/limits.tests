@@ -3,9 +3,7 @@
 
 import corridors { Findings, Options, Point }
 import /src/plane { point }
-import /src/shapes { through }
-import ./noise { blur }
-import ./scenes { usual }
+import ./helpers { blur, three_abreast, through, usual }
 
 fn degrees_of(way: Point) -> F64 { way.y.atan2(way.x).to_degrees() }
 
@@ -15,7 +13,7 @@ fn expect_route_lengths(found: Findings, lengths: [F64]) {
 }
 
 test "a corridor's direction can be far from the way that its center line runs" {
-  paths = List.filled_by(3, k => through([(0, k), (1000, k)]))
+  paths = three_abreast([(0, 0), (1000, 0)], spacing: 1)
     + [through([(0, -5), (490, -5), (515, 7), (1000, 7)])]
   [road] = corridors.find(paths, usual).corridors else panic("expected one corridor")
   expect road.paths == [0, 1, 2, 3] and road.length().is_near(999.0, 1.0)

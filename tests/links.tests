@@ -1,7 +1,8 @@
 // Which corridor leads to which.
 
 import corridors { Options }
-import ./scenes { Paths, compass, copies, either_way, usual }
+import ./helpers { Paths, compass, copies, either_way, usual }
+import ./scenes
 
 // Names each link's corridors by their directions, and sorts by those.
 fn links_in(paths: Paths, options: Options = usual) -> List<Text> {

@@ -2,11 +2,8 @@
 
 import corridors { Findings, Options }
 import /src/plane { line_length, point }
-import /src/shapes { arc }
-import ./scenes { Paths, compass, copies, either_way, usual }
-import ./traffic { toward }
-
-fn lengths(found: Findings) -> List<F64> { found.routes.map(route => route.length.round_to(6)) }
+import ./helpers { Paths, arc, compass, copies, either_way, route_lengths, toward, usual }
+import ./scenes
 
 // Names each route's corridors by their directions, and sorts by those.
 fn routes_in(paths: Paths, options: Options = usual) -> List<Text> {
@@ -26,7 +23,7 @@ test "a corner is one route" {
 }
 
 test "if direction is ignored, both ways count toward a joint" {
-  expect lengths(corridors.find(scenes.corner_both_ways(), either_way)) == [600.0]
+  expect route_lengths(corridors.find(scenes.corner_both_ways(), either_way)) == [600.0]
 }
 
 test "a route stops at a fork and at a merge" {
@@ -86,7 +83,7 @@ test "a round ring's length has every gap between its center lines" {
 
 test "going out and back is two routes, or one if direction is ignored" {
   expect routes_in(scenes.out_and_back()) == ["east: 300", "west: 300"]
-  expect lengths(corridors.find(scenes.out_and_back(), either_way)) == [300.0]
+  expect route_lengths(corridors.find(scenes.out_and_back(), either_way)) == [300.0]
 }
 
 test "a turn of up to 150 degrees is joined" {
@@ -102,6 +99,6 @@ test "paths that go nowhere make no routes" { expect routes_in(scenes.going_nowh
 test "thousands of corridors in a row are one route, and one stage" {
   stairs = List.filled_by(5001, i => (60 * ((i + 1) / 2), 60 * (i / 2)))
   found = corridors.find(copies(3, stairs), each(usual, either_way))
-  expect found.corridors.size == 5000 and lengths(found) == [300_000.0]
+  expect found.corridors.size == 5000 and route_lengths(found) == [300_000.0]
   expect found.journeys.all(journey => journey.stages.size == 1)
 }

@@ -3,10 +3,10 @@
 import corridors { Findings, Options, Point }
 import random
 import /src/plane { point }
-import /src/shapes { distance_to_line, spot_at }
+import ./helpers { distance_to_line, spot_at, stories, usual }
 import ./traffic { Kind, eastbound_herds, some_options, some_paths }
 
-const radius = 10.0
+const radius = usual.radius
 
 // The moves that are made in a corridor, each pointing the way that its center line should.
 fn moves_in(found: Findings, number: Int) -> List<Point> {
@@ -158,12 +158,12 @@ test "with no tolerance, a leg is as long as the part of the path it names" (
 test "the units don't matter" (seed: Int, kind: Kind, is_larger: Bool) {
   scale = F64(2).powi(if is_larger { 300 } else { -300 })
   paths = some_paths(seed, kind)
-  plain = corridors.find(paths, Options { radius })
+  plain = corridors.find(paths, usual)
   scaled = corridors.find(paths.map(path => path.map(spot => spot * scale)), Options {
     radius: radius * scale,
   })
 
-  expect scaled.journeys.map(journey => "{journey}") == plain.journeys.map(journey => "{journey}")
+  expect stories(scaled) == stories(plain)
   expect scaled.corridors.map(found => found.width / scale)
     == plain.corridors.map(found => found.width)
 }
@@ -179,7 +179,7 @@ test "a straight shared road is found whole, wherever it is and whichever way it
     [start, start + ahead * length].map(spot => spot)
   })
 
-  found = corridors.find(paths, Options { radius })
+  found = corridors.find(paths, usual)
   expect found.journeys.all(journey => "{journey}" == "corridor 0")
   expect found.corridors[0].length().is_near(length, 1e-3)
   expect found.corridors[0].width.is_near(4.0 * F64(paths.size - 1), 1e-3)

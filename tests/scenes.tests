@@ -1,23 +1,6 @@
-// Drawn traffic for the tests of links, routes and stages, which suits a radius of 10.
+// Small scenes, drawn by hand, that the tests of links, routes and stages each look at.
 
-import corridors { Findings, Options, Point }
-import /src/shapes { through }
-
-pub const usual = Options { radius: 10.0 }
-pub const either_way = Options { radius: 10.0, ignore_direction: true }
-
-pub type Paths = List<List<Point>>
-
-pub fn compass(found: Findings, corridor: Size) -> Str {
-  way = found.corridors[corridor].direction
-  if way.x.abs() > way.y.abs() {
-    if way.x > 0.0 { "east" } else { "west" }
-  } else {
-    if way.y > 0.0 { "north" } else { "south" }
-  }
-}
-
-pub fn copies(count: Size, corners: [(Int, Int)]) -> Paths { List.filled(count, through(corners)) }
+import ./helpers { Paths, copies, through }
 
 pub fn corner(count: Size = 3) -> Paths { copies(count, [(0, 0), (300, 0), (300, 300)]) }
 

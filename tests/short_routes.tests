@@ -1,20 +1,17 @@
 // How `min_length` leaves out short routes.
 
 import corridors { Findings, Link, Options }
-import /src/shapes { through }
-import ./scenes { Paths, copies, either_way, usual }
+import ./helpers {
+  Paths, copies, either_way, route_lengths, stories, three_abreast, through, usual,
+}
 
 fn with_minimum(paths: Paths, min_length: F64, options: Options = usual) -> Findings {
   corridors.find(paths, Options { ..options, min_length })
 }
 
-fn lengths(found: Findings) -> List<F64> { found.routes.map(route => route.length.round_to(6)) }
-
 fn members(found: Findings) -> List<List<Size>> {
   found.routes.map(route => route.sections.map(section => section.corridor))
 }
-
-fn stories(found: Findings) -> List<Text> { found.journeys.map(journey => "{journey}") }
 
 fn stages(found: Findings) -> List<Text> {
   found.journeys.map(journey => {
@@ -27,7 +24,7 @@ fn expect_all_solo(found: Findings) {
   expect stories(found).all(story => story == "solo")
 }
 
-fn long_road() -> Paths { [0, 1, 2].map(y => through([(0, y), (600, y)])) }
+fn long_road() -> Paths { three_abreast([(0, 0), (600, 0)], spacing: 1) }
 
 fn long_and_short_roads() -> Paths {
   long_road() + [200, 201, 202, 203].map(y => through([(0, y), (80, y)]))
@@ -35,10 +32,10 @@ fn long_and_short_roads() -> Paths {
 
 test "a short route is left out, and the other corridors are numbered from 0" {
   all = corridors.find(long_and_short_roads(), usual)
-  expect lengths(all) == [80.0, 600.0] and all.corridors[0].paths == [3, 4, 5, 6]
+  expect route_lengths(all) == [80.0, 600.0] and all.corridors[0].paths == [3, 4, 5, 6]
 
   found = with_minimum(long_and_short_roads(), 100.0)
-  expect lengths(found) == [600.0] and found.corridors == [all.corridors[1]]
+  expect route_lengths(found) == [600.0] and found.corridors == [all.corridors[1]]
   expect found.corridors[0].paths == [0, 1, 2]
   expect stories(found) == List<Text>.filled(3, "corridor 0") + List<Text>.filled(4, "solo")
   expect stages(found)[3..] == List<Text>.filled(4, "solo: 80")
@@ -74,10 +71,10 @@ fn fork_with_short_branch() -> Paths {
 
 test "a route carries on where a short branch made a fork" {
   all = corridors.find(fork_with_short_branch(), usual)
-  expect lengths(all) == [300.0, 299.0, 59.0]
+  expect route_lengths(all) == [300.0, 299.0, 59.0]
 
   found = with_minimum(fork_with_short_branch(), 100.0)
-  expect found.corridors == all.corridors[..2] and lengths(found) == [600.0]
+  expect found.corridors == all.corridors[..2] and route_lengths(found) == [600.0]
   expect found.links == [Link { first: 0, second: 1, paths: [0, 1, 2], trips: 3 }]
   expect found.routes[0].paths == [0, 1, 2, 3, 4, 5]
   expect found.routes[0].paths_using_all == [0, 1, 2]
@@ -108,10 +105,10 @@ test "solo legs that meet are one leg, and the pieces don't change" {
 test "a leg in a corridor that's left out can become a pause" {
   paths = long_road() + [299, 300, 301].map(x => through([(0, 1), (x, 1), (x, 36)]))
   all = corridors.find(paths, usual)
-  expect all.links.size == 1 and lengths(all) == [600.0, 35.0]
+  expect all.links.size == 1 and route_lengths(all) == [600.0, 35.0]
 
   found = with_minimum(paths, 100.0)
-  expect found.links.is_empty() and lengths(found) == [600.0]
+  expect found.links.is_empty() and route_lengths(found) == [600.0]
   expect stories(found)[3..] == List<Text>.filled(3, "corridor 0, solo")
   expect stages(found)[3..] == ["route 0: 334", "route 0: 335", "route 0: 336"]
 }
@@ -132,7 +129,7 @@ test "new pauses can make a fork, and the route that it cuts keeps its corridors
 
   found = with_minimum(corner + across, 400.0)
   expect found.corridors == [0, 1, 3].map(number => all.corridors[number])
-  expect members(found) == [[0], [1], [2]] and lengths(found)[0] == 300.0
+  expect members(found) == [[0], [1], [2]] and route_lengths(found)[0] == 300.0
 }
 
 test "a leg that becomes solo isn't reversed" {

@@ -1,8 +1,8 @@
 // How journeys are retold by routes.
 
 import corridors { Journey, Options, Stage }
-import /src/plane { point }
-import ./scenes { Paths, copies, either_way, usual }
+import ./helpers { Paths, copies, either_way, jittery_road, usual }
+import ./scenes
 
 fn told(journey: Journey) -> Text {
   journey.stages
@@ -12,7 +12,7 @@ fn told(journey: Journey) -> Text {
     .join("; ")
 }
 
-fn stories(paths: Paths, options: Options = usual) -> List<Text> {
+fn stages_told(paths: Paths, options: Options = usual) -> List<Text> {
   corridors.find(paths, options).journeys.map(journey => told(journey))
 }
 
@@ -56,8 +56,8 @@ test "corridors that only one path goes between are separate stages" {
 }
 
 test "lapping or turning back in a route starts no new stage" {
-  expect stories(scenes.square(2)) == List<Text>.filled(3, "route 0 from 0 to 8, 2400 long")
-  expect stories(scenes.out_and_back(), either_way)
+  expect stages_told(scenes.square(2)) == List<Text>.filled(3, "route 0 from 0 to 8, 2400 long")
+  expect stages_told(scenes.out_and_back(), either_way)
     == List<Text>.filled(3, "route 0 from 0 to 2, 600 long")
 }
 
@@ -66,15 +66,7 @@ test "turning back into another route does start one" {
 }
 
 test "a herd that jitters along one trail has many legs, and one stage" {
-  var state = 2
-  paths = List.filled_by(20, _ => {
-    List.filled_by(126, i => {
-      x = 8 * i + draw(edit state)
-      point(F64(x), F64(draw(edit state)))
-    })
-  })
-
-  journeys = corridors.find(paths, usual).journeys
+  journeys = corridors.find(jittery_road(2, 20, 5), usual).journeys
   legs = journeys.map(journey => journey.legs.size)
   expect legs.min() == 5 and legs.max() == 23
   for journey in journeys {
@@ -82,12 +74,7 @@ test "a herd that jitters along one trail has many legs, and one stage" {
   }
 }
 
-fn draw(edit state: Int) -> Int {
-  state = state * 16807 % 2147483647
-  state % 11 - 5
-}
-
 test "a journey's only leg is a solo stage, however short it is" {
-  expect stories(scenes.going_nowhere(), Options { radius: each(10.0, 1e100) })
+  expect stages_told(scenes.going_nowhere(), Options { radius: each(10.0, 1e100) })
     == ["", "", "solo from 0 to 1, 0 long", "solo from 0 to 1, 9 long"]
 }
