@@ -1,6 +1,8 @@
 import random
 import ./src/plane { point }
-import ./tests/helpers { arc, rounded, stories, three_abreast, through, usual }
+import ./tests/helpers {
+  Paths, arc, copies, rounded, stories, three_abreast, through, toward, usual,
+}
 
 test "paths that differ overall share a corridor in the middle" {
   found = find(
@@ -131,7 +133,7 @@ test "a refusal gives its first reason, and a bad option comes before a bad poin
     == "path 1 takes the number of pieces over max_pieces: look for a stray point, or raise radius or max_pieces"
 }
 
-fn slanted_road_at(corner: F64) -> List<List<Point>> {
+fn slanted_road_at(corner: F64) -> Paths {
   List.filled_by(3, _ => through([(0, 0), (64, 30)]).map(spot => spot + point(corner, corner)))
 }
 
@@ -169,19 +171,19 @@ test "noisy fixes don't break up a shared road" {
 
 test "a center line doesn't overshoot the file that's left when a broad herd stops" {
   herd = List.filled_by(100, i => through([(0, 9 * i), (99, 9 * i)]))
-  file = List.filled(100, through([(0, 0), (each(108..116), 0)]))
+  file = copies(100, [(0, 0), (each(108..116), 0)])
   expect find(herd + file, usual).corridors[0].center_line.all(spot => spot.y >= -1e-9)
 }
 
 test "a corridor carries on where a broad herd stops, and the step counts toward its length" {
   herd = List.filled_by(40, i => through([(0, 9 * i), (100, 9 * i)]))
-  [road] = find(herd + List.filled(3, through([(0, 0), (300, 0)])), usual).corridors
-    else panic("expected one corridor")
+  [road] =
+    find(herd + copies(3, [(0, 0), (300, 0)]), usual).corridors else panic("expected one corridor")
   expect 420.0 < road.length() < 460.0
 }
 
 test "a busy doorway is still a corridor when one path goes on from it to a longer one" {
-  doorway = List.filled(100, through([(0, 0), (15, 0)]))
+  doorway = copies(100, [(0, 0), (15, 0)])
   road = three_abreast([(15, 0), (15, 200)])
   found = find(doorway + road + [through([(0, 0), (15, 0), (15, 200)])], usual)
   expect found.corridors.map(corridor => corridor.paths.size) == [101, 4]
@@ -190,7 +192,7 @@ test "a busy doorway is still a corridor when one path goes on from it to a long
 
 test "a busy road isn't lost among paths that wander over it" {
   var rng = random.new(each(0..10))
-  road = List.filled(50, through([(0, 0), (300, 0)]))
+  road = copies(50, [(0, 0), (300, 0)])
   wanderers = List.filled_by(100, _ => {
     var spot = point(300.0 * rng.float(), 100.0 * rng.float() - 50.0)
     List.filled_by(21, _ => {
@@ -216,9 +218,9 @@ test "a corridor is measured where its paths are, and not where they point" {
 }
 
 test "a herd that sets out from a corridor's very end doesn't bend it or widen it" {
-  file = List.filled(3, through([(0, 0), (100, 0)]))
+  file = copies(3, [(0, 0), (100, 0)])
   herd = List.filled_by(40, i => through([(96, 6 + 4 * i), (196, 6 + 4 * i)]))
-  few = List.filled(3, through([(96, -6), (196, -6)]))
+  few = copies(3, [(96, -6), (196, -6)])
 
   narrow = find(file + herd + few, usual).corridors[1]
   expect narrow.paths == [0, 1, 2] and narrow.max_width == 0.0
@@ -231,8 +233,8 @@ test "short paths in a row, which share no ground, are no corridor" {
 }
 
 // Two paths that cross at their middles, each a single piece.
-fn crossing_at(degrees: F64) -> List<List<Point>> {
-  half = point(degrees.to_radians().cos(), degrees.to_radians().sin()) * 9.0
+fn crossing_at(degrees: F64) -> Paths {
+  half = toward(degrees.to_radians()) * 9.0
   [through([(-9, 0), (9, 0)]), [-half, half]]
 }
 
@@ -249,17 +251,17 @@ test "paths share a corridor up to the radius apart, and no further" {
 }
 
 test "width is the median, and max_width is the greatest" {
-  (wide, narrow) = (three_abreast([(0, 0), (300, 0)]), List.filled(3, through([(0, 2), (400, 2)])))
+  (wide, narrow) = (three_abreast([(0, 0), (300, 0)]), copies(3, [(0, 2), (400, 2)]))
   [road] = find(wide + narrow + [through([(100, -6), (140, -6)])], usual).corridors
     else panic("expected one corridor")
   expect road.width == 4.0 and road.max_width == 10.0
 }
 
 // Straight paths, 200 long, with their middles at the origin.
-fn fan(headings: [F64]) -> List<List<Point>> {
+fn fan(headings: [F64]) -> Paths {
   headings.map(degrees => {
-    half = point(degrees.to_radians().cos(), degrees.to_radians().sin()) * 100.0
-    [-half, half].map(spot => spot)
+    half = toward(degrees.to_radians()) * 100.0
+    [-half, half]
   })
 }
 

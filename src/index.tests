@@ -1,4 +1,5 @@
 import random
+import /tests/helpers { toward }
 import ./plane { point }
 
 // Whole coordinates in a small square make many ties, duplicates and segments of no length.
@@ -56,7 +57,7 @@ test "a crowd is counted exactly, however large the minimum" (seed: Int, ignore_
     Set.of(company.map(other => other.path) + [segment.path]).size
   })
 
-  for min_paths in counts.first_items(3).flat_map(count => [count, count + 1].map(n => n)) {
+  for min_paths in counts.first_items(3).flat_map(count => [count, count + 1]) {
     expect Index(segments, closeness, min_paths).find_busy()
       == counts.map(count => count >= min_paths)
   }
@@ -69,7 +70,7 @@ test "take_neighbors agrees with comparing every pair" (seed: Int, ignore_direct
 
   var pool = Pool(index), left = copy segments
   for id, segment in segments {
-    axis = point(F64(id).cos(), F64(id).sin())
+    axis = toward(F64(id))
     expected = left.filter(
       other => closeness.may_join(other, axis) and closeness.are_neighbors(other, segment)
     )
@@ -87,7 +88,7 @@ test "copies of a segment are looked at only if they're what the search is for" 
   seed: Int,
   ignore_direction: Bool,
 ) {
-  segments = scatter(seed, 1).first_items(40).map(segment => segment)
+  segments = copy scatter(seed, 1).first_items(40)
   closeness = closeness_for(ignore_direction)
   for other in segments {
     copies = List.filled(3, other)

@@ -37,7 +37,7 @@ pub fn close(
 
   for end, length in cuts {
     edit strand = strands[end.strand]
-    line = shortened(toward(strand, end.is_last), length)
+    line = shortened(line_toward(strand, end.is_last), length)
     strand.center_line = if end.is_last { line } else { line.reversed() }
   }
 }
@@ -71,8 +71,8 @@ fn seams(
 
 // How far an end of one line is past an end of the other, if they're on the same road.
 fn overlap_of(a: Strand, a_is_last: Bool, b: Strand, b_is_last: Bool, radius: F64) -> F64? {
-  (a_tip, a_way) = try tip_of(toward(a, a_is_last), radius)
-  (b_tip, b_way) = try tip_of(toward(b, b_is_last), radius)
+  (a_tip, a_way) = try tip_of(line_toward(a, a_is_last), radius)
+  (b_tip, b_way) = try tip_of(line_toward(b, b_is_last), radius)
 
   // Strands that have the same axis were swept together, so they share no slice.
   if a.axis == b.axis or a_way.dot(b_way) > -straight_cosine { return none }
@@ -84,7 +84,7 @@ fn overlap_of(a: Strand, a_is_last: Bool, b: Strand, b_is_last: Bool, radius: F6
 }
 
 // The strand's center line, running toward one of its ends.
-fn toward(strand: Strand, is_last: Bool) -> List<Point> {
+fn line_toward(strand: Strand, is_last: Bool) -> List<Point> {
   if is_last { strand.center_line } else { strand.center_line.reversed() }
 }
 

@@ -1,13 +1,13 @@
-import /tests/helpers { rounded, segments_of, through }
+import /tests/helpers { copies, rounded, segments_of, through, toward }
 
 fn strand(corners: [(Int, Int)], degrees: F64) -> Strand {
-  axis = plane.point(degrees.to_radians().cos(), degrees.to_radians().sin())
+  axis = toward(degrees.to_radians())
   Strand { axis, members: [], center_line: through(corners), width: 0.0, max_width: 0.0 }
 }
 
 // Three paths go east, and are in the first strand until x = 100, and then in the second.
 fn closed(second: Strand, min_paths: Int = 3) -> List<List<(F64, F64)>> {
-  segments = segments_of(List.filled(3, through([(0, 0), (200, 0)])))
+  segments = segments_of(copies(3, [(0, 0), (200, 0)]))
   labels: List<Size?> = segments.map(segment => if segment.middle().x < 100.0 { 0 } else { 1 })
   var strands: List<Strand> = [strand([(0, 0), (110, 0)], -20.0), second]
   close(edit strands, labels, segments, 10.0, min_paths)

@@ -4,7 +4,7 @@
 import corridors { Options, Point }
 import random
 import /src/plane { point }
-import ./helpers { blur, through, usual }
+import ./helpers { Paths, blur, copies, through, toward, usual }
 
 fn shuttle(a: Point, b: Point) -> List<Point> {
   List.filled_by(40_000, i => if i % 2 == 0 { a } else { b })
@@ -22,13 +22,13 @@ test "two robots that jitter where they're parked, while a third drives by" {
 }
 
 test "a crowded road that bends too far for one corridor" {
-  road = through([(0, 0), (60, 0), (75, 13), (82, 31)])
-  found = corridors.find(List.filled(20_000, road), Options { ..usual, tolerance: 0.0 })
+  road = copies(20_000, [(0, 0), (60, 0), (75, 13), (82, 31)])
+  found = corridors.find(road, Options { ..usual, tolerance: 0.0 })
   expect found.corridors.size >= 1 and found.corridors[0].paths.size == 20_000
 }
 
 // Paths a thousandth apart, which are all each other's neighbors.
-fn fleet(length: F64) -> List<List<Point>> {
+fn fleet(length: F64) -> Paths {
   List.filled_by(10_000, k => [0.0, length].map(x => point(x, F64(k) / 1000.0)))
 }
 
@@ -42,7 +42,7 @@ test "a large minimum, met or not, in a scattered fleet that goes both ways" {
   var rng = random.new(1)
   (degrees, min_paths, ignore_direction, count) =
     each((20.0, 2000, false, 2), (135.0, 4000, true, 1), (270.0, 20_001, true, 0))
-  ahead = point(degrees.to_radians().cos(), degrees.to_radians().sin())
+  ahead = toward(degrees.to_radians())
   paths = List.filled_by(20_000, k => {
     ends = if k % 2 == 0 { [0.0, 110.0] } else { [110.0, 0.0] }
     ends.map(x => point(x + 3.0 * rng.float(), 5.0 * rng.float()).rotate(ahead))

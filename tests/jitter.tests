@@ -3,7 +3,7 @@
 import corridors { Options, Point }
 import random
 import /src/plane { point }
-import ./helpers { jittery_road, through, usual }
+import ./helpers { copies, jittery_road, through, toward, usual }
 
 test "one road with jitter is one corridor" {
   (seed, count, most) = each((2, 20, 5), (1, 50, 4))
@@ -13,8 +13,8 @@ test "one road with jitter is one corridor" {
 }
 
 test "paths that take just the same step across a road aren't solo" {
-  road = List.filled(10, through([(0, 4), (1000, 4)]))
-  convoy = List.filled(3, through([(0, 0), (500, 0), (500, 8), (1000, 8)]))
+  road = copies(10, [(0, 4), (1000, 4)])
+  convoy = copies(3, [(0, 0), (500, 0), (500, 8), (1000, 8)])
   for journey in corridors.find(road + convoy, Options { ..usual, tolerance: 1.0 }).journeys {
     expect journey.legs.all(leg => leg.corridor is not none)
   }
@@ -24,7 +24,7 @@ test "paths that take the same step in different strides, or the other way, aren
   seed: Int,
   ignore_direction: Bool,
 ) {
-  var rng = random.new(seed), paths = List.filled(10, through([(0, 4), (200, 4)]))
+  var rng = random.new(seed), paths = copies(10, [(0, 4), (200, 4)])
   for _ in 0..3 {
     strides = rng.between(1, 5)
     step = List.filled_by(strides + 1, i => point(100.0, 8.0 * F64(i) / F64(strides)))
@@ -34,7 +34,7 @@ test "paths that take the same step in different strides, or the other way, aren
   }
 
   angle = 7.0 * rng.float()
-  turned = paths.map(path => path.map(spot => spot.rotate(point(angle.cos(), angle.sin()))))
+  turned = paths.map(path => path.map(spot => spot.rotate(toward(angle))))
   found = corridors.find(turned, Options { ..usual, tolerance: 0.0, ignore_direction })
   expect found.journeys.all(journey => journey.legs.all(leg => leg.corridor is not none))
 }
@@ -61,18 +61,18 @@ test "paths that step aside alike, and stay on their road, make no other corrido
   }
 
   angle = 7.0 * rng.float()
-  turned = paths.map(path => path.map(spot => spot.rotate(point(angle.cos(), angle.sin()))))
+  turned = paths.map(path => path.map(spot => spot.rotate(toward(angle))))
   found = corridors.find(turned, Options { ..usual, tolerance: 0.0, ignore_direction })
   expect found.corridors.map(corridor => corridor.paths.size) == [paths.size]
 }
 
 test "a short stretch that leaves the road is a corridor, though no two paths are quite alike" {
-  (corners, count) = each(
-    ([(0, 0), (15, 0), (15, 200)].map(corner => corner), 2),
-    ([(0, 0), (200, 0), (200, 16), (216, 16), (216, 0), (400, 0)].map(corner => corner), 4),
-    ([(0, 0), (40, 0), (0, 0), (39, 0)].map(corner => corner), 2),
+  (line, count) = each(
+    (through([(0, 0), (15, 0), (15, 200)]), 2),
+    (through([(0, 0), (200, 0), (200, 16), (216, 16), (216, 0), (400, 0)]), 4),
+    (through([(0, 0), (40, 0), (0, 0), (39, 0)]), 2),
   )
-  paths = List.filled_by(10, i => through(corners).map(spot => spot + point(0.1, 0.1) * F64(i)))
+  paths = List.filled_by(10, i => line.map(spot => spot + point(0.1, 0.1) * F64(i)))
   found = corridors.find(paths, usual)
   expect found.corridors.size >= count
   expect found.journeys.all(journey => journey.legs.all(leg => leg.corridor is not none))

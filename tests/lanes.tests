@@ -3,11 +3,11 @@
 import corridors { Findings, Options, Point }
 import random
 import /src/plane { point }
-import ./helpers { rounded, stories, through, usual }
+import ./helpers { Paths, copies, rounded, stories, through, toward, usual }
 
 // `count` paths along y = 0, and then as many along y = 15.
-fn two_lanes(count: Size, length: Int) -> List<List<Point>> {
-  [0, 15].flat_map(y => List.filled(count, through([(0, y), (length, y)])))
+fn two_lanes(count: Size, length: Int) -> Paths {
+  [0, 15].flat_map(y => copies(count, [(0, y), (length, y)]))
 }
 
 fn corridors_of(found: Findings, path: Size) -> List<Size> {
@@ -76,7 +76,7 @@ test "lanes stay whole, however a few paths at a time cross between them" (
 
   angle = 7.0 * rng.float()
   for edit path in paths {
-    path = path.map(spot => spot.rotate(point(angle.cos(), angle.sin())))
+    path = path.map(spot => spot.rotate(toward(angle)))
     if ignore_direction and rng.chance(0.5) { path.reverse() }
   }
 

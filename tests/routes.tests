@@ -90,7 +90,7 @@ test "a turn of up to 150 degrees is joined" {
   (degrees, count) = each((149.9, 1), (150.0, 1), (150.1, 2))
   start = F64(each(0, 17, 200)).to_radians()
   (before, after) = (toward(start), toward(start + degrees.to_radians()))
-  paths = List.filled(3, [before * -300.0, point(0.0, 0.0), after * 300.0].map(spot => spot))
+  paths = Paths.filled(3, [before * -300.0, point(0.0, 0.0), after * 300.0])
   expect corridors.find(paths, usual).routes.size == count
 }
 

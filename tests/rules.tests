@@ -3,7 +3,7 @@
 import corridors { Findings, Options, Point }
 import random
 import /src/plane { point }
-import ./helpers { distance_to_line, spot_at, stories, usual }
+import ./helpers { Paths, distance_to_line, spot_at, stories, toward, usual }
 import ./traffic { Kind, eastbound_herds, some_options, some_paths }
 
 const radius = usual.radius
@@ -171,12 +171,11 @@ test "the units don't matter" (seed: Int, kind: Kind, is_larger: Bool) {
 test "a straight shared road is found whole, wherever it is and whichever way it runs" (seed: Int) {
   var rng = random.new(seed)
   origin = point(rng.normal(), rng.normal()) * 5e6
-  angle = 7.0 * rng.float()
-  ahead = point(angle.cos(), angle.sin())
+  ahead = toward(7.0 * rng.float())
   length = 1.0 + 500.0 * rng.float()
-  paths = List.filled_by(3 + rng.below(5), lane => {
+  paths = Paths.filled_by(3 + rng.below(5), lane => {
     start = origin + ahead.perpendicular() * (4.0 * F64(lane))
-    [start, start + ahead * length].map(spot => spot)
+    [start, start + ahead * length]
   })
 
   found = corridors.find(paths, usual)
@@ -223,8 +222,8 @@ test "copies of a path that only goes forward have no width" (seed: Int) {
   var rng = random.new(seed), spot = point(0.0, 0.0)
   (stride, course) = (30.0 * rng.float(), 7.0 * rng.float())
   route = List.filled_by(2 + rng.below(30), _ => {
-    angle = course + 0.5 * rng.float()
-    spot += point(angle.cos(), angle.sin()) * (0.1 + stride * rng.float())
+    ahead = toward(course + 0.5 * rng.float())
+    spot += ahead * (0.1 + stride * rng.float())
     spot
   })
 

@@ -1,6 +1,6 @@
-// Small scenes, drawn by hand, that the tests of links, routes and stages each look at.
-
 import ./helpers { Paths, copies, through }
+
+// Small scenes, drawn by hand, that the tests of links, routes and stages each look at.
 
 pub fn corner(count: Size = 3) -> Paths { copies(count, [(0, 0), (300, 0), (300, 300)]) }
 
