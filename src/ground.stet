@@ -4,7 +4,7 @@
 import ./plane { Heading, Point }
 import ./sweep { Frame, Strand }
 
-// The road in and around one section, in the strand's frame. `station` is how far along the road
+// The road in and around one profile, in the strand's frame. `station` is how far along the road
 // its middle is.
 data Patch {
   end_x: F64,
@@ -21,30 +21,30 @@ pub type Ground { frame: Frame, start_x: F64, patches: List<Patch> }
 
 // The ground reaches `margin` to either side of the strand's paths, and no farther than its ends.
 pub fn Ground.of(strand: Strand, margin: F64) -> Ground? {
-  sections = strand.sections
-  if sections.is_empty() { return none }
+  profiles = strand.profiles
+  if profiles.is_empty() { return none }
 
   var patches = List<Patch>()
-  for at, section in sections {
+  for at, profile in profiles {
     course =
-      plane.heading(sections[max(at - 2, 0)].entry, sections[min(at + 2, sections.size - 1)].exit)
+      plane.heading(profiles[max(at - 2, 0)].entry, profiles[min(at + 2, profiles.size - 1)].exit)
     station =
-      patches.last().map(last => last.station + (section.middle() - last.middle).dot(course))
+      patches.last().map(last => last.station + (profile.middle() - last.middle).dot(course))
 
-    // A section is measured at its middle, and a slanted road has moved aside by its ends.
-    (before, after) = (sections[max(at - 1, 0)], sections[min(at + 1, sections.size - 1)])
+    // A profile is measured at its middle, and a slanted road has moved aside by its ends.
+    (before, after) = (profiles[max(at - 1, 0)], profiles[min(at + 1, profiles.size - 1)])
     patches.push(Patch {
-      end_x: section.exit.x,
-      middle: section.middle(),
+      end_x: profile.exit.x,
+      middle: profile.middle(),
       course,
-      flow: plane.heading(section.entry, section.exit),
+      flow: plane.heading(profile.entry, profile.exit),
       station: station else 0.0,
-      lowest: min(section.lowest, min(before.lowest, after.lowest)) - margin,
-      highest: max(section.highest, max(before.highest, after.highest)) + margin,
+      lowest: min(profile.lowest, min(before.lowest, after.lowest)) - margin,
+      highest: max(profile.highest, max(before.highest, after.highest)) + margin,
     })
   }
 
-  Ground { frame: strand.frame(), start_x: sections[0].entry.x, patches }
+  Ground { frame: strand.frame(), start_x: profiles[0].entry.x, patches }
 }
 
 pub fn Ground.length(self) -> F64 { @patches[@patches.size - 1].station }

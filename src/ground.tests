@@ -7,7 +7,7 @@ import ./sweep
 fn slanted() -> Ground {
   segments = segments_of(three_abreast([(0, 0), (120, 160)]))
   bundle = Bundle { axis: point(1.0, 0.0), members: List.filled_by(segments.size, id => id) }
-  Ground.of(sweep.strands(segments, bundle, close, 3)[0], 5.0) else panic("it has sections")
+  Ground.of(sweep.strands(segments, bundle, close, 3)[0], 5.0) else panic("it has profiles")
 }
 
 test "places are measured along the road, and not along the axis" {

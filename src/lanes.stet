@@ -136,9 +136,9 @@ fn widest_gap(tracks: [Track], x: F64) -> Size {
   widest
 }
 
-// The part of a center line that's in one slice. Its outermost paths cross its middle at y =
-// `lowest` and y = `highest`.
-pub data Section {
+// A strand's shape in one slice. The middle of its paths runs from `entry` to `exit`, and halfway
+// along, the outermost are at y = `lowest` and y = `highest`.
+pub data Profile {
   entry: Point,
   exit: Point,
   lowest: F64,
@@ -147,24 +147,24 @@ pub data Section {
   path_count: Size,
 }
 
-pub fn Section.middle(self) -> Point { @entry.mix(@exit, 0.5) }
+pub fn Profile.middle(self) -> Point { @entry.mix(@exit, 0.5) }
 
-pub fn Section.covers(self, spot: Point, margin: F64) -> Bool {
+pub fn Profile.covers(self, spot: Point, margin: F64) -> Bool {
   @entry.x - margin <= spot.x <= @exit.x + margin
     and @lowest - margin <= spot.y <= @highest + margin
 }
 
 // Returns none if the lane has fewer than `min_paths` paths. Each of them counts once, so that one
 // with many laps can't drag the center toward itself. Each path's tracks have to be together.
-pub fn Lane.section(self, min_paths: Int) -> Section? {
+pub fn Lane.profile(self, min_paths: Int) -> Profile? {
   proved require min_paths >= 1
 
-  passages = @tracks.chunks_by(track => track.path)
-  if passages.size < min_paths { return none }
+  by_path = @tracks.chunks_by(track => track.path)
+  if by_path.size < min_paths { return none }
 
-  // The section starts once enough paths have arrived, and stops when too few are left.
-  arrivals = passages.map(own => max(least(own, track => track.start.x), @from))
-  departures = passages.map(own => min(greatest(own, track => track.end.x), @to))
+  // The profile starts once enough paths have arrived, and stops when too few are left.
+  arrivals = by_path.map(own => max(least(own, track => track.start.x), @from))
+  departures = by_path.map(own => min(greatest(own, track => track.end.x), @to))
   from = nth_least(arrivals, min_paths, @from)
   to = max(from, -nth_least(departures.map(end => -end), min_paths, -@to))
 
@@ -172,16 +172,16 @@ pub fn Lane.section(self, min_paths: Int) -> Section? {
   for track in @tracks { flow += track.heading }
 
   (x, slope) = ((from + to) / 2.0, flow.y / flow.x)
-  crossings = passages.map(own => crossing(own, x, slope))
-  y = math.sum_of(crossings, own => own.mean) / F64(crossings.size)
-  (lowest, highest) = (least(crossings, own => own.lowest), greatest(crossings, own => own.highest))
-  Section {
+  offsets = by_path.map(own => offsets_at(own, x, slope))
+  y = math.sum_of(offsets, own => own.mean) / F64(offsets.size)
+  (lowest, highest) = (least(offsets, own => own.lowest), greatest(offsets, own => own.highest))
+  Profile {
     entry: point(from, y + (from - x) * slope),
     exit: point(to, y + (to - x) * slope),
     lowest,
     highest,
     width: (highest - lowest) * flow.x / flow.length(),
-    path_count: passages.size,
+    path_count: by_path.size,
   }
 }
 
@@ -193,12 +193,12 @@ fn nth_least(values: [F64], n: Int, floor: F64) -> F64 {
   values.sorted_by(value => value)[n - 1]
 }
 
-// The offsets at which one path's laps cross a section.
-data Crossing { lowest: F64, mean: F64, highest: F64 }
+// The y of one path's laps, halfway along a profile.
+data Offsets { lowest: F64, mean: F64, highest: F64 }
 
 // Measures one path's tracks at `x`. If none of them gets there, the nearest is carried to it along
 // the flow's `slope`. Its own line could lead far from anywhere that a path has been.
-fn crossing(tracks: [Track], x: F64, slope: F64) -> Crossing {
+fn offsets_at(tracks: [Track], x: F64, slope: F64) -> Offsets {
   proved require not tracks.is_empty()
 
   var lowest = F64.infinity(), highest = -F64.infinity(), total = 0.0, count = 0.0
@@ -212,11 +212,11 @@ fn crossing(tracks: [Track], x: F64, slope: F64) -> Crossing {
     }
   }
 
-  if count > 0.0 { return Crossing { lowest, mean: total / count, highest } }
+  if count > 0.0 { return Offsets { lowest, mean: total / count, highest } }
 
   end = nearest.nearest_x(x)
   offset = nearest.offset_at(end) + (x - end) * slope
-  Crossing { lowest: offset, mean: offset, highest: offset }
+  Offsets { lowest: offset, mean: offset, highest: offset }
 }
 
 fn least<T>(items: [T], value_of: fn(T) -> F64) -> F64 {

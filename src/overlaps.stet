@@ -360,7 +360,7 @@ fn Deal.give(edit self, ids: [Size], bundle: Size) {
     }
   }
 
-  // Paths that take just the same route mustn't be solo, so their segments stay where they are.
+  // Paths with just the same points mustn't be solo, so their segments stay where they are.
   misfits.sort_by(id => @segments[id].ends())
   for alike in misfits.chunks_by(id => @segments[id].ends()) {
     if path_count(alike, @segments) < @min_paths {

@@ -29,9 +29,12 @@ test "too many pieces are refused before they're made" {
   expect cut([point(0.0, 0.0), point(1e90, 0.0)], 1.0, 10.0, 1000) is none
 }
 
-test "each piece is short, and ends near the position it gives" (steps: List<(i8, i8)>, slack: u8) {
+test "each piece is short, and ends near the position it gives" (
+  steps: List<(i8, i8)>,
+  quarters: u8,
+) {
   path = by_steps(steps)
-  tolerance = F64(slack) / 4.0
+  tolerance = F64(quarters) / 4.0
 
   for piece in pieces_of(path, tolerance, 7.0) {
     expect piece.length() <= 7.0 + 1e-9

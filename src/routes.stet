@@ -1,6 +1,7 @@
 // Chains corridors into routes.
 
-import ./joints { End }
+import ./ends { End }
+import ./joints
 import ./links { Link, are_among }
 import ./network { Corridor, have_lines }
 import ./options { Options }
@@ -14,7 +15,7 @@ pub data Section {
   is_reversed: Bool,
 }
 
-fn Section.entry(self) -> End { End { corridor: @corridor, is_last: @is_reversed } }
+fn Section.entry(self) -> End { End { line: @corridor, is_last: @is_reversed } }
 
 fn Section.exit(self) -> End { @entry().opposite() }
 
@@ -127,7 +128,7 @@ fn chain_through(
   edit is_placed: List<Bool>,
 ) -> List<Section> {
   proved require corridor < is_placed.size, not is_placed[corridor]
-  proved require every _, end in mates { end.corridor < is_placed.size }
+  proved require every _, end in mates { end.line < is_placed.size }
   claim is_chain_of(result, is_placed.size) and has_placed(result, old is_placed, is_placed)
   claim is_placed[corridor]
   claim every i in 1..result.size { are_mated(result[i - 1], result[i], mates) }
@@ -144,7 +145,7 @@ fn chain_through(
 
 // Places and lists the sections that come after `start`.
 fn follow(start: Section, mates: Map<End, End>, edit is_placed: List<Bool>) -> List<Section> {
-  proved require every _, end in mates { end.corridor < is_placed.size }
+  proved require every _, end in mates { end.line < is_placed.size }
   claim has_placed(result, old is_placed, is_placed)
   claim every i, section in result {
     are_mated(if i == 0 { start } else { result[i - 1] }, section, mates)
@@ -155,11 +156,11 @@ fn follow(start: Section, mates: Map<End, End>, edit is_placed: List<Bool>) -> L
   }
 
   var sections = List<Section>(), last = start
-  while mates.get(last.exit()) is some(entry) and not is_placed[entry.corridor] {
+  while mates.get(last.exit()) is some(entry) and not is_placed[entry.line] {
     invariant last == if sections.size == 0 { start } else { sections[sections.size - 1] }
 
-    is_placed[entry.corridor] = true
-    last = Section { corridor: entry.corridor, is_reversed: entry.is_last }
+    is_placed[entry.line] = true
+    last = Section { corridor: entry.line, is_reversed: entry.is_last }
     sections.push(last)
   }
 

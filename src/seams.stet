@@ -1,15 +1,13 @@
 // Cuts back two center lines in a row that run past each other's ends. A line reaches as far as its
 // strand's pieces do, and on a curve those stick out into the next strand by half of their length.
 
+import ./ends { End }
 import ./plane { Heading, Point }
 import ./segments { Segment, are_labels, is_joined }
 import ./sweep { Strand }
 
 // The cosine of 45 degrees. Lines that meet at more of an angle make a corner, and share no road.
 const straight_cosine = 0.7071
-
-// The first or the last point of a strand's center line.
-data End { strand: Size, is_last: Bool }
 
 // The segments have to be listed path by path, and in order within each.
 pub fn close(
@@ -23,20 +21,20 @@ pub fn close(
 
   var cuts = Map<End, F64>()
   for (a, b) in seams(strands, labels, segments, min_paths) {
-    invariant every end, _ in cuts { end.strand < strands.size }
+    invariant every end, _ in cuts { end.line < strands.size }
 
     overlap =
-      overlap_of(strands[a.strand], a.is_last, strands[b.strand], b.is_last, radius) else continue
+      overlap_of(strands[a.line], a.is_last, strands[b.line], b.is_last, radius) else continue
     for end in [a, b] {
       // The limits keep the line near all of its pieces, and leave it a middle.
-      strand = strands[end.strand]
+      strand = strands[end.line]
       most = min(radius + strand.max_width / 2.0, strand.length() / 3.0)
       cuts[end] = max(cuts.get(end) else 0.0, min(overlap / 2.0, most))
     }
   }
 
   for end, length in cuts {
-    edit strand = strands[end.strand]
+    edit strand = strands[end.line]
     line = shortened(line_toward(strand, end.is_last), length)
     strand.center_line = if end.is_last { line } else { line.reversed() }
   }
@@ -50,7 +48,7 @@ fn seams(
   min_paths: Int,
 ) -> List<(End, End)> {
   proved require are_labels(labels, segments.size, strands.size)
-  claim every (a, b) in result { a.strand < strands.size and b.strand < strands.size }
+  claim every (a, b) in result { a.line < strands.size and b.line < strands.size }
 
   var paths = Map<(End, End), List<Size>>()
   for id in 1..segments.size {
@@ -59,14 +57,14 @@ fn seams(
         and labels[id] is some(b)
         and a != b
         and segments[id - 1].heading.dot(segments[id].heading) >= straight_cosine {
-      out = End { strand: a, is_last: segments[id - 1].heading.dot(strands[a].axis) > 0.0 }
-      into = End { strand: b, is_last: segments[id].heading.dot(strands[b].axis) < 0.0 }
+      out = End { line: a, is_last: segments[id - 1].heading.dot(strands[a].axis) > 0.0 }
+      into = End { line: b, is_last: segments[id].heading.dot(strands[b].axis) < 0.0 }
       edit own = paths.get_or_insert(if a < b { (out, into) } else { (into, out) }, [])
       if own.last() != segments[id].path { own.push(segments[id].path) }
     }
   }
 
-  paths.filter_map((ends, own) => if own.size >= min_paths { ends } else { none })
+  paths.filter_map((pair, own) => if own.size >= min_paths { pair } else { none })
 }
 
 // How far an end of one line is past an end of the other, if they're on the same road.

@@ -7,7 +7,7 @@
 
 import ./bundles { Bundle }
 import ./center
-import ./lanes { Lane, Section, Track, are_within }
+import ./lanes { Lane, Profile, Track, are_within }
 import ./plane { Heading, Point }
 import ./segments { Closeness, Segment, are_labels, are_under, next_along }
 import ./turns
@@ -26,7 +26,7 @@ pub data Strand {
   width: F64,
   max_width: F64,
   // The ground that it covers, in order along `axis`, and measured from `origin`.
-  sections: List<Section> = [],
+  profiles: List<Profile> = [],
   origin: Point = Point.zero(),
 }
 
@@ -39,12 +39,12 @@ pub fn Strand.frame(self) -> Frame { Frame { origin: @origin, axis: @axis } }
 
 // Whether both ends of the segment are among the strand's paths, give or take `margin`.
 pub fn Strand.covers(self, segment: Segment, margin: F64) -> Bool {
-  if @sections.is_empty() { return false }
+  if @profiles.is_empty() { return false }
 
   [segment.start, segment.end].all(end => {
     spot = @frame().place(end)
-    abreast = @sections.partition_point(section => section.exit.x < spot.x)
-    @sections[min(abreast, @sections.size - 1)].covers(spot, margin)
+    abreast = @profiles.partition_point(profile => profile.exit.x < spot.x)
+    @profiles[min(abreast, @profiles.size - 1)].covers(spot, margin)
   })
 }
 
@@ -67,10 +67,15 @@ pub fn labels_of(segments: [Segment], strands: [Strand]) -> List<Size?> {
 }
 
 // A strand that the sweep is still adding to, with a visit for each slice.
-data Draft { members: List<Size> = [], visits: List<Visit> = [], start: End, end: End = :open }
+data Draft {
+  members: List<Size> = [],
+  visits: List<Visit> = [],
+  start: Junction,
+  end: Junction = :open,
+}
 
-// What happens at one end of a draft. If it's open, no other draft leads into it or out of it.
-type End = open | fork | meeting
+// What a draft meets at one of its ends. If that's open, no other draft leads into it or out of it.
+type Junction = open | fork | meeting
 
 // A lane, kept as just the numbers of its segments until it's known which paths to measure.
 data Visit { slice: Int, from: F64, to: F64, ids: List<Size> }
@@ -203,7 +208,7 @@ fn follow(
           drafts[source].end = if branch_counts.get(source) == 1 { :meeting } else { :fork }
         }
 
-        start: End = if sources[i].size > 1 {
+        start: Junction = if sources[i].size > 1 {
           :meeting
         } else if sources[i].size == 1 {
           :fork
@@ -298,22 +303,22 @@ fn Draft.finish(self, segments: [Segment], frame: Frame, radius: F64, min_paths:
   proved require @is_of(segments.size), min_paths >= 1
   claim if result is some(strand) { are_under(strand.members, segments.size) }
 
-  sections = @visits.filter_map(visit => visit.lane(segments, frame).section(min_paths))
+  profiles = @visits.filter_map(visit => visit.lane(segments, frame).profile(min_paths))
 
-  if sections.is_empty() { return none }
+  if profiles.is_empty() { return none }
 
-  line = center.line_through(sections)
+  line = center.line_through(profiles)
   center_line = turns.find(line, radius / 20.0).map(at => frame.to_plane(line[at]))
   if (center_line[center_line.size - 1] - center_line[0]).dot(frame.axis) <= 0.0 { return none }
 
-  widths = sections.map(section => section.width).sorted_by(width => width)
+  widths = profiles.map(profile => profile.width).sorted_by(width => width)
   Strand {
     axis: frame.axis,
     members: @members,
     center_line,
     width: widths[widths.size / 2],
     max_width: widths[widths.size - 1],
-    sections,
+    profiles,
     origin: frame.origin,
   }
 }

@@ -38,9 +38,9 @@ fn is_near_line(spot: Point, start: Point, end: Point, limit: F64) -> Bool {
   samples.any(sample => (sample - spot).length() <= limit + step)
 }
 
-test "no point is misplaced, and no turn is needless" (steps: List<(i8, i8)>, slack: u8) {
+test "no point is misplaced, and no turn is needless" (steps: List<(i8, i8)>, quarters: u8) {
   path = by_steps(steps)
-  tolerance = F64(slack) / 4.0
+  tolerance = F64(quarters) / 4.0
 
   turns = find(path, tolerance)
   for i in 1..turns.size {

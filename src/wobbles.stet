@@ -64,7 +64,7 @@ fn footings_of(
 
   var footings = List.filled(segments.size, Footing.own_ground)
   for alike in guests.chunks_by(stay => ends(stay, segments)) {
-    // Paths that take just the same route mustn't be solo.
+    // Paths with just the same points mustn't be solo.
     if alike.size >= min_paths
         and path_count(alike.map(stay => stay.first), segments) >= min_paths {
       continue

@@ -114,9 +114,9 @@ test "any ring is one route of its own length" (seed: Int, ignore_direction: Boo
 }
 
 test "paths that take just the same step across a busy bend aren't solo" {
-  var route = river()
-  route[each(20, 60, 100)] += point(-6.0, 6.0)
-  paths = List.filled(3, route) + blur(river(), 100, 0.5)
+  var stepper = river()
+  stepper[each(20, 60, 100)] += point(-6.0, 6.0)
+  paths = List.filled(3, stepper) + blur(river(), 100, 0.5)
   for journey in corridors.find(paths, usual).journeys[..3] {
     expect journey.legs.all(leg => leg.corridor is not none)
   }

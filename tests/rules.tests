@@ -190,8 +190,8 @@ test "enough paths that go together all the way are never solo, whatever else go
   others: Kind,
 ) {
   options = Options { ..some_options(seed), min_length: each(0.0, 1e100) }
-  route = some_paths(~seed, kind).first() else return
-  convoy = List.filled(options.min_paths, route)
+  path = some_paths(~seed, kind).first() else return
+  convoy = List.filled(options.min_paths, path)
   for journey in corridors.find(
     convoy + some_paths(seed, others),
     options,
@@ -221,13 +221,13 @@ test "however large the radius, no corridor is wider than all the traffic" (seed
 test "copies of a path that only goes forward have no width" (seed: Int) {
   var rng = random.new(seed), spot = point(0.0, 0.0)
   (stride, course) = (30.0 * rng.float(), 7.0 * rng.float())
-  route = List.filled_by(2 + rng.below(30), _ => {
+  path = List.filled_by(2 + rng.below(30), _ => {
     ahead = toward(course + 0.5 * rng.float())
     spot += ahead * (0.1 + stride * rng.float())
     spot
   })
 
-  found = corridors.find(List.filled(3, route), Options { radius, tolerance: 0.0 })
+  found = corridors.find(List.filled(3, path), Options { radius, tolerance: 0.0 })
   expect found.corridors.size == 1 and found.corridors[0].max_width <= 1e-9
 }
 
@@ -248,7 +248,7 @@ const awkward = [
 test "numbers at the limits of a float give a finite answer or a refusal" (seed: Int) {
   var rng = random.new(seed)
   values = rng.sample(awkward, 3)
-  route = List.filled_by(rng.below(8), _ => point(values[rng.below(3)], values[rng.below(3)]))
+  path = List.filled_by(rng.below(8), _ => point(values[rng.below(3)], values[rng.below(3)]))
   var options = Options {
     radius: [1e-100, 0.3, 1.0, 1e15, 1e99, 1e100][rng.below(6)],
     max_angle: [1e-300, 30.0, 60.0][rng.below(3)],
@@ -257,17 +257,17 @@ test "numbers at the limits of a float give a finite answer or a refusal" (seed:
     max_pieces: 2000,
   }
 
-  farthest = route.map(spot => spot.max_abs_component()).max() else 0.0
+  farthest = path.map(spot => spot.max_abs_component()).max() else 0.0
   if farthest > 1e14 * options.radius {
-    expect corridors.find(List.filled(3, route), options) fails :too_far_out(_)
+    expect corridors.find(List.filled(3, path), options) fails :too_far_out(_)
     options.radius = farthest / 0.99e14
   }
 
-  found = corridors.find(List.filled(3, route), options) catch :too_many_pieces(_) { return }
+  found = corridors.find(List.filled(3, path), options) catch :too_many_pieces(_) { return }
   for corridor in found.corridors {
     expect corridor.max_width.is_finite() and corridor.center_line.all(spot => spot.is_finite())
   }
 
-  expect found.routes.all(chain => chain.length.is_finite())
+  expect found.routes.all(route => route.length.is_finite())
   expect found.journeys.all(journey => journey.stages.all(stage => stage.length.is_finite()))
 }
