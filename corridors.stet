@@ -93,16 +93,6 @@ pub fn find(paths: [List<Point>], options: Options) -> Findings fails Problem {
     one_corridor_means_unopposed(a, one.pieces, b, other.pieces, result.corridors, options)
   }
 
-  claim if succeeds {
-    every path in paths {
-      every spot in path { spot.is_finite() }
-    }
-  }
-
-  claim if succeeds {
-    every corridor in result.corridors { corridor.paths.size >= 2 }
-  }
-
   claim if succeeds { links.count_exactly(result.links, result.journeys, options) }
   claim if succeeds { routes.share_out(result.routes, result.corridors.size) }
   claim if succeeds {

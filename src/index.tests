@@ -6,10 +6,10 @@ import ./plane { point }
 fn scatter(seed: Int, path_count: Int) -> List<Segment> {
   var rng = random.new(seed)
   side = 1 + rng.below(30)
-  List.filled_by(rng.below(200), index => {
+  List.filled_by(rng.below(200), _ => {
     start = point(F64(rng.below(side)), F64(rng.below(side)))
     step = point(F64(rng.below(7) - 3), F64(rng.below(7) - 3))
-    Segment(rng.below(path_count), index, start, start + step)
+    Segment(rng.below(path_count), start, start + step)
   })
 }
 
@@ -37,15 +37,11 @@ fn crowd(seed: Int, path_count: Int) -> List<Segment> {
   var rng = random.new(seed)
   (side, sway) = (1 + rng.below(32), 1 + rng.below(12))
   step = point(F64(rng.below(7) - 3), F64(rng.below(7) - 3))
-  List.filled_by(rng.below(200), index => {
+  List.filled_by(rng.below(200), _ => {
     start = point(F64(rng.below(side)), F64(rng.below(side))) / 8.0
     end = start + step + point(F64(rng.below(sway)), F64(rng.below(sway))) / 8.0
     path = rng.below(path_count)
-    if rng.chance(0.8) {
-      Segment(path, index, start, end)
-    } else {
-      Segment(path, index, end, start)
-    }
+    if rng.chance(0.8) { Segment(path, start, end) } else { Segment(path, end, start) }
   })
 }
 
@@ -68,19 +64,21 @@ test "take_neighbors agrees with comparing every pair" (seed: Int, ignore_direct
   closeness = closeness_for(ignore_direction)
   index = Index(segments, closeness, 3)
 
-  var pool = Pool(index), left = copy segments
+  var pool = Pool(index), left = List<Size>.filled_by(segments.size, id => id)
   for id, segment in segments {
     axis = toward(F64(id))
-    expected = left.filter(
-      other => closeness.may_join(other, axis) and closeness.are_neighbors(other, segment)
-    )
+    expected = left.filter(other => {
+      closeness.may_join(segments[other], axis)
+        and closeness.are_neighbors(segments[other], segment)
+    })
+
     left.retain(other => not expected.has(other))
 
     taken = pool.take_neighbors(index, id, axis)
-    expect taken.sorted() == expected.map(other => other.index)
+    expect taken.sorted() == expected
   }
 
-  for id, segment in segments { expect pool.has(id) == left.has(segment) }
+  for id in 0..segments.size { expect pool.has(id) == left.has(id) }
 }
 
 // A search that opened a node which it could have ruled out would do so for every piece of a crowd.

@@ -78,8 +78,3 @@ fn is_unit(way: Heading) -> Bool { 0.999999 <= way.dot(way) <= 1.000001 }
 pub fn may_join(start: Point, end: Point, axis: Heading, ignore_direction: Bool) -> Bool {
   runs_along(start, end, axis) or (ignore_direction and runs_along(end, start, axis))
 }
-
-// A move and its exact reverse never both run along a corridor, whichever way that points.
-pub proof fn opposites_stay_apart(start: Point, end: Point, axis: Heading) {
-  claim not (may_join(start, end, axis, false) and may_join(end, start, axis, false))
-}

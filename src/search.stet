@@ -21,7 +21,7 @@ pub fn propose(pieces: [List<Piece>], closeness: Closeness, min_paths: Int) -> P
   for path, own in pieces {
     invariant segments.size == pieces[..path].sum(earlier => earlier.size)
 
-    for index, piece in own { segments.push(Segment(path, index, piece.start, piece.end)) }
+    for piece in own { segments.push(Segment(path, piece.start, piece.end)) }
   }
 
   grouping = bundles.group(segments, closeness, min_paths)

@@ -2,20 +2,12 @@
 
 import ./plane { Heading, Point }
 
-// A piece in the form that suits comparing. It's piece number `index` of path number `path`.
-pub data Segment {
-  path: Size,
-  index: Size,
-  start: Point,
-  end: Point,
-  heading: Heading,
-  length: F64,
-}
+// A piece of path number `path`, in the form that suits comparing.
+pub data Segment { path: Size, start: Point, end: Point, heading: Heading, length: F64 }
 
-pub fn Segment.new(path: Size, index: Size, start: Point, end: Point) -> Segment {
+pub fn Segment.new(path: Size, start: Point, end: Point) -> Segment {
   Segment {
     path,
-    index,
     start,
     end,
     heading: plane.heading(start, end),

@@ -4,9 +4,7 @@ import ./plane { point }
 // Its widest angle is about 37 degrees.
 const limits = Closeness { ..close, cosine: 0.8 }
 
-fn line(x1: F64, y1: F64, x2: F64, y2: F64) -> Segment {
-  Segment(0, 0, point(x1, y1), point(x2, y2))
-}
+fn line(x1: F64, y1: F64, x2: F64, y2: F64) -> Segment { Segment(0, point(x1, y1), point(x2, y2)) }
 
 fn east() -> Segment { line(0.0, 0.0, 20.0, 0.0) }
 

@@ -3,10 +3,7 @@ import ./plane { point }
 
 // One path along the x axis.
 fn walk(stops: [F64], path: Size = 0) -> List<Segment> {
-  List.filled_by(
-    stops.size - 1,
-    i => Segment(path, i, point(stops[i], 0.0), point(stops[i + 1], 0.0)),
-  )
+  List.filled_by(stops.size - 1, i => Segment(path, point(stops[i], 0.0), point(stops[i + 1], 0.0)))
 }
 
 fn strand(length: F64, take members: List<Size> = []) -> Strand {
@@ -68,10 +65,7 @@ test "a wobble in a gap isn't told as a trip back" {
 
 // A step north, and then one east.
 fn through_gap() -> List<Segment> {
-  [
-    Segment(0, 1, point(20.0, 0.0), point(20.0, 5.0)),
-    Segment(0, 2, point(20.0, 5.0), point(25.0, 5.0)),
-  ]
+  [Segment(0, point(20.0, 0.0), point(20.0, 5.0)), Segment(0, point(20.0, 5.0), point(25.0, 5.0))]
 }
 
 test "a small strand between two others is dropped if a path goes straight on without it" {

@@ -51,9 +51,7 @@ pub fn segments_of(paths: [List<Point>]) -> List<Segment> {
   var segments = List<Segment>()
   for number, path in paths {
     cut = pieces.cut(path, 2.5, 20.0, 100_000) else panic("there's room")
-    for index, piece in cut {
-      segments.push(Segment(number, index, piece.start, piece.end))
-    }
+    for piece in cut { segments.push(Segment(number, piece.start, piece.end)) }
   }
 
   segments
