@@ -2,9 +2,10 @@
 // different paths and not segments. And a bundle keeps to one general direction, or it could creep
 // around a U-turn from neighbor to neighbor, and hold both directions of a road.
 
+import ./context { Context }
 import ./index { Index, Pool }
 import ./plane { Heading }
-import ./segments { Closeness, Segment, are_labels, are_under, is_joined, next_along }
+import ./segments { are_labels, are_under }
 
 part fringe
 
@@ -22,52 +23,50 @@ pub spec fn Bundle.is_of(self, count: Int) -> Bool {
 
 pub data Grouping { bundles: List<Bundle>, is_busy: List<Bool> }
 
-// The segments have to be listed path by path, and in order within each.
-pub fn group(segments: [Segment], closeness: Closeness, min_paths: Int) -> Grouping {
-  proved require min_paths >= 1
-  claim result.is_busy.size == segments.size
-  claim every bundle in result.bundles { bundle.is_of(segments.size) }
+pub fn group(context: Context) -> Grouping {
+  claim result.is_busy.size == context.size()
+  claim every bundle in result.bundles { bundle.is_of(context.size()) }
 
-  index = Index(segments, closeness, min_paths)
+  index = Index(context)
   is_busy = index.find_busy()
 
   var pool = Pool(index), bundles = List<Bundle>()
-  var has_spread = List.filled(segments.size, false)
+  var has_spread = List.filled(context.size(), false)
   var fringe = Fringe {
-    holders: List.filled(segments.size, none),
-    is_loose: List.filled(segments.size, false),
+    holders: List.filled(context.size(), none),
+    is_loose: List.filled(context.size(), false),
     unseen: Pool(index),
   }
 
-  for seed in seeds(segments, is_busy) {
-    invariant fringe.is_of(index, segments.size, bundles.size)
-    invariant every bundle in bundles { bundle.is_of(segments.size) }
+  for seed in seeds(context, is_busy) {
+    invariant fringe.is_of(index, context.size(), bundles.size)
+    invariant every bundle in bundles { bundle.is_of(context.size()) }
 
     if not pool.has(seed) { continue }
 
-    axis = segments[seed].heading
+    axis = context.segments[seed].heading
     var members = List<Size>(), pending: List<Size> = [seed]
     while pending.pop() is some(id) {
-      invariant are_under(members, segments.size) and are_under(pending, segments.size)
+      invariant are_under(members, context.size()) and are_under(pending, context.size())
 
       if replace(edit has_spread[id], true) { continue }
       var reached = pool.take_neighbors(index, id, axis)
-      reached.append(fringe.take_holes(index, id, axis, segments, bundles, closeness))
+      reached.append(fringe.take_holes(context, index, id, axis, bundles))
       members.extend(reached)
 
       // A bundle also follows its own paths. Simplifying turns a smooth bend into corners, which
       // can be too sharp for the pieces on either side to be neighbors.
-      if is_joined(segments, id) and pool.has(id - 1) { reached.push(id - 1) }
-      if is_joined(segments, id + 1) and pool.has(id + 1) { reached.push(id + 1) }
+      if context.is_joined(id) and pool.has(id - 1) { reached.push(id - 1) }
+      if context.is_joined(id + 1) and pool.has(id + 1) { reached.push(id + 1) }
 
       for next in reached {
-        if is_busy[next] and may_spread(segments[next], axis, closeness) { pending.push(next) }
+        if is_busy[next] and may_spread(context, next, axis) { pending.push(next) }
       }
     }
 
     if members.is_empty() { continue }
     for id in members {
-      invariant fringe.is_of(index, segments.size, bundles.size + 1)
+      invariant fringe.is_of(index, context.size(), bundles.size + 1)
 
       (fringe.holders[id], fringe.is_loose[id]) = (bundles.size, not has_spread[id])
     }
@@ -77,7 +76,7 @@ pub fn group(segments: [Segment], closeness: Closeness, min_paths: Int) -> Group
 
   var kept = List<Bundle>()
   for number, bundle in bundles {
-    prove bundle.is_of(segments.size)
+    prove bundle.is_of(context.size())
     members = bundle.members.filter(id => fringe.holders[id] == number)
     if not members.is_empty() { kept.push(Bundle { axis: bundle.axis, members }) }
   }
@@ -85,22 +84,22 @@ pub fn group(segments: [Segment], closeness: Closeness, min_paths: Int) -> Group
   Grouping { bundles: kept, is_busy }
 }
 
-fn may_spread(segment: Segment, axis: Heading, closeness: Closeness) -> Bool {
-  closeness.alignment(segment.heading, axis) >= spreading_cosine
+fn may_spread(context: Context, id: Size, axis: Heading) -> Bool {
+  proved require id < context.size()
+
+  context.closeness.alignment(context.segments[id].heading, axis) >= spreading_cosine
 }
 
 // Lists the busy segments, starting with those that are deepest inside a busy stretch of their
 // path. A seed gives its bundle an axis, and one from the middle leaves room to bend at both ends.
-fn seeds(segments: [Segment], is_busy: [Bool]) -> List<Size> {
-  proved require is_busy.size == segments.size
-  claim are_under(result, segments.size)
+fn seeds(context: Context, is_busy: [Bool]) -> List<Size> {
+  proved require is_busy.size == context.size()
+  claim are_under(result, context.size())
 
   var depths = List<(Size, Size)>(), first = 0
-  while first < segments.size {
+  while first < context.size() {
     var end = first
-    while end < segments.size and is_busy[end] and segments[end].path == segments[first].path {
-      end += 1
-    }
+    while end < context.size() and is_busy[end] and context.share_a_path(end, first) { end += 1 }
 
     for id in first..end { depths.push((id, min(id - first, end - 1 - id))) }
     first = max(end, first + 1)

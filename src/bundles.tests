@@ -1,8 +1,9 @@
-import /tests/helpers { arc, close, segments_of, three_abreast, through }
+import /tests/helpers { arc, close, context_of, three_abreast, through }
 import ./plane { Point }
+import ./segments { Closeness }
 
 fn sizes(paths: [List<Point>], closeness: Closeness = close) -> List<Int> {
-  group(segments_of(paths), closeness, 3).bundles.map(bundle => bundle.members.size)
+  group(context_of(paths, closeness)).bundles.map(bundle => bundle.members.size)
 }
 
 test "three paths side by side are one bundle, and a distant one is left out" {
@@ -24,17 +25,17 @@ test "the two directions of a road are one bundle only if direction is ignored" 
 }
 
 test "a bundle doesn't creep around a U-turn" {
-  segments = segments_of([arc(200.0, 180), arc(202.0, 180), arc(204.0, 180)])
-  bundles = group(segments, close, 3).bundles
-  expect bundles.sum(bundle => bundle.members.size) == segments.size
+  context = context_of([arc(200.0, 180), arc(202.0, 180), arc(204.0, 180)])
+  bundles = group(context).bundles
+  expect bundles.sum(bundle => bundle.members.size) == context.size()
 
   for bundle in bundles {
-    headings = bundle.members.map(id => segments[id].heading)
+    headings = bundle.members.map(id => context.segments[id].heading)
     expect headings.all(a => headings.all(b => a.dot(b) >= -0.5))
   }
 }
 
 test "the search ends even if no segment is its own neighbor" {
   impossible = Closeness { ..close, cosine: 1.1 }
-  expect group(segments_of(three_abreast([(0, 0), (100, 0)])), impossible, 1).bundles.is_empty()
+  expect group(context_of(three_abreast([(0, 0), (100, 0)]), impossible, 1)).bundles.is_empty()
 }

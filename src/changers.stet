@@ -14,25 +14,19 @@ fn Draft.may_be_several(self) -> Bool { @is_join() or (@start is :fork and @end 
 
 // Finds each join that, from end to end, is only held together by a few paths that change lanes.
 // Returns the edges that part its lanes again.
-fn false_joins(
-  drafts: [Draft],
-  segments: [Segment],
-  frame: Frame,
-  radius: F64,
-  min_paths: Int,
-) -> Edges {
-  proved require are_sound(drafts, segments.size)
+fn false_joins(context: Context, drafts: [Draft], frame: Frame) -> Edges {
+  proved require are_sound(drafts, context.size())
 
   var edges = Edges()
   if not drafts.any(draft => draft.is_join()) { return edges }
 
-  changers = lane_changers(drafts, segments, min_paths)
+  changers = lane_changers(context, drafts)
   for draft in drafts {
     if not draft.may_be_several() { continue }
 
     var found = List<(Int, Size)>()
     for visit in draft.visits {
-      ids = visit.lane(segments, frame).inner_edges(changers, radius, min_paths)
+      ids = visit.lane(context, frame).inner_edges(context, changers)
       if ids.is_empty() {
         found.clear()
         break
@@ -54,8 +48,8 @@ data Whereabouts { draft: Size, lane: Size }
 // The paths that arrive somewhere in a group of fewer than `min_paths` that came by the same lane.
 // One that does is a changer all along the bundle, since with noise it can join the two lanes
 // several times before it gets across.
-fn lane_changers(drafts: [Draft], segments: [Segment], min_paths: Int) -> Set<Size> {
-  proved require are_sound(drafts, segments.size)
+fn lane_changers(context: Context, drafts: [Draft]) -> Set<Size> {
+  proved require are_sound(drafts, context.size())
 
   var visits = List<(Size, Size)>()
   for number, draft in drafts {
@@ -68,7 +62,7 @@ fn lane_changers(drafts: [Draft], segments: [Segment], min_paths: Int) -> Set<Si
   var known = Map<Size, Whereabouts>(), arrivals = Map<(Size, Size, Size), List<Size>>()
   for (number, at) in visits {
     for id in drafts[number].visits[at].ids {
-      path = segments[id].path
+      path = context.segments[id].path
       edit last = known.get_or_insert(path, Whereabouts { draft: number, lane: number })
       if last.draft == number { continue }
 
@@ -80,7 +74,7 @@ fn lane_changers(drafts: [Draft], segments: [Segment], min_paths: Int) -> Set<Si
 
   var changers = Set<Size>()
   for _, paths in arrivals {
-    if paths.size < min_paths { changers.extend(paths) }
+    if paths.size < context.min_paths { changers.extend(paths) }
   }
 
   changers

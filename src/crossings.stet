@@ -29,14 +29,14 @@ data Passage {
 }
 
 // What it takes to follow the paths of a bundle's tracks, which may go on outside it.
-data Surroundings { segments: [Segment], frame: Frame, closeness: Closeness, min_paths: Int }
+data Surroundings { context: read Context, frame: Frame }
 
 // The bundle's tracks, and the outsiders by which paths come straight into it or go straight on out
 // of it. Without those, a road that leaves the bundle in the middle of a crossing would seem to
 // end.
 fn Surroundings.tracks_of(self, bundle: Bundle) -> List<Track> {
-  proved require bundle.is_of(@segments.size)
-  claim are_within(result, @segments.size, 0)
+  proved require bundle.is_of(@context.size())
+  claim are_within(result, @context.size(), 0)
 
   var tracks = bundle.members.map(id => @track(id)), ids = copy bundle.members
   ids.sort_by_int(id => id)
@@ -45,10 +45,10 @@ fn Surroundings.tracks_of(self, bundle: Bundle) -> List<Track> {
       member = ids.get(if is_forward { i + 1 } else { i - 1 })
       var last = id
       for _ in 0..2 {
-        next = next_along(@segments, last, is_forward) else break
+        next = @context.next_along(last, is_forward) else break
         if next == member
-            or @segments[next].heading.dot(@segments[id].heading) < along_cosine
-            or not @closeness.may_join(@segments[next], bundle.axis) {
+            or @context.cosine_between(next, id) < along_cosine
+            or not @context.may_join(next, bundle.axis) {
           break
         }
 
@@ -62,14 +62,14 @@ fn Surroundings.tracks_of(self, bundle: Bundle) -> List<Track> {
 }
 
 fn Surroundings.track(self, id: Size) -> Track {
-  proved require id < @segments.size
+  proved require id < @context.size()
 
   is_steady = [false, true].any(is_forward => {
-    next_along(@segments, id, is_forward) is some(next)
-      and @segments[next].heading.dot(@segments[id].heading) >= steady_cosine
+    @context.next_along(id, is_forward) is some(next)
+      and @context.cosine_between(next, id) >= steady_cosine
   })
 
-  Track { ..@frame.track(id, @segments[id]), is_steady }
+  Track { ..@frame.track(id, @context.segments[id]), is_steady }
 }
 
 // Divides a slice as `lanes.divide` does, but gives each of the roads that cross in it its own
@@ -82,13 +82,12 @@ fn Surroundings.lanes_in(
   strands: ProofOnly<Int>,
   is_edge: fn(Size) -> Bool,
 ) -> List<Lane> {
-  proved require are_within(tracks, @segments.size, strands)
-  claim every lane in result { are_within(lane.tracks, @segments.size, strands) }
+  proved require are_within(tracks, @context.size(), strands)
+  claim every lane in result { are_within(lane.tracks, @context.size(), strands) }
 
-  radius = @closeness.sideways
   var found = List<Lane>()
-  for lane in take lanes.divide(tracks, from, to, radius, id => is_edge(id)) {
-    invariant every done in found { are_within(done.tracks, @segments.size, strands) }
+  for lane in take lanes.divide(@context, tracks, from, to, id => is_edge(id)) {
+    invariant every done in found { are_within(done.tracks, @context.size(), strands) }
 
     if not lane.tracks.any(track => track.is_outside) and @crossing_in(lane.tracks) is none {
       found.push(lane)
@@ -97,7 +96,7 @@ fn Surroundings.lanes_in(
 
     for road in @roads_in(take lane.tracks, strands) {
       own = road.filter(track => not track.is_outside)
-      found.append(with_turners_attached(lanes.divide(own, from, to, radius, id => is_edge(id))))
+      found.append(with_turners_attached(lanes.divide(@context, own, from, to, id => is_edge(id))))
     }
   }
 
@@ -110,18 +109,18 @@ fn Surroundings.roads_in(
   take tracks: List<Track>,
   strands: ProofOnly<Int>,
 ) -> List<List<Track>> {
-  proved require are_within(tracks, @segments.size, strands)
-  claim every road in result { are_within(road, @segments.size, strands) }
+  proved require are_within(tracks, @context.size(), strands)
+  claim every road in result { are_within(road, @context.size(), strands) }
 
   var roads = List<List<Track>>(), rest = tracks
   while @crossing_in(rest) is some((one, other)) {
-    invariant are_within(rest, @segments.size, strands)
-    invariant every road in roads { are_within(road, @segments.size, strands) }
+    invariant are_within(rest, @context.size(), strands)
+    invariant every road in roads { are_within(road, @context.size(), strands) }
 
     leeway = min(along_sine, one.cross(other).abs() / 4.0)
     var own = List<Track>(), others = List<Track>()
     for track in rest {
-      if track.heading.dot(one) >= max(track.heading.dot(other), @closeness.cosine) {
+      if track.heading.dot(one) >= max(track.heading.dot(other), @context.closeness.cosine) {
         own.push(Track { ..track, is_turning: track.heading.cross(one).abs() > leeway })
       } else {
         others.push(Track { ..track, is_turning: track.heading.cross(other).abs() > leeway })
@@ -162,16 +161,16 @@ fn is_all_turning(lane: Lane) -> Bool { lane.tracks.all(track => track.is_turnin
 // The headings of two roads that each go right across the other. The search starts from the track
 // that heads farthest to one side, which is on a road, or else is a wobble that a road goes across.
 fn Surroundings.crossing_in(self, tracks: [Track]) -> (Heading, Heading)? {
-  proved require every track in tracks { track.id < @segments.size }
+  proved require every track in tracks { track.id < @context.size() }
 
-  if tracks.size / 2 < @min_paths { return none }
+  if tracks.size / 2 < @context.min_paths { return none }
   outermost = try tracks.min_by(track => track.heading.y)
   first = try @road_across(outermost.heading, tracks)
   other = try @road_across(unit(first.during), tracks)
   one = try @road_across(unit(other.during), tracks)
 
   // The two arms of a Y seem to go across each other too, but then they head the same way.
-  limit = min(@closeness.cosine, along_cosine)
+  limit = min(@context.closeness.cosine, along_cosine)
   if unit(one.before).dot(unit(other.before)) >= limit
       or unit(one.after).dot(unit(other.after)) >= limit {
     return none
@@ -185,14 +184,14 @@ fn unit(sum: Point) -> Heading { plane.heading(Point.zero(), sum) }
 // Adds up `min_paths` paths that head alike, and go right across the tracks that run along
 // `heading`.
 fn Surroundings.road_across(self, heading: Heading, tracks: [Track]) -> Passage? {
-  proved require every track in tracks { track.id < @segments.size }
+  proved require every track in tracks { track.id < @context.size() }
 
-  if tracks.all(track => track.heading.dot(heading) >= @closeness.cosine) { return none }
+  if tracks.all(track => track.heading.dot(heading) >= @context.closeness.cosine) { return none }
   band = try band_along(heading, tracks)
 
   var roads = List<Passage>()
   for track in tracks {
-    if not track.is_steady or track.heading.dot(heading) >= @closeness.cosine { continue }
+    if not track.is_steady or track.heading.dot(heading) >= @context.closeness.cosine { continue }
     (before, after) = @way_across(band, track) else continue
 
     at = roads.find_where(road => unit(road.during).dot(track.heading) >= along_cosine)
@@ -203,7 +202,7 @@ fn Surroundings.road_across(self, heading: Heading, tracks: [Track]) -> Passage?
     (road.before, road.during, road.after) =
       (road.before + before, road.during + track.heading, road.after + after)
     road.paths.add(track.path)
-    if road.paths.size >= @min_paths { return roads.swap_remove(at) }
+    if road.paths.size >= @context.min_paths { return roads.swap_remove(at) }
   }
 
   none
@@ -223,27 +222,28 @@ fn band_along(heading: Heading, tracks: [Track]) -> Band? {
 // The ways that the track's path heads a radius short of the band, and a radius past it. Returns
 // none if the path stops, turns back or runs along the band before it gets that far.
 fn Surroundings.way_across(self, band: Band, track: Track) -> (Heading, Heading)? {
-  proved require track.id < @segments.size
+  proved require track.id < @context.size()
 
+  (segments, radius) = (@context.segments[..], @context.radius())
   left = band.heading.perpendicular()
-  (across, near, far) = if @frame.turn(@segments[track.id].heading).dot(left) > 0.0 {
+  (across, near, far) = if @frame.turn(segments[track.id].heading).dot(left) > 0.0 {
     (left, band.lowest, band.highest)
   } else {
     (-left, -band.highest, -band.lowest)
   }
 
   var first = track.id, last = track.id
-  while @frame.place(@segments[first].start).dot(across) > near - @closeness.sideways {
-    first = try next_along(@segments, first, false)
-    if @frame.turn(@segments[first].heading).dot(across) < along_sine { return none }
+  while @frame.place(segments[first].start).dot(across) > near - radius {
+    first = try @context.next_along(first, false)
+    if @frame.turn(segments[first].heading).dot(across) < along_sine { return none }
   }
 
-  while @frame.place(@segments[last].end).dot(across) < far + @closeness.sideways {
-    last = try next_along(@segments, last, true)
-    if @frame.turn(@segments[last].heading).dot(across) < along_sine { return none }
+  while @frame.place(segments[last].end).dot(across) < far + radius {
+    last = try @context.next_along(last, true)
+    if @frame.turn(segments[last].heading).dot(across) < along_sine { return none }
   }
 
   // If direction is ignored, the track can be its segment turned around.
-  (before, after) = (@frame.turn(@segments[first].heading), @frame.turn(@segments[last].heading))
-  if @frame.turn(@segments[track.id].heading).x > 0.0 { (before, after) } else { (-after, -before) }
+  (before, after) = (@frame.turn(segments[first].heading), @frame.turn(segments[last].heading))
+  if @frame.turn(segments[track.id].heading).x > 0.0 { (before, after) } else { (-after, -before) }
 }

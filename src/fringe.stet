@@ -20,20 +20,19 @@ spec fn Fringe.is_of(self, index: Index, count: Int, bundles: Int) -> Bool {
 // this would fray a bend at each wobble.
 fn Fringe.hole_beside(
   self,
+  context: Context,
   id: Size,
   is_forward: Bool,
   axis: Heading,
-  segments: [Segment],
   bundles: [Bundle],
-  closeness: Closeness,
 ) -> List<Size> {
-  proved require id < segments.size, @is_loose.size == segments.size
-  proved require are_labels(@holders, segments.size, bundles.size)
-  claim are_under(result, segments.size)
+  proved require id < context.size(), @is_loose.size == context.size()
+  proved require are_labels(@holders, context.size(), bundles.size)
+  claim are_under(result, context.size())
 
   var hole = List<Size>(), last = id
-  while next_along(segments, last, is_forward) is some(next) {
-    if @is_loose[next] and may_spread(segments[next], axis, closeness) {
+  while context.next_along(last, is_forward) is some(next) {
+    if @is_loose[next] and may_spread(context, next, axis) {
       hole.push(next)
       last = next
       continue
@@ -41,8 +40,8 @@ fn Fringe.hole_beside(
 
     if @holders[last] is some(taker)
         and @holders[next] is none
-        and segments[next].heading.dot(segments[id].heading) >= closeness.cosine
-        and closeness.may_join(segments[next], bundles[taker].axis) {
+        and context.cosine_between(next, id) >= context.closeness.cosine
+        and context.may_join(next, bundles[taker].axis) {
       return hole
     }
 
@@ -56,21 +55,20 @@ fn Fringe.hole_beside(
 // beside them. Those are on the paths that turn there.
 fn Fringe.take_holes(
   edit self,
+  context: Context,
   index: Index,
   id: Size,
   axis: Heading,
-  segments: [Segment],
   bundles: [Bundle],
-  closeness: Closeness,
 ) -> List<Size> {
-  proved require id < segments.size, @is_of(index, segments.size, bundles.size)
-  claim are_under(result, segments.size) and @is_of(index, segments.size, bundles.size)
+  proved require id < context.size(), @is_of(index, context.size(), bundles.size)
+  claim are_under(result, context.size()) and @is_of(index, context.size(), bundles.size)
 
   var taken = List<Size>()
   for is_forward in [false, true] {
-    for inside in @hole_beside(id, is_forward, axis, segments, bundles, closeness) {
+    for inside in @hole_beside(context, id, is_forward, axis, bundles) {
       for other in @unseen.take_neighbors(index, inside, axis) + [inside] {
-        if @is_loose[other] and may_spread(segments[other], axis, closeness) {
+        if @is_loose[other] and may_spread(context, other, axis) {
           (@holders[other], @is_loose[other]) = (none, false)
           taken.push(other)
         }

@@ -1,13 +1,14 @@
-import /tests/helpers { close, segments_of, three_abreast }
+import /tests/helpers { context_of, three_abreast }
 import ./bundles { Bundle }
 import ./plane { point }
 import ./sweep
 
 // A road that's 200 long, and at a slant of 53 degrees to its strand's axis.
 fn slanted() -> Ground {
-  segments = segments_of(three_abreast([(0, 0), (120, 160)]))
-  bundle = Bundle { axis: point(1.0, 0.0), members: List.filled_by(segments.size, id => id) }
-  Ground.of(sweep.strands(segments, bundle, close, 3)[0], 5.0) else panic("it has profiles")
+  context = context_of(three_abreast([(0, 0), (120, 160)]))
+  bundle = Bundle { axis: point(1.0, 0.0), members: List.filled_by(context.size(), id => id) }
+
+  Ground.of(sweep.strands(context, bundle)[0], 5.0) else panic("it has profiles")
 }
 
 test "places are measured along the road, and not along the axis" {

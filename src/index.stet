@@ -6,9 +6,10 @@
 // a search makes of a segment, it makes of whole nodes first, or it would go through a crowd that
 // fails the test one by one. A crowd that passes them all is counted whole too.
 
+import ./context { Context }
 import ./path_set { PathSet }
 import ./plane { Heading, Point }
-import ./segments { Closeness, Segment }
+import ./segments { Segment }
 
 const leaf_size = 16
 
@@ -72,9 +73,7 @@ data Node {
 }
 
 pub type Index {
-  segments: [Segment],
-  closeness: Closeness,
-  min_paths: Int,
+  context: read Context,
   longest: F64,
   order: List<Size>,
   // Copies of the segments that `order` names, so that a search finds a leaf's together in memory.
@@ -86,38 +85,37 @@ pub type Index {
 pub spec fn Index.is_of(self, count: Int) -> Bool {
   @is_sound()
     and @sorted.size == @order.size
-    and @segments.size == count
+    and @context.size() == count
     and (count == 0 or @nodes.size > 0)
 }
 
-pub spec fn Index.has(self, id: Int) -> Bool { @is_of(@segments.size) and id < @segments.size }
+pub spec fn Index.has(self, id: Int) -> Bool { @is_of(@context.size()) and id < @context.size() }
 
 // Whether every position that's stored is in range.
 spec fn Index.is_sound(self) -> Bool {
-  @min_paths >= 1 and (every id in @order { id < @segments.size }) and every at, node in @nodes {
+  (every id in @order { id < @context.size() }) and every at, node in @nodes {
     node.from < node.to <= @order.size
       and (if node.parent is some(parent) { parent < at })
       and (if node.children is some((left, right)) { left < @nodes.size and right < @nodes.size })
   }
 }
 
-pub fn Index.new(segments: [Segment], closeness: Closeness, min_paths: Int) -> Index {
-  proved require min_paths >= 1
-  claim result.is_of(segments.size)
+pub fn Index.new(context: Context) -> Index {
+  claim result.is_of(context.size())
 
-  longest = segments.map(segment => segment.length).max() else 0.0
-  order: List<Size> = List.filled_by(segments.size, id => id)
-  var index = Index { segments, closeness, min_paths, longest, order }
-  if segments.is_empty() { return index }
+  longest = context.segments.map(segment => segment.length).max() else 0.0
+  order: List<Size> = List.filled_by(context.size(), id => id)
+  var index = Index { context, longest, order }
+  if context.segments.is_empty() { return index }
 
-  _ = index.add_node(0, segments.size, none)
+  _ = index.add_node(0, context.size(), none)
   var at = 0
   while at < index.nodes.size {
     index.split(at)
     at += 1
   }
 
-  index.sorted = index.order.map(id => segments[id])
+  index.sorted = index.order.map(id => context.segments[id])
   for node in reverse 0..index.nodes.size { index.nodes[node].paths = index.paths_in(node) }
 
   index
@@ -128,13 +126,14 @@ fn Index.add_node(edit self, from: Size, to: Size, parent: Size?) -> Size {
   proved require if parent is some(at) { at < @nodes.size }
   claim @is_sound() and result == (old @nodes).size and @nodes.size == result + 1
 
-  first = @segments[@order[from]]
+  first = @context.segments[@order[from]]
   var middles = Bounds.of(first.middle()), headings = Bounds.of(first.heading)
   var shortest = first.length, longest = first.length
   for id in @order[from..to] {
-    middles = middles.including(@segments[id].middle())
-    headings = headings.including(@segments[id].heading)
-    (shortest, longest) = (min(shortest, @segments[id].length), max(longest, @segments[id].length))
+    segment = @context.segments[id]
+    middles = middles.including(segment.middle())
+    headings = headings.including(segment.heading)
+    (shortest, longest) = (min(shortest, segment.length), max(longest, segment.length))
   }
 
   @nodes.push(Node { from, to, parent, middles, headings, shortest, longest })
@@ -161,7 +160,7 @@ fn Index.split(edit self, at: Size) {
 
   var cut = from
   for i in from..to {
-    segment = @segments[@order[i]]
+    segment = @context.segments[@order[i]]
     is_low = if is_by_length {
       segment.length < (shortest + longest) / 2.0
     } else {
@@ -191,7 +190,7 @@ fn Index.paths_in(self, at: Size) -> List<Size> {
 
   paths.sort()
   paths.dedup()
-  paths.truncate(@min_paths)
+  paths.truncate(@context.min_paths)
   paths
 }
 
@@ -199,7 +198,7 @@ fn Index.paths_in(self, at: Size) -> List<Size> {
 fn Index.best_alignment(self, node: Node, heading: Heading) -> F64 {
   (least, greatest) = node.headings.span(Bounds.of(heading))
   ahead = min(greatest, node.headings.cosine_to(heading))
-  if not @closeness.ignore_direction { return ahead }
+  if not @context.closeness.ignore_direction { return ahead }
   max(ahead, min(-least, node.headings.cosine_to(-heading)))
 }
 
@@ -208,7 +207,7 @@ fn Index.best_alignment(self, node: Node, heading: Heading) -> F64 {
 fn Index.may_hold_neighbor(self, node: Node, segment: Segment) -> Bool {
   cosine = @best_alignment(node, segment.heading)
   offsets = node.middles.seen_from(segment.middle())
-  cosine >= @closeness.cosine
+  cosine >= @context.closeness.cosine
     and @may_reach(Bounds.of(segment.heading), segment.length, offsets, cosine * node.longest)
     and @may_reach(node.headings, node.longest, offsets, cosine * segment.length)
 }
@@ -222,8 +221,9 @@ inline fn Index.may_reach(
   offsets: Bounds,
   shadow: F64,
 ) -> Bool {
-  offsets.nearest_along(headings.perpendicular()) <= @closeness.sideways
-    and offsets.nearest_along(headings) - length / 2.0 - shadow / 2.0 <= @closeness.lengthwise
+  offsets.nearest_along(headings.perpendicular()) <= @context.radius()
+    and offsets.nearest_along(headings) - length / 2.0 - shadow / 2.0
+      <= @context.closeness.lengthwise
 }
 
 // Whether a segment that accompanies `segment` could be in the node.
@@ -236,14 +236,14 @@ fn Index.may_hold_company(self, node: Node, segment: Segment) -> Bool {
 // Closeness's order, so that rounding can't make it count one that doesn't.
 fn Index.is_all_company(self, node: Node, segment: Segment) -> Bool {
   heading = Bounds.of(segment.heading)
-  cosine = if @closeness.ignore_direction {
+  cosine = if @context.closeness.ignore_direction {
     node.headings.nearest_along(heading)
   } else {
     node.headings.span(heading).0
   }
 
   offsets = node.middles.seen_from(segment.middle())
-  cosine >= @closeness.cosine
+  cosine >= @context.closeness.cosine
     and @must_reach(heading, segment.length, offsets, cosine * node.shortest)
     and @must_reach(node.headings, node.shortest, offsets, 0.0)
 }
@@ -256,8 +256,9 @@ inline fn Index.must_reach(
   offsets: Bounds,
   shadow: F64,
 ) -> Bool {
-  offsets.farthest_along(headings.perpendicular()) <= @closeness.sideways
-    and offsets.farthest_along(headings) - length / 2.0 - shadow / 2.0 <= @closeness.lengthwise
+  offsets.farthest_along(headings.perpendicular()) <= @context.radius()
+    and offsets.farthest_along(headings) - length / 2.0 - shadow / 2.0
+      <= @context.closeness.lengthwise
 }
 
 // Whether a segment that may join a corridor along `axis` could be in the node.
@@ -267,11 +268,11 @@ fn Index.may_hold_joiner(self, node: Node, axis: Heading) -> Bool {
 
 // For each segment, whether at least `min_paths` different paths, counting its own, run beside it.
 pub fn Index.find_busy(self) -> List<Bool> {
-  proved require @is_of(@segments.size)
-  claim result.size == @segments.size
+  proved require @is_of(@context.size())
+  claim result.size == @context.size()
 
   // In the tree's order, each search goes through nodes that the last one left in the cache.
-  var is_busy = List.filled(@segments.size, false), seen = PathSet()
+  var is_busy = List.filled(@context.size(), false), seen = PathSet()
   var pending: List<Size> = if @nodes.is_empty() { [] } else { [0] }
   while pending.pop() is some(at) {
     node = @nodes[at]
@@ -288,21 +289,21 @@ pub fn Index.find_busy(self) -> List<Bool> {
 // The search starts with the segment's own `leaf`, which in a crowd has company enough. `seen` is
 // only passed in to save making one for each search.
 fn Index.is_busy(self, segment: Segment, leaf: Size, edit seen: PathSet) -> Bool {
-  proved require @is_of(@segments.size), leaf < @nodes.size
+  proved require @is_of(@context.size()), leaf < @nodes.size
 
   // Without this, each search would count all of its company before it gave up.
-  if @nodes[0].paths.size < @min_paths { return false }
+  if @nodes[0].paths.size < @context.min_paths { return false }
 
   middle = segment.middle()
   seen.clear()
   seen.add(segment.path)
   var pending: List<Size> = [0, leaf]
-  while seen.size() < @min_paths {
+  while seen.size() < @context.min_paths {
     node = @nodes[pending.pop() else return false]
     if not @may_hold_company(node, segment) or node.paths.all(path => seen.has(path)) { continue }
 
     if @is_all_company(node, segment) {
-      if node.paths.size >= @min_paths { return true }
+      if node.paths.size >= @context.min_paths { return true }
       for path in node.paths { seen.add(path) }
       continue
     }
@@ -316,7 +317,7 @@ fn Index.is_busy(self, segment: Segment, leaf: Size, edit seen: PathSet) -> Bool
     }
 
     for other in @sorted[node.from..node.to] {
-      if @closeness.accompanies(other, segment) { seen.add(other.path) }
+      if @context.closeness.accompanies(other, segment) { seen.add(other.path) }
     }
   }
 
@@ -335,7 +336,7 @@ pub type Pool {
 
 // The limit on the counts is loose, since it only has to show that they don't overflow.
 pub spec fn Pool.is_of(self, index: Index) -> Bool {
-  @is_taken.size == index.segments.size
+  @is_taken.size == index.context.size()
     and @counts.size == index.nodes.size
     and @spent_axes.size == index.nodes.size
     and every count in @counts { count >= -@taken_count() }
@@ -349,7 +350,7 @@ pub fn Pool.new(index: Index) -> Pool {
   claim if index.is_sound() { result.is_of(index) }
 
   Pool {
-    is_taken: List.filled(index.segments.size, false),
+    is_taken: List.filled(index.context.size(), false),
     counts: index.nodes.map(node => node.to - node.from),
     spent_axes: List.filled(index.nodes.size, none),
   }
@@ -367,10 +368,10 @@ pub fn Pool.take_neighbors(edit self, index: Index, id: Size, axis: Heading) -> 
   proved require index.has(id), @is_of(index)
   claim @is_of(index) and every other in result { index.has(other) }
 
-  segment = index.segments[id]
+  (segment, closeness) = (index.context.segments[id], index.context.closeness)
   var taken = List<Size>(), pending: List<Size> = [0]
   while pending.pop() is some(at) {
-    invariant @is_of(index) and every other in taken { other < index.segments.size }
+    invariant @is_of(index) and every other in taken { other < index.context.size() }
     invariant every next in pending { next < index.nodes.size }
 
     node = index.nodes[at]
@@ -395,8 +396,8 @@ pub fn Pool.take_neighbors(edit self, index: Index, id: Size, axis: Heading) -> 
     for i in node.from..node.to {
       other = index.order[i]
       if not @has(other) { continue }
-      is_neighbor = index.closeness.are_neighbors(index.sorted[i], segment)
-      if (has_joiner and not is_neighbor) or not index.closeness.may_join(index.sorted[i], axis) {
+      is_neighbor = closeness.are_neighbors(index.sorted[i], segment)
+      if (has_joiner and not is_neighbor) or not closeness.may_join(index.sorted[i], axis) {
         continue
       }
 

@@ -1,8 +1,10 @@
 import random
 import /tests/helpers { toward }
 import ./plane { point }
+import ./segments { Closeness }
 
-// Whole coordinates in a small square make many ties, duplicates and segments of no length.
+// Whole coordinates in a small square make many ties, duplicates and segments of no length. They
+// aren't listed path by path, which the index doesn't need.
 fn scatter(seed: Int, path_count: Int) -> List<Segment> {
   var rng = random.new(seed)
   side = 1 + rng.below(30)
@@ -14,16 +16,15 @@ fn scatter(seed: Int, path_count: Int) -> List<Segment> {
 }
 
 fn closeness_for(ignore_direction: Bool) -> Closeness {
-  Closeness { sideways: 2.0, lengthwise: 1.0, cosine: 0.8, ignore_direction }
+  Closeness { radius: 2.0, lengthwise: 1.0, cosine: 0.8, ignore_direction }
 }
 
 test "is_busy agrees with comparing every pair" (seed: Int, ignore_direction: Bool, extra: u8) {
   segments = scatter(seed, 6)
   closeness = closeness_for(ignore_direction)
   min_paths = 1 + Int(extra) % 6
-  index = Index(segments, closeness, min_paths)
 
-  is_busy = index.find_busy()
+  is_busy = Index(Context { segments, closeness, min_paths }).find_busy()
   for id, segment in segments {
     company = segments.filter(other => closeness.accompanies(other, segment))
     paths = Set.of(company.map(other => other.path) + [segment.path])
@@ -54,7 +55,7 @@ test "a crowd is counted exactly, however large the minimum" (seed: Int, ignore_
   })
 
   for min_paths in counts.first_items(3).flat_map(count => [count, count + 1]) {
-    expect Index(segments, closeness, min_paths).find_busy()
+    expect Index(Context { segments, closeness, min_paths }).find_busy()
       == counts.map(count => count >= min_paths)
   }
 }
@@ -62,7 +63,8 @@ test "a crowd is counted exactly, however large the minimum" (seed: Int, ignore_
 test "take_neighbors agrees with comparing every pair" (seed: Int, ignore_direction: Bool) {
   segments = scatter(seed, 4)
   closeness = closeness_for(ignore_direction)
-  index = Index(segments, closeness, 3)
+  context = Context { segments, closeness, min_paths: 3 }
+  index = Index(context)
 
   var pool = Pool(index), left = List<Size>.filled_by(segments.size, id => id)
   for id, segment in segments {
@@ -89,8 +91,8 @@ test "copies of a segment are looked at only if they're what the search is for" 
   segments = copy scatter(seed, 1).first_items(40)
   closeness = closeness_for(ignore_direction)
   for other in segments {
-    copies = List.filled(3, other)
-    index = Index(copies, closeness, 3)
+    context = Context { segments: List.filled(3, other), closeness, min_paths: 3 }
+    index = Index(context)
     node = index.nodes[0]
     for segment in segments {
       expect index.may_hold_neighbor(node, segment) == closeness.are_neighbors(other, segment)

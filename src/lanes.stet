@@ -1,6 +1,7 @@
 // Divides one slice of a bundle into lanes, and measures them. Here x runs along the bundle's axis.
 
 import math
+import ./context { Context }
 import ./plane { Heading, Point, point }
 
 // Segment number `id`, turned if need be so that it heads toward greater x.
@@ -53,13 +54,13 @@ pub fn has_paths(tracks: [Track], count: Int) -> Bool {
   paths.size >= count
 }
 
-// Starts a new lane wherever two tracks are more than `radius` apart sideways, and at the track of
+// Starts a new lane wherever two tracks are more than a radius apart sideways, and at the track of
 // each segment that `is_edge`.
 pub fn divide(
+  context: Context,
   tracks: [Track],
   from: F64,
   to: F64,
-  radius: F64,
   is_edge: fn(Size) -> Bool,
 ) -> List<Lane> {
   claim every count: Int, strands: Int {
@@ -73,7 +74,7 @@ pub fn divide(
 
   var lanes = List<Lane>()
   for i, track in sorted {
-    if i == 0 or gap(sorted[i - 1], track, x) > radius or is_edge(track.id) {
+    if i == 0 or gap(sorted[i - 1], track, x) > context.radius() or is_edge(track.id) {
       lanes.push(Lane { from, to, tracks: [] })
     }
 
@@ -91,22 +92,22 @@ fn gap(a: Track, b: Track, x: F64) -> F64 {
 // Finds the busy lanes that this one would fall into, if it weren't for a few `changers` between
 // them. Returns the segment at the lower edge of each but the lowest. The changers go to the side
 // that they're nearer.
-pub fn Lane.inner_edges(self, changers: Set<Size>, radius: F64, min_paths: Int) -> List<Size> {
+pub fn Lane.inner_edges(self, context: Context, changers: Set<Size>) -> List<Size> {
   x = (@from + @to) / 2.0
 
   // The tracks between `low` and `high` are all changers'. `between` has each path's highest.
   var edges = List<Size>(), low = 0, between = Map<Size, Size>()
   for high in 1..@tracks.size {
-    while between.size >= min_paths and low + 1 < high {
+    while between.size >= context.min_paths and low + 1 < high {
       low += 1
       path = @tracks[low].path
       if between.get(path) == low { _ = between.swap_remove(path) }
     }
 
-    is_apart = gap(@tracks[low], @tracks[high], x) > radius
+    is_apart = gap(@tracks[low], @tracks[high], x) > context.radius()
     if is_apart {
       edge = low + widest_gap(@tracks[low..=high], x)
-      if path_count(@tracks[(edges.last() else 0)..edge]) >= min_paths { edges.push(edge) }
+      if path_count(@tracks[(edges.last() else 0)..edge]) >= context.min_paths { edges.push(edge) }
     }
 
     if is_apart or not changers.has(@tracks[high].path) {
@@ -117,7 +118,10 @@ pub fn Lane.inner_edges(self, changers: Set<Size>, radius: F64, min_paths: Int) 
     }
   }
 
-  if edges.last() is some(edge) and path_count(@tracks[edge..]) < min_paths { _ = edges.pop() }
+  if edges.last() is some(edge) and path_count(@tracks[edge..]) < context.min_paths {
+    _ = edges.pop()
+  }
+
   edges.map(at => @tracks[at].id)
 }
 
@@ -156,17 +160,15 @@ pub fn Profile.covers(self, spot: Point, margin: F64) -> Bool {
 
 // Returns none if the lane has fewer than `min_paths` paths. Each of them counts once, so that one
 // with many laps can't drag the center toward itself. Each path's tracks have to be together.
-pub fn Lane.profile(self, min_paths: Int) -> Profile? {
-  proved require min_paths >= 1
-
+pub fn Lane.profile(self, context: Context) -> Profile? {
   by_path = @tracks.chunks_by(track => track.path)
-  if by_path.size < min_paths { return none }
+  if by_path.size < context.min_paths { return none }
 
   // The profile starts once enough paths have arrived, and stops when too few are left.
   arrivals = by_path.map(own => max(least(own, track => track.start.x), @from))
   departures = by_path.map(own => min(greatest(own, track => track.end.x), @to))
-  from = nth_least(arrivals, min_paths, @from)
-  to = max(from, -nth_least(departures.map(end => -end), min_paths, -@to))
+  from = nth_least(arrivals, context.min_paths, @from)
+  to = max(from, -nth_least(departures.map(end => -end), context.min_paths, -@to))
 
   var flow = Point.zero()
   for track in @tracks { flow += track.heading }

@@ -102,7 +102,7 @@ pub fn longest_piece(options: Options) -> F64 { 2.0 * options.radius }
 
 pub fn closeness(options: Options) -> Closeness {
   Closeness {
-    sideways: options.radius,
+    radius: options.radius,
     lengthwise: options.radius / 2.0,
     cosine: min(options.max_angle.to_radians().cos(), greatest_cosine),
     ignore_direction: options.ignore_direction,

@@ -10,9 +10,10 @@
 
 import math
 import ./bundles { Bundle }
+import ./context { Context }
 import ./ground { Ground }
 import ./plane { Heading, Point }
-import ./segments { Closeness, Segment, are_labels, are_under, is_joined, next_along, path_count }
+import ./segments { Segment, are_labels, are_under }
 import ./sweep { Strand }
 
 // The cosine of 30 degrees. A piece that heads farther than this from a road is a wobble, or is
@@ -27,12 +28,9 @@ const longest_pause = 4.0
 // A stretch of road, by its stations.
 data Span { from: F64, to: F64 }
 
-// Says which bundle has each segment so far. Here and below, the segments are listed path by path,
-// and in order within each.
+// Says which bundle has each segment so far.
 type Deal {
-  segments: [Segment],
-  closeness: Closeness,
-  min_paths: Int,
+  context: read Context,
   // The strands of a first sweep, and for each segment, the one that it's still in.
   strands: [Strand],
   labels: List<Size?>,
@@ -42,38 +40,31 @@ type Deal {
   // Whether a strand has had its say about a segment, so that a smaller one has none.
   is_settled: List<Bool>,
 }
-  claim sweep.are_of(@strands, @segments.size) and @is_settled.size == @segments.size
-  claim are_labels(@labels, @segments.size, @strands.size)
-  claim are_labels(@holders, @segments.size, @axes.size)
+  claim sweep.are_of(@strands, @context.size()) and @is_settled.size == @context.size()
+  claim are_labels(@labels, @context.size(), @strands.size)
+  claim are_labels(@holders, @context.size(), @axes.size)
 
 // Sweeps the bundles, and then again each one that has gained or lost a segment.
-pub fn strands(
-  segments: [Segment],
-  bundles: [Bundle],
-  closeness: Closeness,
-  min_paths: Int,
-) -> List<Strand> {
-  proved require min_paths >= 1, every bundle in bundles { bundle.is_of(segments.size) }
-  claim sweep.are_of(result, segments.size)
+pub fn strands(context: Context, bundles: [Bundle]) -> List<Strand> {
+  proved require every bundle in bundles { bundle.is_of(context.size()) }
+  claim sweep.are_of(result, context.size())
 
   var swept = List<Strand>(), sources = List<Size>()
-  var holders = List<Size?>.filled(segments.size, none)
+  var holders = List<Size?>.filled(context.size(), none)
   for number, bundle in bundles {
-    swept.append(sweep.strands(segments, bundle, closeness, min_paths))
+    swept.append(sweep.strands(context, bundle))
     sources.grow_to(swept.size, number)
     for id in bundle.members { holders[id] = number }
   }
 
-  changed = changed_bundles(segments, swept, holders, bundles, closeness, min_paths)
+  changed = changed_bundles(context, swept, holders, bundles)
   var kept = List<Strand>()
   for at, strand in take swept {
     if not changed.has(sources[at]) { kept.push(strand) }
   }
 
   for _, bundle in changed {
-    if not bundle.members.is_empty() {
-      kept.append(sweep.strands(segments, bundle, closeness, min_paths))
-    }
+    if not bundle.members.is_empty() { kept.append(sweep.strands(context, bundle)) }
   }
 
   kept
@@ -81,21 +72,19 @@ pub fn strands(
 
 // The bundles that are new or different once every strand is settled, by their numbers.
 fn changed_bundles(
-  segments: [Segment],
+  context: Context,
   strands: [Strand],
   holders: [Size?],
   bundles: [Bundle],
-  closeness: Closeness,
-  min_paths: Int,
 ) -> Map<Size, Bundle> {
-  proved require sweep.are_of(strands, segments.size),
-    are_labels(holders, segments.size, bundles.size)
-  claim every _, bundle in result { are_under(bundle.members, segments.size) }
+  proved require sweep.are_of(strands, context.size()),
+    are_labels(holders, context.size(), bundles.size)
+  claim every _, bundle in result { are_under(bundle.members, context.size()) }
 
   // Paths that mill about make a strand that's about as wide as it's long, and that's no road.
   var roads = List<Size>()
   for number, strand in strands {
-    if strand.length() >= max(longest_pause * closeness.sideways, 2.0 * strand.width) {
+    if strand.length() >= max(longest_pause * context.radius(), 2.0 * strand.width) {
       roads.push(number)
     }
   }
@@ -104,14 +93,12 @@ fn changed_bundles(
   if roads.is_empty() or bundles.size < 2 { return changed }
 
   var deal = Deal {
-    segments,
-    closeness,
-    min_paths,
+    context,
     strands,
-    labels: sweep.labels_of(segments, strands),
+    labels: sweep.labels_of(context, strands),
     axes: bundles.map(bundle => bundle.axis),
     holders,
-    is_settled: List.filled(segments.size, false),
+    is_settled: List.filled(context.size(), false),
   }
 
   roads.sort_by_int(number => -strands[number].members.size)
@@ -144,14 +131,14 @@ fn Deal.settle(edit self, host: Size) {
 
   own = @strands[host].members.filter(id => @labels[id] == host)
   bundle = @holders[own.first() else return] else return
-  land = Ground.of(@strands[host], @closeness.sideways / 2.0) else return
+  land = Ground.of(@strands[host], @context.radius() / 2.0) else return
 
   // A stray piece here and there makes no second strand, and nor does a wobble.
   along = @leaks_from(own, host, land).filter(id => {
     @holders[id] is some(other) and other != bundle and @heads_along(id, land)
   })
 
-  if path_count(along, @segments) < @min_paths or @is_tangle(own, land) {
+  if @context.path_count(along) < @context.min_paths or @is_tangle(own, land) {
     for id in own { @is_settled[id] = true }
     return
   }
@@ -163,9 +150,9 @@ fn Deal.settle(edit self, host: Size) {
   spans = @spans_lost(leaks, @axes[bundle], land)
   var kept = List<Size>(), given = List.filled(spans.size, List<Size>())
   for id in own.filter(id => not @is_settled[id]) + leaks {
-    invariant every ids in given { are_under(ids, @segments.size) }
+    invariant every ids in given { are_under(ids, @context.size()) }
 
-    station = land.station_of(@segments[id].middle())
+    station = land.station_of(@context.segments[id].middle())
     at = spans.partition_point(span => span.to < station)
     if at < spans.size and spans[at].from <= station { given[at].push(id) } else { kept.push(id) }
   }
@@ -177,36 +164,38 @@ fn Deal.settle(edit self, host: Size) {
 // Whether the segments are there by chance, as where paths wander across each other. There's no
 // road to put right there, and sweeping all of that traffic again would take long.
 fn Deal.is_tangle(self, own: [Size], land: Ground) -> Bool {
-  proved require are_under(own, @segments.size)
+  proved require are_under(own, @context.size())
 
   // About half of a tangle's segments stray from its course.
   strays = own.count(id => not @heads_along(id, land))
   if own.size >= 200 { return strays > own.size / 3 }
 
   // A small one can have far fewer, but its paths don't follow it for long.
-  travel = math.sum_of(own, id => @segments[id].length) / F64(path_count(own, @segments))
-  strays > own.size / 10 or travel < 5.0 * @closeness.sideways
+  travel = math.sum_of(own, id => @context.segments[id].length) / F64(@context.path_count(own))
+  strays > own.size / 10 or travel < 5.0 * @context.radius()
 }
 
 // Follows each path on from the segments `own`, both ways, for as long as it runs on the ground.
 // It may wobble for under two radii at a time. The result is in order.
 fn Deal.leaks_from(self, own: [Size], host: Size, land: Ground) -> List<Size> {
-  proved require are_under(own, @segments.size)
-  claim are_under(result, @segments.size)
+  proved require are_under(own, @context.size())
+  claim are_under(result, @context.size())
 
   var leaks = List<Size>()
   for id in own {
     for is_forward in [false, true] {
       var last = id, sure = leaks.size, wobble = 0.0
-      while wobble < 2.0 * @closeness.sideways
-          and next_along(@segments, last, is_forward) is some(next) {
+      while wobble < 2.0 * @context.radius()
+          and @context.next_along(last, is_forward) is some(next) {
         if @labels[next] == host { sure = leaks.size }
-        if @labels[next] == host or @is_settled[next] or not land.covers(@segments[next].middle()) {
+        if @labels[next] == host
+            or @is_settled[next]
+            or not land.covers(@context.segments[next].middle()) {
           break
         }
 
         leaks.push(next)
-        wobble += @segments[next].length
+        wobble += @context.segments[next].length
         if @heads_along(next, land) { (sure, wobble) = (leaks.size, 0.0) }
         last = next
       }
@@ -223,8 +212,8 @@ fn Deal.leaks_from(self, own: [Size], host: Size, land: Ground) -> List<Size> {
 // The members of the strands that enough `leaks` are in, where those run along the ground. This
 // finds the paths that never get into the host, or that stray on the way from it.
 fn Deal.guests_of(self, host: Size, bundle: Size, leaks: [Size], land: Ground) -> List<Size> {
-  proved require host < @strands.size, are_under(leaks, @segments.size)
-  claim are_under(result, @segments.size)
+  proved require host < @strands.size, are_under(leaks, @context.size())
+  claim are_under(result, @context.size())
 
   var guests = List<Size>()
   for label, ids in leaks.group_by(id => @labels[id]) {
@@ -232,16 +221,18 @@ fn Deal.guests_of(self, host: Size, bundle: Size, leaks: [Size], land: Ground) -
 
     // Reading a larger strand for each small one that it meets would take quadratic time.
     members = @strands[rival].members
-    if members.size > @strands[host].members.size or path_count(ids, @segments) < @min_paths {
+    if members.size > @strands[host].members.size or @context.path_count(ids) < @context.min_paths {
       continue
     }
 
     guests.append(members.filter(id => {
       @holders[id] != bundle
         and not @is_settled[id]
-        and land.covers(@segments[id].middle())
-        and @closeness.alignment(@segments[id].heading, land.flow_at(@segments[id].middle()))
-          >= @closeness.cosine
+        and land.covers(@context.segments[id].middle())
+        and @context.closeness.alignment(
+          @context.segments[id].heading,
+          land.flow_at(@context.segments[id].middle()),
+        ) >= @context.closeness.cosine
     }))
   }
 
@@ -249,17 +240,20 @@ fn Deal.guests_of(self, host: Size, bundle: Size, leaks: [Size], land: Ground) -
 }
 
 fn Deal.heads_along(self, id: Size, land: Ground) -> Bool {
-  proved require id < @segments.size
+  proved require id < @context.size()
 
-  @closeness.alignment(@segments[id].heading, land.course_at(@segments[id].middle())) >= leak_cosine
+  @context.closeness.alignment(
+    @context.segments[id].heading,
+    land.course_at(@context.segments[id].middle()),
+  ) >= leak_cosine
 }
 
 // The stretches where a path's `leaks` can't join a strand along `axis` for too long. They're in
 // order, and well apart from each other and from the ends of the ground that they don't take in.
 fn Deal.spans_lost(self, leaks: [Size], axis: Heading, land: Ground) -> List<Span> {
-  proved require are_under(leaks, @segments.size)
+  proved require are_under(leaks, @context.size())
 
-  radius = @closeness.sideways
+  radius = @context.radius()
   var lost = List<Span>()
   for (first, last) in @long_runs(@misfits(leaks, axis), longest_pause / 2.0) {
     (a, b) = (land.station_of(first.middle()), land.station_of(last.middle()))
@@ -290,23 +284,23 @@ fn Deal.spans_lost(self, leaks: [Size], axis: Heading, land: Ground) -> List<Spa
 
 // Those of `ids` that can't join a strand along `axis`.
 fn Deal.misfits(self, ids: [Size], axis: Heading) -> List<Size> {
-  proved require are_under(ids, @segments.size)
-  claim are_under(result, @segments.size)
+  proved require are_under(ids, @context.size())
+  claim are_under(result, @context.size())
 
-  ids.filter(id => not @closeness.may_join(@segments[id], axis))
+  ids.filter(id => not @context.may_join(id, axis))
 }
 
 // The first and last segments of each run of one path that ends over `radii` from where it starts.
 // The `ids` have to be in order.
 fn Deal.long_runs(self, ids: [Size], radii: F64) -> List<(Segment, Segment)> {
-  proved require are_under(ids, @segments.size)
+  proved require are_under(ids, @context.size())
 
   var runs = List<(Segment, Segment)>(), first = 0
   for i, id in ids {
-    if ids.get(i + 1) == id + 1 and is_joined(@segments, id + 1) { continue }
-    if plane.distance(@segments[ids[first]].start, @segments[id].end)
-        > radii * @closeness.sideways {
-      runs.push((@segments[ids[first]], @segments[id]))
+    if ids.get(i + 1) == id + 1 and @context.is_joined(id + 1) { continue }
+    if plane.distance(@context.segments[ids[first]].start, @context.segments[id].end)
+        > radii * @context.radius() {
+      runs.push((@context.segments[ids[first]], @context.segments[id]))
     }
 
     first = i + 1
@@ -318,7 +312,7 @@ fn Deal.long_runs(self, ids: [Size], radii: F64) -> List<(Segment, Segment)> {
 // The bundle for a stretch that `giver` gives up. It's the one that has the most of it already, if
 // the rest can join that. Otherwise it's a new one, which heads the way that the road does.
 fn Deal.heir_to(edit self, ids: [Size], giver: Size, land: Ground) -> Size {
-  proved require are_under(ids, @segments.size)
+  proved require are_under(ids, @context.size())
   claim result < @axes.size and @axes.size >= (old @axes).size
 
   var counts = Map<Size, Int>(), best: Size? = none, most = 0
@@ -335,7 +329,7 @@ fn Deal.heir_to(edit self, ids: [Size], giver: Size, land: Ground) -> Size {
 
   var flow = Point.zero()
   for id in ids {
-    flow += land.course_at(@segments[id].middle()) * @segments[id].length
+    flow += land.course_at(@context.segments[id].middle()) * @context.segments[id].length
   }
 
   @axes.push(plane.heading(Point.zero(), flow))
@@ -344,26 +338,22 @@ fn Deal.heir_to(edit self, ids: [Size], giver: Size, land: Ground) -> Size {
 
 // Moves segments to a bundle. One that can't join it is in none, and so is one that was in none.
 fn Deal.give(edit self, ids: [Size], bundle: Size) {
-  proved require are_under(ids, @segments.size), bundle < @axes.size
+  proved require are_under(ids, @context.size()), bundle < @axes.size
 
   var misfits = List<Size>()
   for id in ids {
-    invariant are_under(misfits, @segments.size)
+    invariant are_under(misfits, @context.size())
 
     @is_settled[id] = true
     if @holders[id] is none or @holders[id] == bundle { continue }
     @labels[id] = none
-    if @closeness.may_join(@segments[id], @axes[bundle]) {
-      @holders[id] = bundle
-    } else {
-      misfits.push(id)
-    }
+    if @context.may_join(id, @axes[bundle]) { @holders[id] = bundle } else { misfits.push(id) }
   }
 
   // Paths with just the same points mustn't be solo, so their segments stay where they are.
-  misfits.sort_by(id => @segments[id].ends())
-  for alike in misfits.chunks_by(id => @segments[id].ends()) {
-    if path_count(alike, @segments) < @min_paths {
+  misfits.sort_by(id => @context.segments[id].ends())
+  for alike in misfits.chunks_by(id => @context.segments[id].ends()) {
+    if @context.path_count(alike) < @context.min_paths {
       for id in alike { @holders[id] = none }
     }
   }

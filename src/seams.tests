@@ -1,4 +1,4 @@
-import /tests/helpers { copies, rounded, segments_of, through, toward }
+import /tests/helpers { context_of, copies, rounded, through, toward }
 
 fn strand(corners: [(Int, Int)], degrees: F64) -> Strand {
   axis = toward(degrees.to_radians())
@@ -7,10 +7,11 @@ fn strand(corners: [(Int, Int)], degrees: F64) -> Strand {
 
 // Three paths go east, and are in the first strand until x = 100, and then in the second.
 fn closed(second: Strand, min_paths: Int = 3) -> List<List<(F64, F64)>> {
-  segments = segments_of(copies(3, [(0, 0), (200, 0)]))
-  labels: List<Size?> = segments.map(segment => if segment.middle().x < 100.0 { 0 } else { 1 })
+  context = context_of(copies(3, [(0, 0), (200, 0)]), min_paths: min_paths)
+  labels: List<Size?> =
+    context.segments.map(segment => if segment.middle().x < 100.0 { 0 } else { 1 })
   var strands: List<Strand> = [strand([(0, 0), (110, 0)], -20.0), second]
-  close(edit strands, labels, segments, 10.0, min_paths)
+  close(context, edit strands, labels)
   strands.map(own => rounded(own.center_line))
 }
 

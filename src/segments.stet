@@ -15,23 +15,6 @@ pub fn Segment.new(path: Size, start: Point, end: Point) -> Segment {
   }
 }
 
-// Whether there's a segment `id` that carries on along the same path as the one before it.
-pub fn is_joined(segments: [Segment], id: Size) -> Bool {
-  0 < id < segments.size and segments[id].path == segments[id - 1].path
-}
-
-// The segment that comes just after or just before segment `id` on its path.
-pub fn next_along(segments: [Segment], id: Size, is_forward: Bool) -> Size? {
-  proved require id < segments.size
-  claim if result is some(next) { next < segments.size }
-
-  if is_forward {
-    if is_joined(segments, id + 1) { id + 1 } else { none }
-  } else {
-    if is_joined(segments, id) { id - 1 } else { none }
-  }
-}
-
 // Whether each of `ids` is a position in a list of `count` items.
 pub spec fn are_under(ids: [Size], count: Int) -> Bool {
   every id in ids { id < count }
@@ -42,13 +25,6 @@ pub spec fn are_labels(labels: [Size?], size: Int, count: Int) -> Bool {
   labels.size == size and every label in labels {
     if label is some(number) { number < count }
   }
-}
-
-// How many different paths the segments `ids` are on.
-pub fn path_count(ids: [Size], segments: [Segment]) -> Int {
-  proved require are_under(ids, segments.size)
-
-  Set.of(ids.map(id => segments[id].path)).size
 }
 
 pub fn Segment.middle(self) -> Point { (@start + @end) * 0.5 }
@@ -64,8 +40,9 @@ fn Segment.lengthwise_to(self, spot: Point) -> F64 {
   @heading.dot(spot - @middle()).abs() - @length / 2.0
 }
 
-// How close two segments have to be to count as neighbors. `cosine` is that of the widest angle.
-pub data Closeness { sideways: F64, lengthwise: F64, cosine: F64, ignore_direction: Bool }
+// How close two segments have to be to count as neighbors. `radius` is the limit sideways, and
+// `cosine` is that of the widest angle.
+pub data Closeness { radius: F64, lengthwise: F64, cosine: F64, ignore_direction: Bool }
 
 // The cosine of the angle between two headings.
 pub fn Closeness.alignment(self, a: Heading, b: Heading) -> F64 {
@@ -85,7 +62,7 @@ pub fn Closeness.are_neighbors(self, a: Segment, b: Segment) -> Bool {
 
 // The lengthwise distance is the gap between `a` and the shadow that `b` casts on its line.
 fn Closeness.is_within_reach(self, a: Segment, b: Segment, cosine: F64) -> Bool {
-  a.sideways_to(b.middle()) <= @sideways
+  a.sideways_to(b.middle()) <= @radius
     and a.lengthwise_to(b.middle()) - cosine * b.length / 2.0 <= @lengthwise
 }
 

@@ -7,9 +7,10 @@
 
 import ./bundles { Bundle }
 import ./center
+import ./context { Context }
 import ./lanes { Lane, Profile, Track, are_within }
 import ./plane { Heading, Point }
-import ./segments { Closeness, Segment, are_labels, are_under, next_along }
+import ./segments { Segment, are_labels, are_under }
 import ./turns
 
 part changers, crossings
@@ -33,7 +34,7 @@ pub data Strand {
 pub fn Strand.length(self) -> F64 { plane.line_length(@center_line) }
 
 // Whether it's shorter than a full piece.
-pub fn Strand.is_short(self, radius: F64) -> Bool { @length() < 2.0 * radius }
+pub fn Strand.is_short(self, context: Context) -> Bool { @length() < 2.0 * context.radius() }
 
 pub fn Strand.frame(self) -> Frame { Frame { origin: @origin, axis: @axis } }
 
@@ -54,11 +55,11 @@ pub spec fn are_of(strands: [Strand], count: Int) -> Bool {
 }
 
 // The number of the strand that each segment is a member of, if any.
-pub fn labels_of(segments: [Segment], strands: [Strand]) -> List<Size?> {
-  proved require are_of(strands, segments.size)
-  claim are_labels(result, segments.size, strands.size)
+pub fn labels_of(context: Context, strands: [Strand]) -> List<Size?> {
+  proved require are_of(strands, context.size())
+  claim are_labels(result, context.size(), strands.size)
 
-  var labels = List<Size?>.filled(segments.size, none)
+  var labels = List<Size?>.filled(context.size(), none)
   for number, strand in strands {
     for id in strand.members { labels[id] = number }
   }
@@ -92,48 +93,33 @@ spec fn Draft.is_of(self, count: Int) -> Bool {
   are_under(@members, count) and every visit in @visits { are_under(visit.ids, count) }
 }
 
-pub fn strands(
-  segments: [Segment],
-  bundle: Bundle,
-  closeness: Closeness,
-  min_paths: Int,
-) -> List<Strand> {
-  proved require bundle.is_of(segments.size), min_paths >= 1
-  claim are_of(result, segments.size)
+pub fn strands(context: Context, bundle: Bundle) -> List<Strand> {
+  proved require bundle.is_of(context.size())
+  claim are_of(result, context.size())
 
-  radius = closeness.sideways
-  frame = Frame { origin: segments[bundle.members[0]].start, axis: bundle.axis }
-  var drafts = sweep(segments, bundle, frame, closeness, min_paths, Edges())
-  edges = false_joins(drafts, segments, frame, radius, min_paths)
-  if not edges.is_empty() {
-    drafts = sweep(segments, bundle, frame, closeness, min_paths, edges)
-  }
+  frame = Frame { origin: context.segments[bundle.members[0]].start, axis: bundle.axis }
+  var drafts = sweep(context, bundle, frame, Edges())
+  edges = false_joins(context, drafts, frame)
+  if not edges.is_empty() { drafts = sweep(context, bundle, frame, edges) }
 
-  for edit draft in drafts { draft.trim(segments, min_paths) }
-  drafts.filter_map(draft => draft.finish(segments, frame, radius, min_paths))
+  for edit draft in drafts { draft.trim(context) }
+  drafts.filter_map(draft => draft.finish(context, frame))
 }
 
-fn sweep(
-  segments: [Segment],
-  bundle: Bundle,
-  frame: Frame,
-  closeness: Closeness,
-  min_paths: Int,
-  edges: Edges,
-) -> List<Draft> {
-  proved require bundle.is_of(segments.size)
-  claim are_sound(result, segments.size)
+fn sweep(context: Context, bundle: Bundle, frame: Frame, edges: Edges) -> List<Draft> {
+  proved require bundle.is_of(context.size())
+  claim are_sound(result, context.size())
 
-  thickness = closeness.sideways / 2.0
-  around = Surroundings { segments, frame, closeness, min_paths }
+  thickness = context.radius() / 2.0
+  around = Surroundings { context, frame }
 
   var waiting = around.tracks_of(bundle)
   waiting.sort_by(track => -track.start.x)
 
   var drafts = List<Draft>(), active = List<Track>(), slice = 0
   while not (waiting.is_empty() and active.is_empty()) {
-    invariant are_within(waiting, segments.size, 0)
-      and are_within(active, segments.size, drafts.size)
+    invariant are_within(waiting, context.size(), 0)
+      and are_within(active, context.size(), drafts.size)
 
     if active.is_empty() {
       slice = slice_at(waiting[waiting.size - 1].start.x, thickness)
@@ -146,7 +132,7 @@ fn sweep(
     (from, to) = (F64(slice) * thickness, F64(slice + 1) * thickness)
     var found =
       around.lanes_in(active, from, to, proof_only(drafts.size), id => edges.has((slice, id)))
-    follow(edit found, edit drafts, slice, min_paths, proof_only(segments.size))
+    follow(context, edit found, edit drafts, slice)
 
     // A track that ends where the next one starts shares a slice with it, so a path is never
     // dropped from one slice to the next.
@@ -174,21 +160,14 @@ fn slice_at(x: F64, thickness: F64) -> Int {
 }
 
 // Adds each busy lane to a strand, and marks every track with the strand that it's now in, if any.
-// `count` is the number of segments.
-fn follow(
-  edit found: [Lane],
-  edit drafts: List<Draft>,
-  slice: Int,
-  min_paths: Int,
-  count: ProofOnly<Int>,
-) {
-  proved require are_sound(drafts, count)
-  proved require every lane in found { are_within(lane.tracks, count, drafts.size) }
-  claim are_sound(drafts, count)
-  claim every lane in found { are_within(lane.tracks, count, drafts.size) }
+fn follow(context: Context, edit found: [Lane], edit drafts: List<Draft>, slice: Int) {
+  proved require are_sound(drafts, context.size())
+  proved require every lane in found { are_within(lane.tracks, context.size(), drafts.size) }
+  claim are_sound(drafts, context.size())
+  claim every lane in found { are_within(lane.tracks, context.size(), drafts.size) }
 
-  is_busy = found.map(lane => lanes.has_paths(lane.tracks, min_paths))
-  sources = found.map(lane => sources_of(lane, min_paths))
+  is_busy = found.map(lane => lanes.has_paths(lane.tracks, context.min_paths))
+  sources = found.map(lane => sources_of(context, lane))
 
   var branch_counts = Map<Size, Int>()
   for i, strands in sources {
@@ -198,7 +177,7 @@ fn follow(
   }
 
   for i, edit lane in found {
-    invariant every other in found { are_within(other.tracks, count, drafts.size) }
+    invariant every other in found { are_within(other.tracks, context.size(), drafts.size) }
 
     var strand: Size? = none
     if is_busy[i] {
@@ -231,7 +210,7 @@ fn follow(
 // The strands that lead into a lane. A path can get from one lane to the next between two slices,
 // so one that sends too few paths doesn't count, if another sends enough. Nor do the paths that are
 // turning at a crossroads.
-fn sources_of(lane: Lane, min_paths: Int) -> List<Size> {
+fn sources_of(context: Context, lane: Lane) -> List<Size> {
   claim every source in result {
     any track in lane.tracks { track.strand == source }
   }
@@ -241,26 +220,26 @@ fn sources_of(lane: Lane, min_paths: Int) -> List<Size> {
 
   busy = sources.filter(strand => {
     own = lane.tracks.filter(track => track.strand == strand and not track.is_turning)
-    lanes.has_paths(own, min_paths)
+    lanes.has_paths(own, context.min_paths)
   })
 
   if busy.is_empty() { sources } else { busy }
 }
 
-fn Visit.lane(self, segments: [Segment], frame: Frame) -> Lane {
-  proved require are_under(@ids, segments.size)
+fn Visit.lane(self, context: Context, frame: Frame) -> Lane {
+  proved require are_under(@ids, context.size())
 
-  Lane { from: @from, to: @to, tracks: @ids.map(id => frame.track(id, segments[id])) }
+  Lane { from: @from, to: @to, tracks: @ids.map(id => frame.track(id, context.segments[id])) }
 }
 
 // Whether it has at least `count` different paths. Its `ids` have to be in order.
-fn Visit.has_paths(self, segments: [Segment], count: Int) -> Bool {
-  proved require are_under(@ids, segments.size)
+fn Visit.has_paths(self, context: Context, count: Int) -> Bool {
+  proved require are_under(@ids, context.size())
 
   var found = 0
   for i, id in @ids {
     if found >= count { break }
-    if i == 0 or segments[id].path != segments[@ids[i - 1]].path { found += 1 }
+    if i == 0 or context.segments[id].path != context.segments[@ids[i - 1]].path { found += 1 }
   }
 
   found >= count
@@ -268,28 +247,29 @@ fn Visit.has_paths(self, segments: [Segment], count: Int) -> Bool {
 
 // Leaves out the paths that only brush the strand, and have no member in it. A slice that needed
 // them to make up its numbers goes too, and so does a member that's then in no slice.
-fn Draft.trim(edit self, segments: [Segment], min_paths: Int) {
-  proved require @is_of(segments.size)
-  claim @is_of(segments.size)
+fn Draft.trim(edit self, context: Context) {
+  proved require @is_of(context.size())
+  claim @is_of(context.size())
 
   // This puts each path's segments together, as the steps from here on need.
   for edit visit in @visits { visit.ids.sort_by_int(id => id) }
 
   loop {
-    invariant @is_of(segments.size)
+    invariant @is_of(context.size())
 
-    paths = Set.of(@members.map(id => segments[id].path))
+    paths = Set.of(@members.map(id => context.segments[id].path))
     for edit visit in @visits {
       // Looking up each of a path's many laps would be slow.
       var known: Size? = none
       visit.ids.retain(id => {
-        if known != segments[id].path and paths.has(segments[id].path) { known = segments[id].path }
-        known == segments[id].path
+        path = context.segments[id].path
+        if known != path and paths.has(path) { known = path }
+        known == path
       })
     }
 
     count = @visits.size
-    @visits.retain(visit => visit.has_paths(segments, min_paths))
+    @visits.retain(visit => visit.has_paths(context, context.min_paths))
     if @visits.size == count { return }
 
     left = Set.of(@visits.flat_map(visit => copy visit.ids))
@@ -299,16 +279,16 @@ fn Draft.trim(edit self, segments: [Segment], min_paths: Int) {
 
 // Returns none if trimming left nothing, or if the paths only follow or touch each other, so that
 // the strand has no length.
-fn Draft.finish(self, segments: [Segment], frame: Frame, radius: F64, min_paths: Int) -> Strand? {
-  proved require @is_of(segments.size), min_paths >= 1
-  claim if result is some(strand) { are_under(strand.members, segments.size) }
+fn Draft.finish(self, context: Context, frame: Frame) -> Strand? {
+  proved require @is_of(context.size())
+  claim if result is some(strand) { are_under(strand.members, context.size()) }
 
-  profiles = @visits.filter_map(visit => visit.lane(segments, frame).profile(min_paths))
+  profiles = @visits.filter_map(visit => visit.lane(context, frame).profile(context))
 
   if profiles.is_empty() { return none }
 
   line = center.line_through(profiles)
-  center_line = turns.find(line, radius / 20.0).map(at => frame.to_plane(line[at]))
+  center_line = turns.find(line, context.radius() / 20.0).map(at => frame.to_plane(line[at]))
   if (center_line[center_line.size - 1] - center_line[0]).dot(frame.axis) <= 0.0 { return none }
 
   widths = profiles.map(profile => profile.width).sorted_by(width => width)

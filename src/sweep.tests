@@ -1,11 +1,12 @@
-import /tests/helpers { close, distance_to_line, rounded, segments_of, three_abreast, through }
+import /tests/helpers { context_of, distance_to_line, rounded, three_abreast, through }
 import ./plane { point }
 
 // Sweeps all the paths' pieces eastward, as one bundle.
 fn sweep_east(paths: [List<Point>]) -> List<Strand> {
-  segments = segments_of(paths)
-  bundle = Bundle { axis: point(1.0, 0.0), members: List.filled_by(segments.size, id => id) }
-  strands(segments, bundle, close, 3)
+  context = context_of(paths)
+  bundle = Bundle { axis: point(1.0, 0.0), members: List.filled_by(context.size(), id => id) }
+
+  strands(context, bundle)
 }
 
 test "the center line runs down the middle, from end to end" {
@@ -56,10 +57,10 @@ test "a path with many laps has no more pull than any other" {
 
 test "a path's laps count as their average" {
   laps = through([(0, 3), (100, 3), (100, 9), (0, 9)])
-  segments = segments_of([through([(0, 0), (100, 0)]), through([(0, 3), (100, 3)]), laps])
-  var level: List<Size> = List.filled_by(segments.size, id => id)
-  level.retain(id => segments[id].heading.y == 0.0)
-  [strand] = strands(segments, Bundle { axis: point(1.0, 0.0), members: level }, close, 3)
+  context = context_of([through([(0, 0), (100, 0)]), through([(0, 3), (100, 3)]), laps])
+  var level: List<Size> = List.filled_by(context.size(), id => id)
+  level.retain(id => context.segments[id].heading.y == 0.0)
+  [strand] = strands(context, Bundle { axis: point(1.0, 0.0), members: level })
     else panic("expected one strand")
   expect rounded(strand.center_line) == [(0.0, 3.0), (100.0, 3.0)] and strand.width == 9.0
 }

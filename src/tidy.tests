@@ -1,9 +1,14 @@
 import /tests/helpers { close }
 import ./plane { point }
+import ./segments { Segment }
 
 // One path along the x axis.
 fn walk(stops: [F64], path: Size = 0) -> List<Segment> {
   List.filled_by(stops.size - 1, i => Segment(path, point(stops[i], 0.0), point(stops[i + 1], 0.0)))
+}
+
+fn among(segments: [Segment], min_paths: Int = 1) -> Context {
+  Context { segments, closeness: close, min_paths }
 }
 
 fn strand(length: F64, take members: List<Size> = []) -> Strand {
@@ -17,28 +22,22 @@ fn strand(length: F64, take members: List<Size> = []) -> Strand {
 }
 
 fn closed(segments: [Segment], take labels: List<Size?>, is_busy: Bool) -> List<Size?> {
-  close_gaps(
-    edit labels,
-    copy labels,
-    segments,
-    List.filled(segments.size, is_busy),
-    [strand(50.0), strand(50.0)],
-    close,
-  )
+  is_each_busy = List.filled(segments.size, is_busy)
+  close_gaps(among(segments), edit labels, copy labels, is_each_busy, [strand(50.0), strand(50.0)])
   labels
 }
 
 test "a short strand is dropped only if it adjoins a long one" {
   segments = walk([0.0, 20.0, 30.0]) + walk([0.0, 10.0], 1)
   strands = [strand(20.0, [0]), strand(10.0, [1]), strand(10.0, [2])]
-  expect label(segments, [true, true, true], strands, close, 1) == [0, 0, 2]
+  expect label(among(segments), [true, true, true], strands) == [0, 0, 2]
 }
 
 test "a short strand stays if enough of its paths would be solo without it" {
   segments = walk([0.0, 20.0, 30.0]) + walk([20.0, 30.0], 1) + walk([20.0, 30.0], 2)
   (strands, is_busy) = ([strand(20.0, [0]), strand(10.0, [1, 2, 3])], [true; 4])
-  expect label(segments, is_busy, strands, close, 2) == [0, 1, 1, 1]
-  expect label(segments, is_busy, strands, close, 3) == [0, 0, none, none]
+  expect label(among(segments, min_paths: 2), is_busy, strands) == [0, 1, 1, 1]
+  expect label(among(segments, min_paths: 3), is_busy, strands) == [0, 0, none, none]
 }
 
 test "a busy gap is shared between its two sides, unless it's long" {
@@ -59,7 +58,7 @@ test "a wobble in a gap isn't told as a trip back" {
   segments = walk([0.0, 20.0]) + through_gap() + walk([20.0, 40.0])
   (east, north) = (strand(50.0), Strand { ..strand(50.0), axis: point(0.0, 1.0) })
   var labels: List<Size?> = [0, none, none, 1]
-  close_gaps(edit labels, copy labels, segments, [true; 4], [east, north], close)
+  close_gaps(among(segments), edit labels, copy labels, [true; 4], [east, north])
   expect labels == [0, 1, none, 1]
 }
 
@@ -71,15 +70,10 @@ fn through_gap() -> List<Segment> {
 test "a small strand between two others is dropped if a path goes straight on without it" {
   segments = walk([0.0, 20.0, 40.0, 60.0]) + walk([10.0, 30.0, 50.0], 1)
   (is_busy, between) = ([true; 5], strand(30.0, [1]))
-  expect label(segments, is_busy, [strand(99.0, [0, 3]), between, strand(99.0, [2, 4])], close, 1)
+  expect label(among(segments), is_busy, [strand(99.0, [0, 3]), between, strand(99.0, [2, 4])])
     == [0, 0, 2, 0, 2]
-  expect label(
-    segments[..3],
-    is_busy[..3],
-    [strand(99.0, [0]), between, strand(99.0, [2])],
-    close,
-    1,
-  ) == [0, 1, 2]
+  expect label(among(segments[..3]), is_busy[..3], [strand(99.0, [0]), between, strand(99.0, [2])])
+    == [0, 1, 2]
 }
 
 test "a gap never takes a label from another path" {

@@ -3,8 +3,8 @@
 
 import math
 import ./bundles { Bundle }
+import ./context { Context }
 import ./plane
-import ./segments { Closeness, Segment, path_count }
 import ./stays { Stay, stays_in }
 import ./sweep { Strand }
 
@@ -19,18 +19,12 @@ const leeway = 0.75
 type Footing = own_ground | others_ground | wobble
 
 // Sweeps each strand that's mostly wobbles again, without the stays that are on another's ground.
-// That leaves any real branch that the wobbles led into. The segments have to be listed path by
-// path, and in order within each.
-pub fn take_out(
-  segments: [Segment],
-  strands: [Strand],
-  closeness: Closeness,
-  min_paths: Int,
-) -> List<Strand> {
-  proved require sweep.are_of(strands, segments.size), min_paths >= 1
-  claim sweep.are_of(result, segments.size)
+// That leaves any real branch that the wobbles led into.
+pub fn take_out(context: Context, strands: [Strand]) -> List<Strand> {
+  proved require sweep.are_of(strands, context.size())
+  claim sweep.are_of(result, context.size())
 
-  footings = footings_of(segments, strands, closeness.sideways, min_paths)
+  footings = footings_of(context, strands)
 
   var kept = List<Strand>()
   for strand in strands {
@@ -41,38 +35,33 @@ pub fn take_out(
 
     members = strand.members.filter(id => footings[id] is :own_ground)
     if not members.is_empty() {
-      kept.append(
-        sweep.strands(segments, Bundle { axis: strand.axis, members }, closeness, min_paths)
-      )
+      kept.append(sweep.strands(context, Bundle { axis: strand.axis, members }))
     }
   }
 
   kept
 }
 
-fn footings_of(
-  segments: [Segment],
-  strands: [Strand],
-  radius: F64,
-  min_paths: Int,
-) -> List<Footing> {
-  proved require sweep.are_of(strands, segments.size)
-  claim result.size == segments.size
+fn footings_of(context: Context, strands: [Strand]) -> List<Footing> {
+  proved require sweep.are_of(strands, context.size())
+  claim result.size == context.size()
 
-  var guests = guests_in(segments, strands, radius)
-  guests.sort_by(stay => ends(stay, segments))
+  var guests = guests_in(context, strands)
+  guests.sort_by(stay => ends(context, stay))
 
-  var footings = List.filled(segments.size, Footing.own_ground)
-  for alike in guests.chunks_by(stay => ends(stay, segments)) {
+  var footings = List.filled(context.size(), Footing.own_ground)
+  for alike in guests.chunks_by(stay => ends(context, stay)) {
     // Paths with just the same points mustn't be solo.
-    if alike.size >= min_paths
-        and path_count(alike.map(stay => stay.first), segments) >= min_paths {
+    if alike.size >= context.min_paths
+        and context.path_count(alike.map(stay => stay.first)) >= context.min_paths {
       continue
     }
 
     for stay in alike {
-      is_brief =
-        plane.distance(segments[stay.first].start, segments[stay.end - 1].end) < 2.0 * radius
+      is_brief = plane.distance(
+        context.segments[stay.first].start,
+        context.segments[stay.end - 1].end,
+      ) < 2.0 * context.radius()
       for id in stay.first..stay.end {
         footings[id] = if is_brief { :wobble } else { :others_ground }
       }
@@ -83,22 +72,22 @@ fn footings_of(
 }
 
 // The stays that never leave a busier strand that their path is in just before or after.
-fn guests_in(segments: [Segment], strands: [Strand], radius: F64) -> List<Stay> {
-  proved require sweep.are_of(strands, segments.size)
-  claim every stay in result { stay.first < stay.end <= segments.size }
+fn guests_in(context: Context, strands: [Strand]) -> List<Stay> {
+  proved require sweep.are_of(strands, context.size())
+  claim every stay in result { stay.first < stay.end <= context.size() }
 
-  all = stays_in(segments, sweep.labels_of(segments, strands))
-  travel = strands.map(strand => math.sum_of(strand.members, id => segments[id].length))
-  is_short = strands.map(strand => strand.is_short(radius))
+  all = stays_in(context, sweep.labels_of(context, strands))
+  travel = strands.map(strand => math.sum_of(strand.members, id => context.segments[id].length))
+  is_short = strands.map(strand => strand.is_short(context))
 
   var guests = List<Stay>()
   for at, stay in all {
     has_host = all[max(at - 1, 0)..min(at + 2, all.size)].any(other => {
-      segments[other.first].path == segments[stay.first].path
+      context.share_a_path(other.first, stay.first)
         and travel[other.strand] > travel[stay.strand]
         and not is_short[other.strand]
-        and segments[stay.first..stay.end].all(
-          own => strands[other.strand].covers(own, leeway * radius)
+        and context.segments[stay.first..stay.end].all(
+          own => strands[other.strand].covers(own, leeway * context.radius())
         )
     })
 
@@ -109,10 +98,10 @@ fn guests_in(segments: [Segment], strands: [Strand], radius: F64) -> List<Stay> 
 }
 
 // The same for a stay and its reverse, which share a strand if direction is ignored.
-fn ends(stay: Stay, segments: [Segment]) -> ((F64, F64), (F64, F64)) {
-  proved require stay.first < stay.end <= segments.size
+fn ends(context: Context, stay: Stay) -> ((F64, F64), (F64, F64)) {
+  proved require stay.first < stay.end <= context.size()
 
-  start = (segments[stay.first].start.x, segments[stay.first].start.y)
-  end = (segments[stay.end - 1].end.x, segments[stay.end - 1].end.y)
+  start = (context.segments[stay.first].start.x, context.segments[stay.first].start.y)
+  end = (context.segments[stay.end - 1].end.x, context.segments[stay.end - 1].end.y)
   if start < end { (start, end) } else { (end, start) }
 }

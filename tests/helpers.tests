@@ -1,9 +1,10 @@
 // The helpers that tests share, both here and in src/. They suit a radius of 10.
 
 import corridors { Findings, Options }
+import /src/context { Context }
 import /src/pieces
 import /src/plane { Heading, Point, point }
-import /src/segments { Closeness, Segment }
+import /src/segments { Closeness }
 
 // Options.
 
@@ -12,7 +13,7 @@ pub const either_way = Options { ..usual, ignore_direction: true }
 
 // About what the usual options come to, for the tests of one stage of the search.
 pub const close = Closeness {
-  sideways: 10.0,
+  radius: 10.0,
   lengthwise: 5.0,
   cosine: 0.866,
   ignore_direction: false,
@@ -47,14 +48,14 @@ pub fn arc(radius: F64, degrees: Size) -> List<Point> {
   List.filled_by(degrees + 1, i => toward(F64(i).to_radians()) * radius)
 }
 
-pub fn segments_of(paths: [List<Point>]) -> List<Segment> {
-  var segments = List<Segment>()
-  for number, path in paths {
-    cut = pieces.cut(path, 2.5, 20.0, 100_000) else panic("there's room")
-    for piece in cut { segments.push(Segment(number, piece.start, piece.end)) }
-  }
-
-  segments
+// Cuts the paths into pieces, for the tests of one stage of the search.
+pub fn context_of(
+  paths: [List<Point>],
+  closeness: Closeness = close,
+  min_paths: Int = 3,
+) -> Context {
+  cut = paths.map(path => pieces.cut(path, 2.5, 20.0, 100_000) else panic("there's room"))
+  Context(cut, closeness, min_paths)
 }
 
 // Noisy paths. These don't use `random`, so that a program in another language can repeat them.
