@@ -44,30 +44,30 @@ type Deal {
   claim are_labels(@labels, @context.size(), @strands.size)
   claim are_labels(@holders, @context.size(), @axes.size)
 
-// Sweeps the bundles, and then again each one that has gained or lost a segment.
-pub fn strands(context: Context, bundles: [Bundle]) -> List<Strand> {
+// Settles who has each stretch, given the strands that were `swept` from the bundles. A bundle that
+// gains or loses a segment gets new strands, which come after the others.
+pub fn resolve(context: Context, bundles: [Bundle], take swept: List<Strand>) -> List<Strand> {
+  proved require sweep.are_of(swept, context.size())
   proved require every bundle in bundles { bundle.is_of(context.size()) }
   claim sweep.are_of(result, context.size())
 
-  var swept = List<Strand>(), sources = List<Size>()
   var holders = List<Size?>.filled(context.size(), none)
   for number, bundle in bundles {
-    swept.append(sweep.strands(context, bundle))
-    sources.grow_to(swept.size, number)
     for id in bundle.members { holders[id] = number }
   }
 
   changed = changed_bundles(context, swept, holders, bundles)
-  var kept = List<Strand>()
-  for at, strand in take swept {
-    if not changed.has(sources[at]) { kept.push(strand) }
-  }
+
+  // A strand's members are all in the bundle that it was swept from.
+  swept.retain(strand => {
+    not (strand.members.first() is some(id) and holders[id] is some(source) and changed.has(source))
+  })
 
   for _, bundle in changed {
-    if not bundle.members.is_empty() { kept.append(sweep.strands(context, bundle)) }
+    if not bundle.members.is_empty() { swept.append(sweep.strands(context, bundle)) }
   }
 
-  kept
+  swept
 }
 
 // The bundles that are new or different once every strand is settled, by their numbers.

@@ -6,7 +6,7 @@ import ./network { Labels }
 import ./overlaps
 import ./pieces { Piece }
 import ./seams
-import ./segments { Closeness }
+import ./segments { Closeness, are_labels }
 import ./sweep { Strand }
 import ./tidy
 import ./wobbles
@@ -19,20 +19,33 @@ pub fn propose(pieces: [List<Piece>], closeness: Closeness, min_paths: Int) -> P
   claim network.label_all(result.labels, pieces, result.strands.size)
 
   context = Context(pieces, closeness, min_paths)
-  grouping = bundles.group(context)
-  swept = overlaps.strands(context, grouping.bundles)
-  var strands = wobbles.take_out(context, swept)
-  in_order = tidy.label(context, grouping.is_busy, strands)
-  seams.close(context, edit strands, in_order)
 
-  var labels = List<Labels>(), first = 0
+  // The main steps: gather the segments into bundles, and sweep along each to find its strands.
+  grouping = bundles.group(context)
+  swept = sweep.strands_of_all(context, grouping.bundles)
+
+  // The rest mends what bends and noise do to those strands.
+  resolved = overlaps.resolve(context, grouping.bundles, swept)
+  var strands = wobbles.take_out(context, resolved)
+  labels = tidy.label(context, grouping.is_busy, strands)
+  seams.close(context, edit strands, labels)
+
+  Proposal { labels: by_path(labels, pieces, proof_only(strands.size)), strands }
+}
+
+// Cuts the segments' labels into a list for each path. `count` is the number of strands.
+fn by_path(labels: [Size?], pieces: [List<Piece>], count: ProofOnly<Int>) -> List<Labels> {
+  proved require are_labels(labels, pieces.sum(own => own.size), count)
+  claim network.label_all(result, pieces, count)
+
+  var lists = List<Labels>(), first = 0
   for path, own in pieces {
     invariant first == pieces[..path].sum(earlier => earlier.size)
-    invariant network.label_all(labels, pieces[..path], strands.size)
+    invariant network.label_all(lists, pieces[..path], count)
 
-    labels.push(in_order[first..first + own.size])
+    lists.push(labels[first..first + own.size])
     first += own.size
   }
 
-  Proposal { strands, labels }
+  lists
 }

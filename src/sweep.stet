@@ -93,6 +93,16 @@ spec fn Draft.is_of(self, count: Int) -> Bool {
   are_under(@members, count) and every visit in @visits { are_under(visit.ids, count) }
 }
 
+// The strands of all the bundles, in their order.
+pub fn strands_of_all(context: Context, bundles: [Bundle]) -> List<Strand> {
+  proved require every bundle in bundles { bundle.is_of(context.size()) }
+  claim are_of(result, context.size())
+
+  var found = List<Strand>()
+  for bundle in bundles { found.append(strands(context, bundle)) }
+  found
+}
+
 pub fn strands(context: Context, bundle: Bundle) -> List<Strand> {
   proved require bundle.is_of(context.size())
   claim are_of(result, context.size())
