@@ -68,9 +68,27 @@ pub fn Context.next_along(self, id: Size, is_forward: Bool) -> Size? {
   }
 }
 
-// How many different paths the segments `ids` are on.
-pub fn Context.path_count(self, ids: [Size]) -> Int {
+// Whether the segments `ids` are on at least `min_paths` different paths.
+pub fn Context.has_enough_paths(self, ids: [Size]) -> Bool {
   proved require are_under(ids, @size())
 
-  Set.of(ids.map(id => @segments[id].path)).size
+  ids.size >= @min_paths and @path_count(ids, limit: @min_paths) >= @min_paths
+}
+
+// How many different paths the segments `ids` are on, up to `limit`. In a crowd, the first few
+// reach that.
+pub fn Context.path_count(self, ids: [Size], limit: Int = Int.max_value()) -> Size {
+  proved require are_under(ids, @size())
+
+  var paths = Set<Size>(), last: Size? = none
+  for id in ids {
+    if paths.size >= limit { break }
+
+    // Looking up each of a path's many laps would be slow.
+    path = @segments[id].path
+    if path != last { paths.add(path) }
+    last = path
+  }
+
+  paths.size
 }

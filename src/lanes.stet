@@ -40,20 +40,6 @@ fn Track.offset_at(self, x: F64) -> F64 { @start.y + (x - @start.x) * @heading.y
 // Tracks that run together between x = `from` and x = `to`.
 pub data Lane { from: F64, to: F64, tracks: List<Track> }
 
-// How many different paths the tracks are on.
-pub fn path_count(tracks: [Track]) -> Int { Set.of(tracks.map(track => track.path)).size }
-
-// Whether they're on at least `count` different paths. In a crowd, the first few show that.
-pub fn has_paths(tracks: [Track], count: Int) -> Bool {
-  var paths = Set<Size>()
-  for track in tracks {
-    if paths.size >= count { break }
-    paths.add(track.path)
-  }
-
-  paths.size >= count
-}
-
 // Starts a new lane wherever two tracks are more than a radius apart sideways, and at the track of
 // each segment that `is_edge`.
 pub fn divide(
@@ -93,7 +79,9 @@ fn gap(a: Track, b: Track, x: F64) -> F64 {
 // them. Returns the segment at the lower edge of each but the lowest. The changers go to the side
 // that they're nearer.
 pub fn Lane.inner_edges(self, context: Context, changers: Set<Size>) -> List<Size> {
-  x = (@from + @to) / 2.0
+  proved require every track in @tracks { track.id < context.size() }
+
+  (x, ids) = ((@from + @to) / 2.0, @tracks.map(track => track.id))
 
   // The tracks between `low` and `high` are all changers'. `between` has each path's highest.
   var edges = List<Size>(), low = 0, between = Map<Size, Size>()
@@ -107,7 +95,7 @@ pub fn Lane.inner_edges(self, context: Context, changers: Set<Size>) -> List<Siz
     is_apart = gap(@tracks[low], @tracks[high], x) > context.radius()
     if is_apart {
       edge = low + widest_gap(@tracks[low..=high], x)
-      if path_count(@tracks[(edges.last() else 0)..edge]) >= context.min_paths { edges.push(edge) }
+      if context.has_enough_paths(ids[(edges.last() else 0)..edge]) { edges.push(edge) }
     }
 
     if is_apart or not changers.has(@tracks[high].path) {
@@ -118,11 +106,9 @@ pub fn Lane.inner_edges(self, context: Context, changers: Set<Size>) -> List<Siz
     }
   }
 
-  if edges.last() is some(edge) and path_count(@tracks[edge..]) < context.min_paths {
-    _ = edges.pop()
-  }
+  if edges.last() is some(edge) and not context.has_enough_paths(ids[edge..]) { _ = edges.pop() }
 
-  edges.map(at => @tracks[at].id)
+  edges.map(at => ids[at])
 }
 
 // The position of the track that's farthest from the one before it.

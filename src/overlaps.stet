@@ -138,7 +138,7 @@ fn Deal.settle(edit self, host: Size) {
     @holders[id] is some(other) and other != bundle and @heads_along(id, land)
   })
 
-  if @context.path_count(along) < @context.min_paths or @is_tangle(own, land) {
+  if not @context.has_enough_paths(along) or @is_tangle(own, land) {
     for id in own { @is_settled[id] = true }
     return
   }
@@ -221,9 +221,7 @@ fn Deal.guests_of(self, host: Size, bundle: Size, leaks: [Size], land: Ground) -
 
     // Reading a larger strand for each small one that it meets would take quadratic time.
     members = @strands[rival].members
-    if members.size > @strands[host].members.size or @context.path_count(ids) < @context.min_paths {
-      continue
-    }
+    if members.size > @strands[host].members.size or not @context.has_enough_paths(ids) { continue }
 
     guests.append(members.filter(id => {
       @holders[id] != bundle
@@ -353,7 +351,7 @@ fn Deal.give(edit self, ids: [Size], bundle: Size) {
   // Paths with just the same points mustn't be solo, so their segments stay where they are.
   misfits.sort_by(id => @context.segments[id].ends())
   for alike in misfits.chunks_by(id => @context.segments[id].ends()) {
-    if @context.path_count(alike) < @context.min_paths {
+    if not @context.has_enough_paths(alike) {
       for id in alike { @holders[id] = none }
     }
   }

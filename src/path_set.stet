@@ -1,5 +1,6 @@
 // A set of paths' numbers, for a search that fills and empties it once for each segment. It's many
-// times faster than hashing them, and emptying it only costs as much as it holds.
+// times faster than hashing them, and emptying it only costs as much as it holds. But making one
+// costs as much as the highest path's number, so a single count uses `Context.path_count` instead.
 
 import ./segments { are_under }
 

@@ -176,7 +176,8 @@ fn follow(context: Context, edit found: [Lane], edit drafts: List<Draft>, slice:
   claim are_sound(drafts, context.size())
   claim every lane in found { are_within(lane.tracks, context.size(), drafts.size) }
 
-  is_busy = found.map(lane => lanes.has_paths(lane.tracks, context.min_paths))
+  var ids = found.map(lane => lane.tracks.map(track => track.id))
+  is_busy = ids.map(own => context.has_enough_paths(own))
   sources = found.map(lane => sources_of(context, lane))
 
   var branch_counts = Map<Size, Int>()
@@ -208,8 +209,13 @@ fn follow(context: Context, edit found: [Lane], edit drafts: List<Draft>, slice:
         drafts.push(Draft { start })
       }
 
-      ids = lane.tracks.map(track => track.id)
-      drafts[at].visits.push(Visit { slice, from: lane.from, to: lane.to, ids })
+      drafts[at].visits.push(Visit {
+        slice,
+        from: lane.from,
+        to: lane.to,
+        ids: replace(edit ids[i], []),
+      })
+
       strand = at
     }
 
@@ -221,6 +227,7 @@ fn follow(context: Context, edit found: [Lane], edit drafts: List<Draft>, slice:
 // so one that sends too few paths doesn't count, if another sends enough. Nor do the paths that are
 // turning at a crossroads.
 fn sources_of(context: Context, lane: Lane) -> List<Size> {
+  proved require every track in lane.tracks { track.id < context.size() }
   claim every source in result {
     any track in lane.tracks { track.strand == source }
   }
@@ -230,7 +237,7 @@ fn sources_of(context: Context, lane: Lane) -> List<Size> {
 
   busy = sources.filter(strand => {
     own = lane.tracks.filter(track => track.strand == strand and not track.is_turning)
-    lanes.has_paths(own, context.min_paths)
+    context.has_enough_paths(own.map(track => track.id))
   })
 
   if busy.is_empty() { sources } else { busy }
@@ -240,19 +247,6 @@ fn Visit.lane(self, context: Context, frame: Frame) -> Lane {
   proved require are_under(@ids, context.size())
 
   Lane { from: @from, to: @to, tracks: @ids.map(id => frame.track(id, context.segments[id])) }
-}
-
-// Whether it has at least `count` different paths. Its `ids` have to be in order.
-fn Visit.has_paths(self, context: Context, count: Int) -> Bool {
-  proved require are_under(@ids, context.size())
-
-  var found = 0
-  for i, id in @ids {
-    if found >= count { break }
-    if i == 0 or context.segments[id].path != context.segments[@ids[i - 1]].path { found += 1 }
-  }
-
-  found >= count
 }
 
 // Leaves out the paths that only brush the strand, and have no member in it. A slice that needed
@@ -279,7 +273,7 @@ fn Draft.trim(edit self, context: Context) {
     }
 
     count = @visits.size
-    @visits.retain(visit => visit.has_paths(context, context.min_paths))
+    @visits.retain(visit => context.has_enough_paths(visit.ids))
     if @visits.size == count { return }
 
     left = Set.of(@visits.flat_map(visit => copy visit.ids))

@@ -22,8 +22,7 @@ pub fn label(context: Context, is_busy: [Bool], strands: [Strand]) -> List<Size?
     var is_settled = true
     for number, strand in strands {
       if is_scrap[number]
-          and context.path_count(strand.members.filter(id => labels[id] is none))
-            >= context.min_paths {
+          and context.has_enough_paths(strand.members.filter(id => labels[id] is none)) {
         (is_scrap[number], is_settled) = (false, false)
       }
     }

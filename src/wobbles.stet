@@ -52,10 +52,7 @@ fn footings_of(context: Context, strands: [Strand]) -> List<Footing> {
   var footings = List.filled(context.size(), Footing.own_ground)
   for alike in guests.chunks_by(stay => ends(context, stay)) {
     // Paths with just the same points mustn't be solo.
-    if alike.size >= context.min_paths
-        and context.path_count(alike.map(stay => stay.first)) >= context.min_paths {
-      continue
-    }
+    if context.has_enough_paths(alike.map(stay => stay.first)) { continue }
 
     for stay in alike {
       is_brief = plane.distance(
