@@ -2,8 +2,8 @@
 // a path joins or leaves, and most of all at the ends, where few paths are left.
 
 import math
-import ./lanes { Profile }
 import ./plane { Point, point }
+import ./profiles { Profile }
 
 // How many profiles on either side have a say in a point. Two make one radius.
 const reach = 2

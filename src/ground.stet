@@ -2,7 +2,8 @@
 // strand's axis, which can be at a steep slant to the road.
 
 import ./plane { Heading, Point }
-import ./sweep { Frame, Strand }
+import ./sweep { Strand }
+import ./tracks { Frame }
 
 // The road in and around one profile, in the strand's frame. `station` is how far along the road
 // its middle is.

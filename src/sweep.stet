@@ -8,9 +8,11 @@
 import ./bundles { Bundle }
 import ./center
 import ./context { Context }
-import ./lanes { Lane, Profile, Track, are_within }
+import ./lanes { Lane, are_within }
 import ./plane { Heading, Point }
+import ./profiles { Profile }
 import ./segments { Segment, are_labels, are_under }
+import ./tracks { Frame, Track }
 import ./turns
 
 part changers, crossings
@@ -287,7 +289,9 @@ fn Draft.finish(self, context: Context, frame: Frame) -> Strand? {
   proved require @is_of(context.size())
   claim if result is some(strand) { are_under(strand.members, context.size()) }
 
-  profiles = @visits.filter_map(visit => visit.lane(context, frame).profile(context))
+  profiles = @visits.filter_map(visit => {
+    Profile.of(context, visit.lane(context, frame).tracks, visit.from, visit.to)
+  })
 
   if profiles.is_empty() { return none }
 
@@ -305,20 +309,4 @@ fn Draft.finish(self, context: Context, frame: Frame) -> Strand? {
     profiles,
     origin: frame.origin,
   }
-}
-
-// A bundle's own coordinates, in which x runs along its axis.
-pub data Frame { origin: Point, axis: Heading }
-
-fn Frame.turn(self, step: Point) -> Point { plane.point(@axis.dot(step), @axis.cross(step)) }
-
-pub fn Frame.place(self, spot: Point) -> Point { @turn(spot - @origin) }
-
-fn Frame.to_plane(self, spot: Point) -> Point { @origin + spot.rotate(@axis) }
-
-fn Frame.track(self, id: Size, segment: Segment) -> Track {
-  (start, end) = (@place(segment.start), @place(segment.end))
-  heading = @turn(segment.heading)
-  if heading.x > 0.0 { return Track { id, path: segment.path, start, end, heading } }
-  Track { id, path: segment.path, start: end, end: start, heading: -heading }
 }
