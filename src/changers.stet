@@ -26,7 +26,7 @@ fn false_joins(context: Context, drafts: [Draft], frame: Frame) -> Edges {
 
     var found = List<(Int, Size)>()
     for visit in draft.visits {
-      ids = visit.lane(context, frame).inner_edges(context, changers)
+      ids = visit.inner_edges(context, frame, changers)
       if ids.is_empty() {
         found.clear()
         break
@@ -78,4 +78,54 @@ fn lane_changers(context: Context, drafts: [Draft]) -> Set<Size> {
   }
 
   changers
+}
+
+// Finds the busy lanes that this one would fall into, if it weren't for a few `changers` between
+// them. Returns the segment at the lower edge of each but the lowest. The changers go to the side
+// that they're nearer.
+fn Visit.inner_edges(self, context: Context, frame: Frame, changers: Set<Size>) -> List<Size> {
+  proved require are_under(@ids, context.size())
+
+  (x, tracks) = ((@from + @to) / 2.0, @tracks(context, frame))
+
+  // The tracks between `low` and `high` are all changers'. `between` has each path's highest.
+  var edges = List<Size>(), low = 0, between = Map<Size, Size>()
+  for high in 1..tracks.size {
+    while between.size >= context.min_paths and low + 1 < high {
+      low += 1
+      path = tracks[low].path
+      if between.get(path) == low { _ = between.swap_remove(path) }
+    }
+
+    is_apart = gap(tracks[low], tracks[high], x) > context.radius()
+    if is_apart {
+      edge = low + widest_gap(tracks[low..=high], x)
+      if context.has_enough_paths(@ids[(edges.last() else 0)..edge]) { edges.push(edge) }
+    }
+
+    if is_apart or not changers.has(tracks[high].path) {
+      low = high
+      between.clear()
+    } else {
+      between[tracks[high].path] = high
+    }
+  }
+
+  if edges.last() is some(edge) and not context.has_enough_paths(@ids[edge..]) { _ = edges.pop() }
+  edges.map(at => @ids[at])
+}
+
+// The position of the track that's farthest from the one before it.
+fn widest_gap(tracks: [Track], x: F64) -> Size {
+  proved require tracks.size >= 2
+  claim 0 < result < tracks.size
+
+  var widest = 1
+  for at in 2..tracks.size {
+    if gap(tracks[at - 1], tracks[at], x) > gap(tracks[widest - 1], tracks[widest], x) {
+      widest = at
+    }
+  }
+
+  widest
 }

@@ -8,14 +8,15 @@
 import ./bundles { Bundle }
 import ./center
 import ./context { Context }
-import ./lanes { Lane, are_within }
+import ./crossings
+import ./lanes { Lane, Runner, are_within }
 import ./plane { Heading, Point }
 import ./profiles { Profile }
 import ./segments { Segment, are_labels, are_under }
-import ./tracks { Frame, Track }
+import ./tracks { Frame, Track, gap }
 import ./turns
 
-part changers, crossings
+part changers
 
 // No bundle is anywhere near this many slices long.
 const farthest_slice = 1 << 62
@@ -123,39 +124,46 @@ fn sweep(context: Context, bundle: Bundle, frame: Frame, edges: Edges) -> List<D
   claim are_sound(result, context.size())
 
   thickness = context.radius() / 2.0
-  around = Surroundings { context, frame }
+  var waiting = crossings.runners_of(context, frame, bundle)
+  waiting.sort_by(runner => -runner.track.start.x)
 
-  var waiting = around.tracks_of(bundle)
-  waiting.sort_by(track => -track.start.x)
-
-  var drafts = List<Draft>(), active = List<Track>(), slice = 0
+  var drafts = List<Draft>(), active = List<Runner>(), slice = 0
   while not (waiting.is_empty() and active.is_empty()) {
     invariant are_within(waiting, context.size(), 0)
       and are_within(active, context.size(), drafts.size)
 
     if active.is_empty() {
-      slice = slice_at(waiting[waiting.size - 1].start.x, thickness)
+      slice = slice_at(waiting[waiting.size - 1].track.start.x, thickness)
     }
 
-    while waiting.last() is some(next) and slice_at(next.start.x, thickness) <= slice {
+    while waiting.last() is some(next) and slice_at(next.track.start.x, thickness) <= slice {
       active.push(waiting.remove(waiting.size - 1))
     }
 
     (from, to) = (F64(slice) * thickness, F64(slice + 1) * thickness)
-    var found =
-      around.lanes_in(active, from, to, proof_only(drafts.size), id => edges.has((slice, id)))
-    follow(context, edit found, edit drafts, slice)
+    var found = lanes.in_slice(
+      context,
+      frame,
+      active,
+      (from + to) / 2.0,
+      proof_only(drafts.size),
+      id => edges.has((slice, id)),
+    )
+    follow(context, edit found, edit drafts, slice, from, to)
 
-    // A track that ends where the next one starts shares a slice with it, so a path is never
-    // dropped from one slice to the next.
-    active.retain(track => track.is_outside and slice_at(track.end.x, thickness) > slice)
+    // The outsiders are in no lane, so they're kept here. A track that ends where the next one
+    // starts shares a slice with it, so a path is never dropped from one slice to the next.
+    active.retain(
+      runner => runner.mark.is_outside and slice_at(runner.track.end.x, thickness) > slice
+    )
     for lane in found {
-      for track in lane.tracks {
-        if track.strand is some(strand) and slice_at(track.middle_x(), thickness) == slice {
-          drafts[strand].members.push(track.id)
+      for runner in lane {
+        track = runner.track
+        if runner.draft is some(at) and slice_at(track.middle_x(), thickness) == slice {
+          drafts[at].members.push(track.id)
         }
 
-        if slice_at(track.end.x, thickness) > slice { active.push(track) }
+        if slice_at(track.end.x, thickness) > slice { active.push(runner) }
       }
     }
 
@@ -171,28 +179,34 @@ fn slice_at(x: F64, thickness: F64) -> Int {
   (x / thickness).floor().to_int(-farthest_slice, farthest_slice) else plane.out_of_scale()
 }
 
-// Adds each busy lane to a strand, and marks every track with the strand that it's now in, if any.
-fn follow(context: Context, edit found: [Lane], edit drafts: List<Draft>, slice: Int) {
+// Adds each busy lane of a slice to a draft, and tells every runner which it's now in, if any.
+fn follow(
+  context: Context,
+  edit found: [Lane],
+  edit drafts: List<Draft>,
+  slice: Int,
+  from: F64,
+  to: F64,
+) {
   proved require are_sound(drafts, context.size())
-  proved require every lane in found { are_within(lane.tracks, context.size(), drafts.size) }
+  proved require every lane in found { are_within(lane, context.size(), drafts.size) }
   claim are_sound(drafts, context.size())
-  claim every lane in found { are_within(lane.tracks, context.size(), drafts.size) }
+  claim every lane in found { are_within(lane, context.size(), drafts.size) }
 
-  var ids = found.map(lane => lane.tracks.map(track => track.id))
+  var ids = found.map(lane => lane.map(runner => runner.track.id))
   is_busy = ids.map(own => context.has_enough_paths(own))
-  sources = found.map(lane => sources_of(context, lane))
+  sources =
+    List.filled_by(found.size, i => if is_busy[i] { sources_of(context, found[i]) } else { [] })
 
   var branch_counts = Map<Size, Int>()
-  for i, strands in sources {
-    if is_busy[i] {
-      for strand in strands { branch_counts.increment(strand) }
-    }
+  for own in sources {
+    for source in own { branch_counts.increment(source) }
   }
 
   for i, edit lane in found {
-    invariant every other in found { are_within(other.tracks, context.size(), drafts.size) }
+    invariant every other in found { are_within(other, context.size(), drafts.size) }
 
-    var strand: Size? = none
+    var draft: Size? = none
     if is_busy[i] {
       at = if sources[i] is [only] and branch_counts.get(only) == 1 { only } else { drafts.size }
       if at == drafts.size {
@@ -211,44 +225,41 @@ fn follow(context: Context, edit found: [Lane], edit drafts: List<Draft>, slice:
         drafts.push(Draft { start })
       }
 
-      drafts[at].visits.push(Visit {
-        slice,
-        from: lane.from,
-        to: lane.to,
-        ids: replace(edit ids[i], []),
-      })
-
-      strand = at
+      drafts[at].visits.push(Visit { slice, from, to, ids: replace(edit ids[i], []) })
+      draft = at
     }
 
-    for edit track in lane.tracks { track.strand = strand }
+    for edit runner in lane { runner.draft = draft }
   }
 }
 
-// The strands that lead into a lane. A path can get from one lane to the next between two slices,
-// so one that sends too few paths doesn't count, if another sends enough. Nor do the paths that are
+// The drafts that lead into a lane. A path can get from one lane to the next between two slices, so
+// one that sends too few paths doesn't count, if another sends enough. Nor do the paths that are
 // turning at a crossroads.
 fn sources_of(context: Context, lane: Lane) -> List<Size> {
-  proved require every track in lane.tracks { track.id < context.size() }
+  proved require every runner in lane { runner.track.id < context.size() }
   claim every source in result {
-    any track in lane.tracks { track.strand == source }
+    any runner in lane { runner.draft == source }
   }
 
-  sources = Set.of(lane.tracks.filter_map(track => track.strand)).keys()
+  // Most lanes have just one, and then there's no need for a Set.
+  var sources = lane.filter_map(runner => runner.draft)
+  sources.dedup()
   if sources.size < 2 { return sources }
 
-  busy = sources.filter(strand => {
-    own = lane.tracks.filter(track => track.strand == strand and not track.is_turning)
-    context.has_enough_paths(own.map(track => track.id))
+  sources = Set.of(sources).keys()
+  busy = sources.filter(source => {
+    own = lane.filter(runner => runner.draft == source and not runner.mark.is_turning)
+    context.has_enough_paths(own.map(runner => runner.track.id))
   })
 
   if busy.is_empty() { sources } else { busy }
 }
 
-fn Visit.lane(self, context: Context, frame: Frame) -> Lane {
+fn Visit.tracks(self, context: Context, frame: Frame) -> List<Track> {
   proved require are_under(@ids, context.size())
 
-  Lane { from: @from, to: @to, tracks: @ids.map(id => frame.track(id, context.segments[id])) }
+  @ids.map(id => frame.track(id, context.segments[id]))
 }
 
 // Leaves out the paths that only brush the strand, and have no member in it. A slice that needed
@@ -290,7 +301,7 @@ fn Draft.finish(self, context: Context, frame: Frame) -> Strand? {
   claim if result is some(strand) { are_under(strand.members, context.size()) }
 
   profiles = @visits.filter_map(visit => {
-    Profile.of(context, visit.lane(context, frame).tracks, visit.from, visit.to)
+    Profile.of(context, visit.tracks(context, frame), visit.from, visit.to)
   })
 
   if profiles.is_empty() { return none }

@@ -20,21 +20,7 @@ pub fn Frame.track(self, id: Size, segment: Segment) -> Track {
 }
 
 // Segment number `id`, turned if need be so that it heads toward greater x.
-pub data Track {
-  id: Size,
-  path: Size,
-  start: Point,
-  end: Point,
-  heading: Heading,
-  // The strand that it was in when the sweep last saw it.
-  strand: Size? = none,
-  // Whether its path carries on without a sharp turn, before it or after it.
-  is_steady: Bool = false,
-  // Whether it was in a crossing, and ran along neither road.
-  is_turning: Bool = false,
-  // Whether it's outside the bundle, and only there to show where its path goes.
-  is_outside: Bool = false,
-}
+pub data Track { id: Size, path: Size, start: Point, end: Point, heading: Heading }
 
 pub fn Track.middle_x(self) -> F64 { (@start.x + @end.x) / 2.0 }
 
