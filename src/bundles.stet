@@ -30,17 +30,10 @@ pub fn group(context: Context) -> Grouping {
   index = Index(context)
   is_busy = index.find_busy()
 
-  var pool = Pool(index), bundles = List<Bundle>()
+  var pool = Pool(index), fringe = Fringe(context, index)
   var has_spread = List.filled(context.size(), false)
-  var fringe = Fringe {
-    holders: List.filled(context.size(), none),
-    is_loose: List.filled(context.size(), false),
-    unseen: Pool(index),
-  }
-
   for seed in seeds(context, is_busy) {
-    invariant fringe.is_of(index, context.size(), bundles.size)
-    invariant every bundle in bundles { bundle.is_of(context.size()) }
+    invariant fringe.is_of(index, context.size())
 
     if not pool.has(seed) { continue }
 
@@ -51,7 +44,7 @@ pub fn group(context: Context) -> Grouping {
 
       if replace(edit has_spread[id], true) { continue }
       var reached = pool.take_neighbors(index, id, axis)
-      reached.append(fringe.take_holes(context, index, id, axis, bundles))
+      reached.append(fringe.take_holes(context, index, id, axis))
       members.extend(reached)
 
       // A bundle also follows its own paths. Simplifying turns a smooth bend into corners, which
@@ -64,24 +57,10 @@ pub fn group(context: Context) -> Grouping {
       }
     }
 
-    if members.is_empty() { continue }
-    for id in members {
-      invariant fringe.is_of(index, context.size(), bundles.size + 1)
-
-      (fringe.holders[id], fringe.is_loose[id]) = (bundles.size, not has_spread[id])
-    }
-
-    bundles.push(Bundle { axis, members })
+    if not members.is_empty() { fringe.add(Bundle { axis, members }, has_spread) }
   }
 
-  var kept = List<Bundle>()
-  for number, bundle in bundles {
-    prove bundle.is_of(context.size())
-    members = bundle.members.filter(id => fringe.holders[id] == number)
-    if not members.is_empty() { kept.push(Bundle { axis: bundle.axis, members }) }
-  }
-
-  Grouping { bundles: kept, is_busy }
+  Grouping { bundles: fringe.final_bundles(), is_busy }
 }
 
 fn may_spread(context: Context, id: Size, axis: Heading) -> Bool {
