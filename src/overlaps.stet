@@ -25,6 +25,10 @@ const leak_cosine = 0.866
 // up, since a path could step right over a shorter corridor.
 const longest_pause = 4.0
 
+// In segments. The strands that random walks make by chance have up to 120 or so, and this leaves
+// some room over that.
+const large_strand = 200
+
 // A stretch of road, by its stations.
 data Span { from: F64, to: F64 }
 
@@ -134,23 +138,57 @@ fn Deal.settle(edit self, host: Size) {
   land = Ground.of(@strands[host], @context.radius() / 2.0) else return
 
   // A stray piece here and there makes no second strand, and nor does a wobble.
-  along = @leaks_from(own, host, land).filter(id => {
-    @holders[id] is some(other) and other != bundle and @heads_along(id, land)
-  })
-
-  if not @context.has_enough_paths(along) or @is_tangle(own, land) {
+  contested = @leaks_held_by_others(own, host, bundle, land)
+  if not @context.has_enough_paths(contested) or @is_tangle(own, land) {
     for id in own { @is_settled[id] = true }
     return
   }
 
-  guests = @guests_of(host, bundle, along, land)
-  for id in guests { @labels[id] = host }
-  leaks = (guests + @leaks_from(own + guests, host, land)).sorted()
-
+  leaks = @take_in_leaks(own, host, @guests_of(host, bundle, contested, land), land)
   spans = @spans_lost(leaks, @axes[bundle], land)
+  @share_out(own.filter(id => not @is_settled[id]) + leaks, spans, bundle, land)
+}
+
+// The leaks that head along the ground, and are in some bundle other than the host's.
+fn Deal.leaks_held_by_others(
+  self,
+  own: [Size],
+  host: Size,
+  bundle: Size,
+  land: Ground,
+) -> List<Size> {
+  proved require are_under(own, @context.size())
+  claim are_under(result, @context.size())
+
+  @leaks_from(own, host, land).filter(id => {
+    @holders[id] is some(other) and other != bundle and @heads_along(id, land)
+  })
+}
+
+// Counts the `guests` as the host's, and lists them in order with all that leaks from either.
+fn Deal.take_in_leaks(
+  edit self,
+  own: [Size],
+  host: Size,
+  guests: [Size],
+  land: Ground,
+) -> List<Size> {
+  proved require host < @strands.size
+  proved require are_under(own, @context.size()), are_under(guests, @context.size())
+  claim are_under(result, @context.size())
+
+  for id in guests { @labels[id] = host }
+  (guests + @leaks_from(own + guests, host, land)).sorted()
+}
+
+// Gives the segments in each of the `spans` to an heir, and the rest to `bundle`.
+fn Deal.share_out(edit self, ids: [Size], spans: [Span], bundle: Size, land: Ground) {
+  proved require are_under(ids, @context.size()), bundle < @axes.size
+  claim @axes.size >= (old @axes).size
+
   var kept = List<Size>(), given = List.filled(spans.size, List<Size>())
-  for id in own.filter(id => not @is_settled[id]) + leaks {
-    invariant every ids in given { are_under(ids, @context.size()) }
+  for id in ids {
+    invariant every own in given { are_under(own, @context.size()) }
 
     station = land.station_of(@context.segments[id].middle())
     at = spans.partition_point(span => span.to < station)
@@ -158,19 +196,24 @@ fn Deal.settle(edit self, host: Size) {
   }
 
   @give(kept, bundle)
-  for ids in given { @give(ids, @heir_to(ids.sorted(), bundle, land)) }
+  for own in given { @give(own, @heir_to(own.sorted(), bundle, land)) }
 }
 
 // Whether the segments are there by chance, as where paths wander across each other. There's no
 // road to put right there, and sweeping all of that traffic again would take long.
+//
+// The limits aren't exact. Each lies between what winding roads and random walks gave in trials.
 fn Deal.is_tangle(self, own: [Size], land: Ground) -> Bool {
   proved require are_under(own, @context.size())
 
-  // About half of a tangle's segments stray from its course.
+  // Over half of a large tangle's segments usually stray from its course. A quarter of a road's do
+  // at most, even with noise that's over the tolerance, so the limit is a third.
   strays = own.count(id => not @heads_along(id, land))
-  if own.size >= 200 { return strays > own.size / 3 }
+  if own.size >= large_strand { return strays > own.size / 3 }
 
-  // A small one can have far fewer, but its paths don't follow it for long.
+  // Half of the small tangles would pass that test by chance, so theirs is stricter. With noise
+  // under the tolerance, a road has far fewer strays than a tenth. And its paths follow it for ten
+  // radii or more, where a tangle's mostly leave within four, so the limit is five.
   travel = math.sum_of(own, id => @context.segments[id].length) / F64(@context.path_count(own))
   strays > own.size / 10 or travel < 5.0 * @context.radius()
 }
@@ -224,13 +267,11 @@ fn Deal.guests_of(self, host: Size, bundle: Size, leaks: [Size], land: Ground) -
     if members.size > @strands[host].members.size or not @context.has_enough_paths(ids) { continue }
 
     guests.append(members.filter(id => {
+      (segment, closeness) = (@context.segments[id], @context.closeness)
       @holders[id] != bundle
         and not @is_settled[id]
-        and land.covers(@context.segments[id].middle())
-        and @context.closeness.alignment(
-          @context.segments[id].heading,
-          land.flow_at(@context.segments[id].middle()),
-        ) >= @context.closeness.cosine
+        and land.covers(segment.middle())
+        and closeness.alignment(segment.heading, land.flow_at(segment.middle())) >= closeness.cosine
     }))
   }
 
@@ -240,10 +281,8 @@ fn Deal.guests_of(self, host: Size, bundle: Size, leaks: [Size], land: Ground) -
 fn Deal.heads_along(self, id: Size, land: Ground) -> Bool {
   proved require id < @context.size()
 
-  @context.closeness.alignment(
-    @context.segments[id].heading,
-    land.course_at(@context.segments[id].middle()),
-  ) >= leak_cosine
+  segment = @context.segments[id]
+  @context.closeness.alignment(segment.heading, land.course_at(segment.middle())) >= leak_cosine
 }
 
 // The stretches where a path's `leaks` can't join a strand along `axis` for too long. They're in
@@ -251,13 +290,14 @@ fn Deal.heads_along(self, id: Size, land: Ground) -> Bool {
 fn Deal.spans_lost(self, leaks: [Size], axis: Heading, land: Ground) -> List<Span> {
   proved require are_under(leaks, @context.size())
 
+  // A run needs only half a pause to count. At an end of the ground, the path goes on into the next
+  // strand, which may leave it solo for the other half. Anywhere else it needs a whole one, with
+  // the radius that's added on each side, and a shorter run couldn't reach that.
   radius = @context.radius()
   var lost = List<Span>()
   for (first, last) in @long_runs(@misfits(leaks, axis), longest_pause / 2.0) {
     (a, b) = (land.station_of(first.middle()), land.station_of(last.middle()))
     span = Span { from: min(a, b) - radius, to: max(a, b) + radius }
-
-    // At an end, the path goes on into the next strand, which may not take all of it either.
     is_at_end = span.from <= radius or span.to >= land.length() - radius
     if is_at_end or span.to - span.from >= longest_pause * radius { lost.push(span) }
   }
@@ -296,11 +336,8 @@ fn Deal.long_runs(self, ids: [Size], radii: F64) -> List<(Segment, Segment)> {
   var runs = List<(Segment, Segment)>(), first = 0
   for i, id in ids {
     if ids.get(i + 1) == id + 1 and @context.is_joined(id + 1) { continue }
-    if plane.distance(@context.segments[ids[first]].start, @context.segments[id].end)
-        > radii * @context.radius() {
-      runs.push((@context.segments[ids[first]], @context.segments[id]))
-    }
-
+    (head, tail) = (@context.segments[ids[first]], @context.segments[id])
+    if plane.distance(head.start, tail.end) > radii * @context.radius() { runs.push((head, tail)) }
     first = i + 1
   }
 
