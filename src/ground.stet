@@ -1,7 +1,17 @@
 // The ground that a strand covers. Places on it are measured along the road, and not along the
 // strand's axis, which can be at a steep slant to the road.
+//
+// There are two tests of whether something is on it, and they differ on purpose.
+// - `Ground.covers` decides which strand gets a segment. It goes by one spot, since a segment is in
+//   the strand that has its middle. It stops at the strand's ends, since past them the road is the
+//   next strand's, and it allows for a slant, since it's used where a road bends away from the
+//   axis.
+// - `encloses` decides whether a segment is only a wobble, and may be dropped. It goes by both
+//   ends, since a real branch starts on the ground too. Its margin also reaches past the strand's
+//   ends, since paths wobble there as well.
 
 import ./plane { Heading, Point }
+import ./segments { Segment }
 import ./sweep { Strand }
 import ./tracks { Frame }
 
@@ -50,6 +60,7 @@ pub fn Ground.of(strand: Strand, margin: F64) -> Ground? {
 
 pub fn Ground.length(self) -> F64 { @patches[@patches.size - 1].station }
 
+// Whether `spot` is on the ground.
 pub fn Ground.covers(self, spot: Point) -> Bool {
   own = @frame.place(spot)
   patch = @patch_at(own.x)
@@ -76,4 +87,18 @@ pub fn Ground.flow_at(self, spot: Point) -> Heading {
 
 fn Ground.patch_at(self, x: F64) -> Patch {
   @patches[min(@patches.partition_point(patch => patch.end_x < x), @patches.size - 1)]
+}
+
+// Whether both ends of the segment are among the strand's paths, give or take `margin` every way.
+pub fn encloses(strand: Strand, segment: Segment, margin: F64) -> Bool {
+  profiles = strand.profiles
+  if profiles.is_empty() { return false }
+
+  [segment.start, segment.end].all(end => {
+    spot = strand.frame().place(end)
+    abreast = profiles.partition_point(profile => profile.exit.x < spot.x)
+    nearest = profiles[min(abreast, profiles.size - 1)]
+    nearest.entry.x - margin <= spot.x <= nearest.exit.x + margin
+      and nearest.lowest - margin <= spot.y <= nearest.highest + margin
+  })
 }

@@ -18,11 +18,6 @@ pub data Profile {
 
 pub fn Profile.middle(self) -> Point { @entry.mix(@exit, 0.5) }
 
-pub fn Profile.covers(self, spot: Point, margin: F64) -> Bool {
-  @entry.x - margin <= spot.x <= @exit.x + margin
-    and @lowest - margin <= spot.y <= @highest + margin
-}
-
 // Measures a lane's tracks between x = `left` and x = `right`. Returns none if they're on fewer
 // than `min_paths` paths. Each of those counts once, so that one with many laps can't drag the
 // center toward itself. Each path's tracks have to be together.

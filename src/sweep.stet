@@ -12,7 +12,7 @@ import ./crossings
 import ./lanes { Lane, Runner, are_within }
 import ./plane { Heading, Point }
 import ./profiles { Profile }
-import ./segments { Segment, are_labels, are_under }
+import ./segments { are_labels, are_under }
 import ./tracks { Frame, Track, gap }
 import ./turns
 
@@ -40,17 +40,6 @@ pub fn Strand.length(self) -> F64 { plane.line_length(@center_line) }
 pub fn Strand.is_short(self, context: Context) -> Bool { @length() < 2.0 * context.radius() }
 
 pub fn Strand.frame(self) -> Frame { Frame { origin: @origin, axis: @axis } }
-
-// Whether both ends of the segment are among the strand's paths, give or take `margin`.
-pub fn Strand.covers(self, segment: Segment, margin: F64) -> Bool {
-  if @profiles.is_empty() { return false }
-
-  [segment.start, segment.end].all(end => {
-    spot = @frame().place(end)
-    abreast = @profiles.partition_point(profile => profile.exit.x < spot.x)
-    @profiles[min(abreast, @profiles.size - 1)].covers(spot, margin)
-  })
-}
 
 // Whether the strands name only the first `count` segments.
 pub spec fn are_of(strands: [Strand], count: Int) -> Bool {

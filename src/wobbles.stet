@@ -4,6 +4,7 @@
 import math
 import ./bundles { Bundle }
 import ./context { Context }
+import ./ground
 import ./plane
 import ./stays { Stay, stays_in }
 import ./sweep { Strand }
@@ -84,7 +85,7 @@ fn guests_in(context: Context, strands: [Strand]) -> List<Stay> {
         and travel[other.strand] > travel[stay.strand]
         and not is_short[other.strand]
         and context.segments[stay.first..stay.end].all(
-          own => strands[other.strand].covers(own, leeway * context.radius())
+          own => ground.encloses(strands[other.strand], own, leeway * context.radius())
         )
     })
 
