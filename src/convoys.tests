@@ -1,5 +1,5 @@
 import random
-import /tests/helpers { through }
+import /tests/helpers { context_of, copies, through }
 import ./plane { point }
 
 test "a convoy needs min_paths paths, wherever they are in the list" {
@@ -29,4 +29,13 @@ test "the convoys are those that comparing every pair gives" (seed: Int) {
 
   copies = paths.map(path => paths.count(other => other == path))
   expect members(paths, min_paths) == copies.map(count => count >= min_paths)
+}
+
+test "a stretch is spared if min_paths paths share it, which may take counting its reverse" {
+  // Each path is one segment.
+  context = context_of(copies(3, [(0, 0), (9, 0)]) + copies(1, [(9, 0), (0, 0)]))
+  (ids, is_either_way, count) =
+    each(([0, 1, 2], false, 0), ([0, 1, 3], false, 3), ([0, 1, 3], true, 0), ([0, 1, 1], true, 3))
+  stretches = ids.map(id => Stretch { first: id, end: id + 1 })
+  expect droppable(context, stretches, is_either_way).size == count
 }

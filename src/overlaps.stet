@@ -11,6 +11,7 @@
 import math
 import ./bundles { Bundle }
 import ./context { Context }
+import ./convoys { Stretch }
 import ./ground { Ground }
 import ./plane { Heading, Point }
 import ./segments { Segment, are_labels, are_under }
@@ -375,21 +376,22 @@ fn Deal.heir_to(edit self, ids: [Size], giver: Size, land: Ground) -> Size {
 fn Deal.give(edit self, ids: [Size], bundle: Size) {
   proved require are_under(ids, @context.size()), bundle < @axes.size
 
-  var misfits = List<Size>()
+  var misfits = List<Stretch>()
   for id in ids {
-    invariant are_under(misfits, @context.size())
+    invariant convoys.are_within(misfits, @context.size())
 
     @is_settled[id] = true
     if @holders[id] is none or @holders[id] == bundle { continue }
     @labels[id] = none
-    if @context.may_join(id, @axes[bundle]) { @holders[id] = bundle } else { misfits.push(id) }
+    if @context.may_join(id, @axes[bundle]) {
+      @holders[id] = bundle
+    } else {
+      misfits.push(Stretch { first: id, end: id + 1 })
+    }
   }
 
-  // Paths with just the same points mustn't be solo, so their segments stay where they are.
-  misfits.sort_by(id => @context.segments[id].ends())
-  for alike in misfits.chunks_by(id => @context.segments[id].ends()) {
-    if not @context.has_enough_paths(alike) {
-      for id in alike { @holders[id] = none }
-    }
+  // A convoy's segments stay in the bundle that they're in.
+  for misfit in convoys.droppable(@context, misfits, is_either_way: false) {
+    @holders[misfit.first] = none
   }
 }

@@ -24,7 +24,8 @@ pub fn propose(pieces: [List<Piece>], closeness: Closeness, min_paths: Int) -> P
   grouping = bundles.group(context)
   swept = sweep.strands_of_all(context, grouping.bundles)
 
-  // The rest mends what bends and noise do to those strands.
+  // The rest mends what bends and noise do to those strands. A stage that can leave a segment solo
+  // has to spare convoys, as src/convoys.stet explains.
   resolved = overlaps.resolve(context, grouping.bundles, swept)
   var strands = wobbles.take_out(context, resolved)
   labels = tidy.label(context, grouping.is_busy, strands)

@@ -29,9 +29,6 @@ pub spec fn are_labels(labels: [Size?], size: Int, count: Int) -> Bool {
 
 pub fn Segment.middle(self) -> Point { (@start + @end) * 0.5 }
 
-// Its ends, in a form that can be sorted.
-pub fn Segment.ends(self) -> (F64, F64, F64, F64) { (@start.x, @start.y, @end.x, @end.y) }
-
 // How far `spot` is to either side of the segment's line.
 fn Segment.sideways_to(self, spot: Point) -> F64 { @heading.cross(spot - @middle()).abs() }
 

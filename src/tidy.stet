@@ -19,6 +19,7 @@ pub fn label(context: Context, is_busy: [Bool], strands: [Strand]) -> List<Size?
     close_gaps(context, edit labels, swept, is_busy, strands)
 
     // A scrap is needed after all, if without it enough paths to make a corridor are left solo.
+    // This also spares convoys.
     var is_settled = true
     for number, strand in strands {
       if is_scrap[number]

@@ -4,9 +4,10 @@
 import math
 import ./bundles { Bundle }
 import ./context { Context }
+import ./convoys { Stretch }
 import ./ground
 import ./plane
-import ./stays { Stay, stays_in }
+import ./stays { stays_in }
 import ./sweep { Strand }
 
 // How many radii a wobble may stick out past a strand's other paths. With less, a road of a few
@@ -47,22 +48,15 @@ fn footings_of(context: Context, strands: [Strand]) -> List<Footing> {
   proved require sweep.are_of(strands, context.size())
   claim result.size == context.size()
 
-  var guests = guests_in(context, strands)
-  guests.sort_by(stay => ends(context, stay))
+  // A stay and its reverse count together, since they share a strand if direction is ignored.
+  guests = convoys.droppable(context, guests_in(context, strands), is_either_way: true)
 
   var footings = List.filled(context.size(), Footing.own_ground)
-  for alike in guests.chunks_by(stay => ends(context, stay)) {
-    // Paths with just the same points mustn't be solo.
-    if context.has_enough_paths(alike.map(stay => stay.first)) { continue }
-
-    for stay in alike {
-      is_brief = plane.distance(
-        context.segments[stay.first].start,
-        context.segments[stay.end - 1].end,
-      ) < 2.0 * context.radius()
-      for id in stay.first..stay.end {
-        footings[id] = if is_brief { :wobble } else { :others_ground }
-      }
+  for guest in guests {
+    (start, end) = (context.segments[guest.first].start, context.segments[guest.end - 1].end)
+    is_brief = plane.distance(start, end) < 2.0 * context.radius()
+    for id in guest.first..guest.end {
+      footings[id] = if is_brief { :wobble } else { :others_ground }
     }
   }
 
@@ -70,15 +64,15 @@ fn footings_of(context: Context, strands: [Strand]) -> List<Footing> {
 }
 
 // The stays that never leave a busier strand that their path is in just before or after.
-fn guests_in(context: Context, strands: [Strand]) -> List<Stay> {
+fn guests_in(context: Context, strands: [Strand]) -> List<Stretch> {
   proved require sweep.are_of(strands, context.size())
-  claim every stay in result { stay.first < stay.end <= context.size() }
+  claim convoys.are_within(result, context.size())
 
   all = stays_in(context, sweep.labels_of(context, strands))
   travel = strands.map(strand => math.sum_of(strand.members, id => context.segments[id].length))
   is_short = strands.map(strand => strand.is_short(context))
 
-  var guests = List<Stay>()
+  var guests = List<Stretch>()
   for at, stay in all {
     has_host = all[max(at - 1, 0)..min(at + 2, all.size)].any(other => {
       context.share_a_path(other.first, stay.first)
@@ -89,17 +83,8 @@ fn guests_in(context: Context, strands: [Strand]) -> List<Stay> {
         )
     })
 
-    if has_host { guests.push(stay) }
+    if has_host { guests.push(Stretch { first: stay.first, end: stay.end }) }
   }
 
   guests
-}
-
-// The same for a stay and its reverse, which share a strand if direction is ignored.
-fn ends(context: Context, stay: Stay) -> ((F64, F64), (F64, F64)) {
-  proved require stay.first < stay.end <= context.size()
-
-  start = (context.segments[stay.first].start.x, context.segments[stay.first].start.y)
-  end = (context.segments[stay.end - 1].end.x, context.segments[stay.end - 1].end.y)
-  if start < end { (start, end) } else { (end, start) }
 }
