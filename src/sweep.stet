@@ -264,23 +264,33 @@ fn Draft.trim(edit self, context: Context) {
     invariant @is_of(context.size())
 
     paths = Set.of(@members.map(id => context.segments[id].path))
-    for edit visit in @visits {
-      // Looking up each of a path's many laps would be slow.
-      var known: Size? = none
-      visit.ids.retain(id => {
-        path = context.segments[id].path
-        if known != path and paths.has(path) { known = path }
-        known == path
-      })
-    }
+    for edit visit in @visits { visit.keep_only(context, paths) }
 
     count = @visits.size
-    @visits.retain(visit => context.has_enough_paths(visit.ids))
+    @visits.retain(visit => not visit.ids.is_empty())
     if @visits.size == count { return }
 
     left = Set.of(@visits.flat_map(visit => copy visit.ids))
     @members.retain(id => left.has(id))
   }
+}
+
+// Keeps just the segments that are on `paths`, or none if that leaves too few paths.
+fn Visit.keep_only(edit self, context: Context, paths: Set<Size>) {
+  proved require are_under(@ids, context.size())
+  claim are_under(@ids, context.size())
+
+  // Looking up each of a path's many laps would be slow.
+  var known: Size? = none
+  count = @ids.size
+  @ids.retain(id => {
+    path = context.segments[id].path
+    if known != path and paths.has(path) { known = path }
+    known == path
+  })
+
+  // It had enough before, so there's only a need to count if it has lost some.
+  if @ids.size < count and not context.has_enough_paths(@ids) { @ids.clear() }
 }
 
 // Returns none if trimming left nothing, or if the paths only follow or touch each other, so that
