@@ -91,6 +91,8 @@ fn Visit.inner_edges(self, context: Context, frame: Frame, changers: Set<Size>) 
   // The tracks between `low` and `high` are all changers'. `between` has each path's highest.
   var edges = List<Size>(), low = 0, between = Map<Size, Size>()
   for high in 1..tracks.size {
+    invariant low < high and every edge in edges { edge <= low }
+
     while between.size >= context.min_paths and low + 1 < high {
       low += 1
       path = tracks[low].path

@@ -259,10 +259,17 @@ fn Deal.guests_of(self, host: Size, bundle: Size, leaks: [Size], land: Ground) -
   proved require host < @strands.size, are_under(leaks, @context.size())
   claim are_under(result, @context.size())
 
-  var guests = List<Size>()
-  for label, ids in leaks.group_by(id => @labels[id]) {
-    rival = label else continue
+  var by_rival = Map<Size, List<Size>>()
+  for id in leaks {
+    invariant every rival, ids in by_rival {
+      rival < @strands.size and are_under(ids, @context.size())
+    }
 
+    if @labels[id] is some(rival) { by_rival.get_or_insert(rival, []).push(id) }
+  }
+
+  var guests = List<Size>()
+  for rival, ids in by_rival {
     // Reading a larger strand for each small one that it meets would take quadratic time.
     members = @strands[rival].members
     if members.size > @strands[host].members.size or not @context.has_enough_paths(ids) { continue }

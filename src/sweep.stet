@@ -186,6 +186,7 @@ fn follow(
   is_busy = ids.map(own => context.has_enough_paths(own))
   sources =
     List.filled_by(found.size, i => if is_busy[i] { sources_of(context, found[i]) } else { [] })
+  prove every own in sources { are_under(own, drafts.size) }
 
   var branch_counts = Map<Size, Int>()
   for own in sources {
@@ -194,6 +195,7 @@ fn follow(
 
   for i, edit lane in found {
     invariant every other in found { are_within(other, context.size(), drafts.size) }
+    invariant every own in sources { are_under(own, drafts.size) }
 
     var draft: Size? = none
     if is_busy[i] {
@@ -232,11 +234,11 @@ fn sources_of(context: Context, lane: Lane) -> List<Size> {
   }
 
   // Most lanes have just one, and then there's no need for a Set.
-  var sources = lane.filter_map(runner => runner.draft)
-  sources.dedup()
-  if sources.size < 2 { return sources }
+  drafts = lane.filter_map(runner => runner.draft)
+  first = drafts.first() else return []
+  if drafts.all(draft => draft == first) { return [first] }
 
-  sources = Set.of(sources).keys()
+  sources = Set.of(drafts).keys()
   busy = sources.filter(source => {
     own = lane.filter(runner => runner.draft == source and not runner.mark.is_turning)
     context.has_enough_paths(own.map(runner => runner.track.id))
@@ -247,6 +249,7 @@ fn sources_of(context: Context, lane: Lane) -> List<Size> {
 
 fn Visit.tracks(self, context: Context, frame: Frame) -> List<Track> {
   proved require are_under(@ids, context.size())
+  claim result.size == @ids.size
 
   @ids.map(id => frame.track(id, context.segments[id]))
 }

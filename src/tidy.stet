@@ -62,6 +62,8 @@ fn slivers(context: Context, labels: [Size?], strands: [Strand]) -> List<Size> {
   // A path's stays in one strand count as one here, whatever gaps there are between them.
   var visits = List<Stay>(), straight = Set<(Size, Size)>()
   for stay in stays_in(context, labels) {
+    invariant stays.are_within(visits, context.size(), strands.size)
+
     if edit visits.last() is some(last) and context.share_a_path(last.first, stay.first) {
       if last.strand == stay.strand {
         last.end = max(last.end, stay.end)
