@@ -128,6 +128,7 @@ pub fn find(paths: [List<Point>], options: Options) -> Findings fails Problem {
   proof links.name_only_corridors(linked, retold, found.corridors.size, options)
   chained = routes.routes_of(found.corridors, linked, options)
 
+  // The links were counted before the journeys had stages, and still hold for them after.
   spec without_stages = retold
   stages.add_to(edit retold, chained, found.corridors.size, options)
   proof links.stages_change_nothing(linked, without_stages, retold, options)

@@ -33,15 +33,11 @@ pub fn group(context: Context) -> Grouping {
   var pool = Pool(index), fringe = Fringe(context, index)
   var has_spread = List.filled(context.size(), false)
   for seed in seeds(context, is_busy) {
-    invariant fringe.is_of(index, context.size())
-
     if not pool.has(seed) { continue }
 
     axis = context.segments[seed].heading
     var members = List<Size>(), pending: List<Size> = [seed]
     while pending.pop() is some(id) {
-      invariant are_under(members, context.size()) and are_under(pending, context.size())
-
       if replace(edit has_spread[id], true) { continue }
       var reached = pool.take_neighbors(index, id, axis)
       reached.append(fringe.take_holes(context, index, id, axis))

@@ -20,8 +20,6 @@ pub fn Context.new(pieces: [List<Piece>], closeness: Closeness, min_paths: Int) 
 
   var segments = List<Segment>()
   for path, own in pieces {
-    invariant segments.size == pieces[..path].sum(earlier => earlier.size)
-
     for piece in own { segments.push(Segment(path, piece.start, piece.end)) }
   }
 

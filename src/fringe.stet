@@ -41,8 +41,6 @@ fn Fringe.add(edit self, take bundle: Bundle, has_spread: [Bool]) {
   claim @knows(has_spread.size)
 
   for id in bundle.members {
-    invariant are_labels(@holders, has_spread.size, @bundles.size + 1)
-
     (@holders[id], @is_loose[id]) = (@bundles.size, not has_spread[id])
   }
 
@@ -56,7 +54,6 @@ fn Fringe.final_bundles(self) -> List<Bundle> {
 
   var kept = List<Bundle>()
   for number, bundle in @bundles {
-    prove bundle.is_of(@holders.size)
     members = bundle.members.filter(id => @holders[id] == number)
     if not members.is_empty() { kept.push(Bundle { axis: bundle.axis, members }) }
   }

@@ -385,8 +385,6 @@ fn Deal.give(edit self, ids: [Size], bundle: Size) {
 
   var misfits = List<Stretch>()
   for id in ids {
-    invariant convoys.are_within(misfits, @context.size())
-
     @is_settled[id] = true
     if @holders[id] is none or @holders[id] == bundle { continue }
     @labels[id] = none

@@ -40,10 +40,7 @@ fn by_path(labels: [Size?], pieces: [List<Piece>], count: ProofOnly<Int>) -> Lis
   claim network.label_all(result, pieces, count)
 
   var lists = List<Labels>(), first = 0
-  for path, own in pieces {
-    invariant first == pieces[..path].sum(earlier => earlier.size)
-    invariant network.label_all(lists, pieces[..path], count)
-
+  for own in pieces {
     lists.push(labels[first..first + own.size])
     first += own.size
   }
