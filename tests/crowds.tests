@@ -4,7 +4,7 @@
 import corridors { Options, Point }
 import random
 import /src/plane { point }
-import ./helpers { Paths, blur, copies, through, toward, usual }
+import ./helpers { Paths, blur, copies, either_way, through, toward, usual }
 
 fn shuttle(a: Point, b: Point) -> List<Point> {
   List.filled_by(40_000, i => if i % 2 == 0 { a } else { b })
@@ -58,13 +58,24 @@ test "robots that are parked in one place, with scattered fixes" {
   expect found.journeys.sum(journey => journey.pieces.size) > 530_000
 }
 
-test "paths that mill about, however far they roam and whatever the options" {
-  (spread, max_angle, ignore_direction) =
-    each((5.0, 5.0, false), (5.0, 60.0, false), (5.0, 30.0, true), (20.0, 30.0, false))
+// Don't give these tests a `set_time_limit`. That lifts the limit on steps, which is what they
+// check.
+fn expect_prompt_milling(spread: F64, options: Options) {
   var rng = random.new(1)
   count = (320_000.0 / spread).to_int() else panic("it's small")
   paths =
     List.filled_by(10, _ => List.filled_by(count, _ => point(rng.normal(), rng.normal()) * spread))
-  found = corridors.find(paths, Options { ..usual, max_angle, ignore_direction })
-  expect found.journeys.sum(journey => journey.pieces.size) > 280_000
+  expect corridors.find(paths, options).journeys.sum(journey => journey.pieces.size) > 280_000
 }
+
+test "paths that mill about, with a narrow max_angle" {
+  expect_prompt_milling(5.0, Options { ..usual, max_angle: 5.0 })
+}
+
+test "paths that mill about, with a wide max_angle" {
+  expect_prompt_milling(5.0, Options { ..usual, max_angle: 60.0 })
+}
+
+test "paths that mill about, with direction ignored" { expect_prompt_milling(5.0, either_way) }
+
+test "paths that mill about, and roam farther" { expect_prompt_milling(20.0, usual) }
