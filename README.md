@@ -154,7 +154,7 @@ The method follows TRACLUS (Lee, Han and Whang, 2007). To read the code, start a
 1. Each path is simplified to the turns that matter, and cut into pieces.
 2. Two pieces are neighbors if they're within `radius` sideways, half of that lengthwise, and `max_angle`. Bundles grow from the pieces that have `min_paths` different paths beside them.
 3. A sweep along each bundle finds its strands, which are candidates for corridors. A strand ends where it thins out or forks.
-4. Further stages mend what bends and noise do to the strands, and src/network.stet admits those that keep the proved rules.
+4. Further steps mend what bends and noise do to the strands, and src/network.stet admits those that keep the proved rules.
 5. The journeys' legs then give the links, the routes and the stages.
 
 Run the tests with `stet test`, and the proofs with `stet prove`. The helpers that tests share are in tests/helpers.tests.

@@ -7,7 +7,7 @@ import ./segments { Closeness, Segment, are_under }
 pub data Context {
   // A segment's `id` is its position here. They're listed path by path, and in order within each,
   // so sorting ids puts each path's together, and the next id is the next step of the same path
-  // unless that has ended. The stages all rely on this.
+  // unless that has ended. Only the index doesn't rely on this.
   segments: List<Segment>,
   closeness: Closeness,
   min_paths: Int,

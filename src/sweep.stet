@@ -1,9 +1,10 @@
 // Sweeps along a bundle, one thin slice at a time, to find where its paths really run together.
 //
-// In each slice, the segments fall into lanes, with gaps between them. A lane that has enough
-// different paths continues a strand from the slice before. A strand ends where it thins out, forks
-// or meets another, so that no center line averages two branches. But a few paths that change lanes
-// make no meeting or fork. That only shows once they've got across, so it takes a second sweep.
+// In each slice, the segments fall into lanes, which gaps or crossing roads keep apart. A lane that
+// has enough different paths continues a strand from the slice before. A strand ends where it thins
+// out, forks or meets another, so that no center line averages two branches. But a few paths that
+// change lanes make no meeting or fork. That only shows once they've got across, so it takes a
+// second sweep.
 
 import ./bundles { Bundle }
 import ./center
